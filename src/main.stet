@@ -1,0 +1,77 @@
+// The command line, and all reading and writing of files.
+import cli
+import io
+import json
+import system
+import ./entry
+import ./report
+import ./sheets { BadInput, Batch }
+import ./study { Study }
+
+// Tracks plastic strips through heat aging, and says which to pull next.
+data Options { study: cli.File, command: Command }
+
+type Command =
+  | add(files: Files)  // add the rows of these CSV files to the study, and print the report
+  | report             // print which strips to pull next, and each material's lifetime
+
+type Files = List<cli.File> where it.size > 0
+
+Options is cli.Cli { study as "STUDY", command as "COMMAND" }
+
+data DamagedStudy { reason: Text }
+
+fn decode(saved: [u8]) -> Study {
+  json.decode_saved<Study>(saved) catch e { fail DamagedStudy { reason: "{e}" } }
+}
+
+fn read_batch(files: [cli.File]) -> Batch {
+  var batch = Batch {}
+  for file in files { batch.add_file(file.text(), io.read_text(file.path())) }
+  batch
+}
+
+// Every change is saved here, in one piece, while other runs wait their turn.
+fn change_study(path: Path, batch: Batch) -> (Study, entry.Tally) {
+  var study = Study.new(), tally = entry.Tally {}
+  io.update(path, contents => {
+    study = if contents is some(saved) { decode(saved) } else { Study.new() }
+    tally = entry.add(edit study, batch)
+    json.encode(study).into_bytes()
+  })
+
+  (study, tally)
+}
+
+fn run(options: Options) -> Text {
+  path = options.study.path()
+  match options.command {
+    :add(files) => {
+      (study, tally) = change_study(path, read_batch(files))
+      "Added {tally.changed.with_noun("row", "rows")}, and already had {tally.unchanged}.\n\n"
+        + report.report(study)
+    }
+    :report => report.report(decode(io.read(path)))
+  }
+}
+
+fn report_error(exit_code: u8, message: Str) -> u8 {
+  io.report(exit_code, "ovens: {system.unquoted_line(message)}")
+}
+
+fn main() -> u8 {
+  options = cli.read<Options>("ovens") catch e { return cli.report(e) }
+  output = run(options) catch e {
+    return match e {
+      BadInput(bad) => report_error(1, "{bad.message}. Nothing was saved.")
+      DamagedStudy(damage) => report_error(2, "{options.study} isn't a study: {damage.reason}")
+      io.Error(problem) => report_error(2, problem.unquoted())
+    }
+  }
+
+  io.with_stdout(print => print(output)) catch e {
+    return report_error(3, "the output is incomplete: {e}")
+  }
+
+  0
+}

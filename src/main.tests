@@ -1,0 +1,61 @@
+// These tests run the real main on a simulated machine.
+import server/scenarios { CommandResult, read_file, run_command, write_file }
+
+const materials_csv = "material,unaged_strength,service_c\nPP,30,60\n"
+
+fn with_lab(scene: fn()) {
+  scenarios.run(main, autostart: false, files: [("materials.csv", materials_csv)], scene)
+}
+
+fn add(rows: Str) -> CommandResult {
+  write_file("new.csv", rows)
+  run_command("study add new.csv")
+}
+
+// Returns why the rows are refused, after checking that the study is left as it was.
+fn refusal(rows: Str) -> Text {
+  before = read_file("study")
+  run = add(rows)
+  expect run.exit_code == 1 and run.stdout == ""
+  expect read_file("study") == before
+  run.stderr.trim_prefix("ovens: new.csv: ").trim_suffix(". Nothing was saved.\n")
+}
+
+test "a material is saved, and a later row revises it" with scenarios {
+  with_lab(() => {
+    expect add(materials_csv).stdout.starts_with("Added 1 row, and already had 0.\n")
+    expect add(materials_csv).stdout.starts_with("Added 0 rows, and already had 1.\n")
+    expect run_command("study report").stdout.contains("PP (fails at 50% of 30)\n")
+
+    _ = add("material,unaged_strength,service_c,fails_at_percent\nPP,31.5,60,70\n")
+    expect run_command("study report").stdout.contains("PP (fails at 70% of 31.5)\n")
+  })
+}
+
+test "a file is read as a spreadsheet writes it" with scenarios {
+  with_lab(() => {
+    sheet = "\u{feff}Service_C; Material;Note;unaged_strength\r\n60; PP ;lot 4;30\r\n;;;\r\n"
+    expect add(sheet).stdout.contains("PP (fails at 50% of 30)\n")
+  })
+}
+
+test "a file that can't be understood is refused" with scenarios {
+  with_lab(() => {
+    expect refusal("material,unaged_strength,service_c\nPP,30,60\nPE,0,60\n")
+      == "unaged_strength: must be above 0, on line 3"
+    for header in ["", "material,service_c", "material,unaged_strength,service_c,fails_at"] {
+      expect refusal(header).starts_with("its first line must name one of these sets of columns")
+    }
+  })
+}
+
+test "a study that's missing or damaged is an error, and isn't written over" with scenarios {
+  with_lab(() => {
+    expect run_command("study report")
+      == CommandResult { exit_code: 2, stderr: "ovens: study: no such file or folder\n" }
+
+    run = run_command("materials.csv add materials.csv")
+    expect run.exit_code == 2 and run.stderr.starts_with("ovens: materials.csv isn't a study: ")
+    expect read_file("materials.csv") == materials_csv
+  })
+}

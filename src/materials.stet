@@ -1,0 +1,22 @@
+// What the lab says about a material before it's aged.
+import json { Json }
+
+// In any unit, so long as a material's strengths all use the same one.
+pub type Strength = Decimal(4) where 0 <= it <= 1_000_000_000
+
+// A temperature that the lab chooses, as opposed to one that it measures.
+pub type SetCelsius = Int where -50 <= it <= 600
+
+pub type UnagedStrength = Strength where it > 0, "must be above 0"
+pub type Percent = Int where 1 <= it <= 99
+pub type KjPerMol = Int where 10 <= it <= 500
+
+pub data Material {
+  unaged_strength: UnagedStrength,
+  fails_at_percent: Percent,
+  service_c: SetCelsius,
+  // The lab's assumption of how much heat speeds up aging. Results don't change it.
+  activation_kj: KjPerMol,
+}
+
+pub Material is Json

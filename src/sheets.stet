@@ -1,0 +1,81 @@
+// Reads the lab's CSV files. A file's columns say what kind of rows it has.
+import csv
+import ./materials { KjPerMol, Material, Percent, SetCelsius, Strength, UnagedStrength }
+import ./names { Name }
+
+pub data MaterialRow {
+  material: Name,
+  unaged_strength: UnagedStrength,
+  service_c: SetCelsius,
+  fails_at_percent: Percent = 50,
+  activation_kj: KjPerMol = 100,
+}
+
+MaterialRow is csv.Csv
+
+pub fn MaterialRow.values(self) -> Material {
+  Material {
+    unaged_strength: @unaged_strength,
+    fails_at_percent: @fails_at_percent,
+    service_c: @service_c,
+    activation_kj: @activation_kj,
+  }
+}
+
+// Where a row came from, for messages.
+pub data Place { file: Size, line: Size }
+pub data Placed<T> { place: Place, row: T }
+
+// The rows of all the files that one run was given.
+pub data Batch { files: List<Text> = [], materials: List<Placed<MaterialRow>> = [] }
+
+pub data BadInput { message: Text }
+
+pub fn Batch.bad_row(self, place: Place, reason: Str) -> BadInput {
+  BadInput { message: "{@files[place.file]}: line {place.line}: {reason}" }
+}
+
+table Kind  | required: Str                        | optional: Str {
+  materials | "material,unaged_strength,service_c" | "fails_at_percent,activation_kj"
+}
+
+// An unknown column is refused, since it may be an optional one that's misspelled.
+fn Kind.fits(self, columns: [Text]) -> Bool {
+  @required.split(',').all(name => columns.any(column => column == name))
+    and columns.all(column => {
+      column == "note" or @required.split(',').has(column) or @optional.split(',').has(column)
+    })
+}
+
+pub fn Batch.add_file(edit self, name: Str, text: Str) {
+  file = @files.size
+  @files.push(name)
+  @add_rows(file, text) catch e {
+    reason = match e {
+      csv.ParseError(problem) => "{problem}"
+      csv.RecordError(problem) => "{problem}"
+      UnknownColumns(_) => {
+        "its first line must name one of these sets of columns: "
+          + Kind.all.map(kind => "{kind.required}").join(" | ")
+      }
+    }
+
+    fail BadInput { message: "{name}: {reason}" }
+  }
+}
+
+data UnknownColumns {}
+
+fn Batch.add_rows(edit self, file: Size, text: Str) {
+  var reader = csv.named_reader(text, csv.guess_separator(text))
+  reader.rename_columns(name => name.trim().lower_ascii())
+  kind = Kind.all.first_where(kind => kind.fits(reader.names)) else fail UnknownColumns {}
+  options = csv.RecordOptions { trim_cells: true, allow_missing: kind.optional.split(',').list() }
+  while reader.next() {
+    if reader.row.all(cell => cell.is_blank()) { continue }  // Spreadsheets leave such rows.
+    place = Place { file, line: reader.line }
+    match kind {
+      :materials => @materials.push(Placed { place, row: reader.decode<MaterialRow>(options) })
+    }
+  }
+}
