@@ -4,20 +4,26 @@ import io
 import json
 import system
 import ./entry
+import ./lab_time { Time }
 import ./report
 import ./sheets { BadInput, Batch }
 import ./study { Study }
 
 // Tracks plastic strips through heat aging, and says which to pull next.
-data Options { study: cli.File, command: Command }
+data Options {
+  study: cli.File,
+  now: Time?,  // use this time, such as "2027-01-08 09:30", in place of the clock's
+  command: Command,
+}
 
 type Command =
   | add(files: Files)  // add the rows of these CSV files to the study, and print the report
   | report             // print which strips to pull next, and each material's lifetime
+  | strips             // list every strip
 
 type Files = List<cli.File> where it.size > 0
 
-Options is cli.Cli { study as "STUDY", command as "COMMAND" }
+Options is cli.Cli { study as "STUDY", now as "--now TIME", command as "COMMAND" }
 
 data DamagedStudy { reason: Text }
 
@@ -32,11 +38,11 @@ fn read_batch(files: [cli.File]) -> Batch {
 }
 
 // Every change is saved here, in one piece, while other runs wait their turn.
-fn change_study(path: Path, batch: Batch) -> (Study, entry.Tally) {
+fn change_study(path: Path, batch: Batch, now: Time) -> (Study, entry.Tally) {
   var study = Study.new(), tally = entry.Tally {}
   io.update(path, contents => {
     study = if contents is some(saved) { decode(saved) } else { Study.new() }
-    tally = entry.add(edit study, batch)
+    tally = entry.add(edit study, batch, now)
     json.encode(study).into_bytes()
   })
 
@@ -45,13 +51,15 @@ fn change_study(path: Path, batch: Batch) -> (Study, entry.Tally) {
 
 fn run(options: Options) -> Text {
   path = options.study.path()
+  now = options.now else Time.at(Clock.now()) else panic("the clock is between 1970 and 9999")
   match options.command {
     :add(files) => {
-      (study, tally) = change_study(path, read_batch(files))
+      (study, tally) = change_study(path, read_batch(files), now)
       "Added {tally.changed.with_noun("row", "rows")}, and already had {tally.unchanged}.\n\n"
         + report.report(study)
     }
     :report => report.report(decode(io.read(path)))
+    :strips => report.strip_list(decode(io.read(path)))
   }
 }
 

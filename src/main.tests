@@ -3,13 +3,45 @@ import server/scenarios { CommandResult, read_file, run_command, write_file }
 
 const materials_csv = "material,unaged_strength,service_c\nPP,30,60\n"
 
+const strips_csv = """
+  strip,material,aging_c,final_test
+  P1,PP,120,
+  P2,PP,120,
+  R1,PP,120,2026-01-10
+  """
+
+const moves_csv = """
+  strip,time,oven
+  P1,2026-01-02 00:00,out
+  P1,2026-01-01 00:00,A
+  P2,2026-01-01 00:00,A
+  R1,2026-01-01 00:00,A
+  """
+
 fn with_lab(scene: fn()) {
-  scenarios.run(main, autostart: false, files: [("materials.csv", materials_csv)], scene)
+  scenarios.run(
+    main,
+    autostart: false,
+    files: [("materials.csv", materials_csv), ("strips.csv", strips_csv), ("moves.csv", moves_csv)],
+    scene,
+  )
+}
+
+// The arguments for a command on the study, at a fixed time.
+fn on_study(command: Str) -> Text { "study --now 2026-01-12T00:00 {command}" }
+
+fn ovens(command: Str) -> CommandResult { run_command(on_study(command)) }
+
+fn with_loaded_ovens(scene: fn()) {
+  with_lab(() => {
+    expect ovens("add moves.csv strips.csv materials.csv").exit_code == 0
+    scene()
+  })
 }
 
 fn add(rows: Str) -> CommandResult {
   write_file("new.csv", rows)
-  run_command("study add new.csv")
+  ovens("add new.csv")
 }
 
 // Returns why the rows are refused, after checking that the study is left as it was.
@@ -25,10 +57,10 @@ test "a material is saved, and a later row revises it" with scenarios {
   with_lab(() => {
     expect add(materials_csv).stdout.starts_with("Added 1 row, and already had 0.\n")
     expect add(materials_csv).stdout.starts_with("Added 0 rows, and already had 1.\n")
-    expect run_command("study report").stdout.contains("PP (fails at 50% of 30)\n")
+    expect ovens("report").stdout.contains("PP (fails at 50% of 30)\n")
 
     _ = add("material,unaged_strength,service_c,fails_at_percent\nPP,31.5,60,70\n")
-    expect run_command("study report").stdout.contains("PP (fails at 70% of 31.5)\n")
+    expect ovens("report").stdout.contains("PP (fails at 70% of 31.5)\n")
   })
 }
 
@@ -51,11 +83,37 @@ test "a file that can't be understood is refused" with scenarios {
 
 test "a study that's missing or damaged is an error, and isn't written over" with scenarios {
   with_lab(() => {
-    expect run_command("study report")
+    expect ovens("report")
       == CommandResult { exit_code: 2, stderr: "ovens: study: no such file or folder\n" }
 
     run = run_command("materials.csv add materials.csv")
     expect run.exit_code == 2 and run.stderr.starts_with("ovens: materials.csv isn't a study: ")
     expect read_file("materials.csv") == materials_csv
+  })
+}
+
+test "strips are loaded, transferred and removed" with scenarios {
+  with_loaded_ovens(() => {
+    _ = add("strip,time,oven\nP2,2026-01-03 08:00,B\n")
+    expect ovens("strips").stdout == """
+      strip  material   aging  state
+      P1     PP        120 °C  on the shelf
+      P2     PP        120 °C  in oven B
+      R1     PP        120 °C  in oven A, reserved for 2026-01-10
+
+      """
+  })
+}
+
+test "a strip or a move that contradicts the study is refused" with scenarios {
+  with_loaded_ovens(() => {
+    expect refusal("strip,material,aging_c\nP3,PP,120\nP4,PE,120\n")
+      == "the study has no such material, on line 3"
+    expect refusal("strip,material,aging_c\nR1,PP,120\n")
+      == "the study already has this strip, with other values, on line 2"
+    expect refusal("strip,time,oven\nP9,2026-01-03 08:00,B\n")
+      == "the study has no such strip, on line 2"
+    expect refusal("strip,time,oven\nP2,2026-01-12 00:01,OUT\n")
+      == "that time hasn't come yet, on line 2"
   })
 }

@@ -1,5 +1,7 @@
 // Puts the state of the study into words.
+import unicode
 import ./materials { Material }
+import ./strips { Strip }
 import ./study { Study }
 
 pub fn report(study: Study) -> Text {
@@ -9,4 +11,18 @@ pub fn report(study: Study) -> Text {
 fn heading(name: Str, material: Material) -> Text {
   unaged = material.unaged_strength.text().without_trailing_zeros()
   "{name} (fails at {material.fails_at_percent}% of {unaged})\n"
+}
+
+pub fn strip_list(study: Study) -> Text {
+  var rows: List<List<Text>> = [["strip", "material", "aging", "state"]]
+  for name, strip in study.strips {
+    rows.push([name, strip.purpose.material, "{strip.purpose.aging_c} °C", state(strip)])
+  }
+
+  unicode.format_table(rows, [:left, :left, :right])
+}
+
+fn state(strip: Strip) -> Text {
+  place = if strip.oven() is some(oven) { "in oven {oven}" } else { "on the shelf" }
+  if strip.purpose.final_test is some(day) { "{place}, reserved for {day}" } else { place }
 }

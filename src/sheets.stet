@@ -1,7 +1,10 @@
 // Reads the lab's CSV files. A file's columns say what kind of rows it has.
 import csv
+import time
+import ./lab_time { Time }
 import ./materials { KjPerMol, Material, Percent, SetCelsius, Strength, UnagedStrength }
-import ./names { Name }
+import ./names { Name, means_out }
+import ./strips { Move, Purpose }
 
 pub data MaterialRow {
   material: Name,
@@ -22,21 +25,44 @@ pub fn MaterialRow.values(self) -> Material {
   }
 }
 
+pub data StripRow { strip: Name, material: Name, aging_c: SetCelsius, final_test: time.Date? }
+
+StripRow is csv.Csv
+
+pub fn StripRow.purpose(self) -> Purpose {
+  Purpose { material: @material, aging_c: @aging_c, final_test: @final_test }
+}
+
+pub data MoveRow { strip: Name, time: Time, oven: Name }
+
+MoveRow is csv.Csv
+
+pub fn MoveRow.move(self) -> Move {
+  Move { time: @time, oven: if means_out(@oven) { none } else { @oven } }
+}
+
 // Where a row came from, for messages.
 pub data Place { file: Size, line: Size }
 pub data Placed<T> { place: Place, row: T }
 
 // The rows of all the files that one run was given.
-pub data Batch { files: List<Text> = [], materials: List<Placed<MaterialRow>> = [] }
+pub data Batch {
+  files: List<Text> = [],
+  materials: List<Placed<MaterialRow>> = [],
+  strips: List<Placed<StripRow>> = [],
+  moves: List<Placed<MoveRow>> = [],
+}
 
 pub data BadInput { message: Text }
 
 pub fn Batch.bad_row(self, place: Place, reason: Str) -> BadInput {
-  BadInput { message: "{@files[place.file]}: line {place.line}: {reason}" }
+  BadInput { message: "{@files[place.file]}: {reason}, on line {place.line}" }
 }
 
 table Kind  | required: Str                        | optional: Str {
   materials | "material,unaged_strength,service_c" | "fails_at_percent,activation_kj"
+  strips    | "strip,material,aging_c"             | "final_test"
+  moves     | "strip,time,oven"                    | ""
 }
 
 // An unknown column is refused, since it may be an optional one that's misspelled.
@@ -76,6 +102,8 @@ fn Batch.add_rows(edit self, file: Size, text: Str) {
     place = Place { file, line: reader.line }
     match kind {
       :materials => @materials.push(Placed { place, row: reader.decode<MaterialRow>(options) })
+      :strips => @strips.push(Placed { place, row: reader.decode<StripRow>(options) })
+      :moves => @moves.push(Placed { place, row: reader.decode<MoveRow>(options) })
     }
   }
 }

@@ -2,12 +2,18 @@
 import json { Json }
 import ./materials { Material }
 import ./names { Name }
+import ./refusal { Refusal }
+import ./strips { Move, Purpose, Strip }
 
-pub type Study { pub readonly materials: Map<Name, Material> }
+pub type Study {
+  pub readonly materials: Map<Name, Material>,
+  pub readonly strips: Map<Name, Strip>,
+}
+  claim every _, strip in @strips { @materials.has(strip.purpose.material) }
 
 pub Study is Json { is_saved = true }
 
-pub fn Study.new() -> Study { Study { materials: Map() } }
+pub fn Study.new() -> Study { Study { materials: Map(), strips: Map() } }
 
 // A material's values are the lab's choices and not observations, so a later row replaces them.
 // Like every method that adds, this returns false if the study already had just this.
@@ -15,4 +21,20 @@ pub fn Study.set_material(edit self, name: Name, material: Material) -> Bool {
   if @materials.get(name) == material { return false }
   @materials[name] = material
   true
+}
+
+pub fn Study.add_strip(edit self, name: Name, purpose: Purpose) -> Bool {
+  if @strips.get(name) is some(known) {
+    if known.purpose != purpose { fail Refusal.strip_differs }
+    return false
+  }
+
+  if not @materials.has(purpose.material) { fail Refusal.unknown_material }
+  @strips[name] = Strip.new(purpose)
+  true
+}
+
+pub fn Study.add_move(edit self, name: Name, move: Move) -> Bool {
+  edit strip = @strips.get(name) else fail Refusal.unknown_strip
+  strip.add_move(move)
 }

@@ -1,0 +1,51 @@
+// The lab's clock. Saudi Arabia is three hours ahead of UTC all year.
+import time
+
+const utc_offset = 3h
+
+// Seconds since the lab's clock read 1970-01-01 00:00, as far as the end of the year 9999.
+pub type Seconds = Int where 0 <= it <= 253_402_300_799
+pub data Time { seconds: Seconds }
+
+pub Time is Ordered
+
+pub Time is Shown {
+  fn text(self) -> Text {
+    if @seconds % 60 == 0 { @to_minute() } else { "{@to_minute()}:{(@seconds % 60).zero_pad(2)}" }
+  }
+}
+
+pub Time is FromText {
+  misfit = "must be a time such as 2027-01-08 09:30"
+
+  fn read(text: Str) -> Time? {
+    if time.parse(text) is some(moment) { return Time.at(moment) }
+    (day, some(clock)) = text.cut(if text.has('T') { 'T' } else { ' ' }) else return none
+    Time.from_wall_clock((try time.Date.parse(day)).at(try time.TimeOfDay.parse(clock)))
+  }
+}
+
+pub fn Time.at(moment: Moment) -> Time? { Time.from_wall_clock(moment + utc_offset) }
+
+fn Time.from_wall_clock(reading: Moment) -> Time? {
+  Time { seconds: try Seconds.of(reading.seconds()) }
+}
+
+pub fn Time.date(self) -> time.Date { time.date(Moment.from_seconds(@seconds)) }
+
+pub fn Time.to_minute(self) -> Text {
+  minutes = @seconds / 60
+  "{@date()} {(minutes / 60 % 24).zero_pad(2)}:{(minutes % 60).zero_pad(2)}"
+}
+
+test "a time is the lab's unless it has an offset" {
+  written = each("2027-01-08 09:30", "2027-01-08T09:30:00", "2027-01-08T06:30:00Z")
+  expect Time.read(written)?.text() == "2027-01-08 09:30"
+}
+
+expect Time.read(each("", "2027-01-08", "08/01/2027 09:30", "2027-02-30 09:30")) is none
+expect Time.read(each("1969-12-31 23:59", "9999-12-31T23:00:00Z")) is none
+
+test "a time reads back as it was written" (moment: Time) {
+  expect Time.read(moment.text()) == moment
+}

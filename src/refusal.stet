@@ -1,0 +1,9 @@
+// Why a well-formed row can't be entered in the study.
+pub table Refusal  | message: Str {
+  unknown_material | "the study has no such material"
+  unknown_strip    | "the study has no such strip"
+  strip_differs    | "the study already has this strip, with other values"
+  move_differs     | "the strip already has another move at that time (a transfer is one row)"
+  not_in_an_oven   | "the strip can't be removed, since it wasn't in an oven then"
+  in_the_future    | "that time hasn't come yet"
+}
