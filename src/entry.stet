@@ -25,6 +25,11 @@ pub fn add(edit study: Study, batch: Batch, now: Time) -> Tally {
     study.add_move(row.strip, row.move())
   })
 
+  tally.count(batch, batch.results, row => {
+    refuse_future(row.time, now)
+    study.add_test(row.strip, row.test())
+  })
+
   tally
 }
 

@@ -117,3 +117,34 @@ test "a strip or a move that contradicts the study is refused" with scenarios {
       == "that time hasn't come yet, on line 2"
   })
 }
+
+test "a strip's result is kept, and a second one is refused" with scenarios {
+  with_loaded_ovens(() => {
+    expect refusal("strip,time,strength\nP1,2026-01-02 09:00,28\nP1,2026-01-02 10:00,27\n")
+      == "the strip already has another result, and can only be tested once, on line 3"
+
+    _ = add("strip,time,strength\nP1,2026-01-02 09:00,28.25\n")
+    expect ovens("strips").stdout.contains("tested on 2026-01-02: 28.25\n")
+    expect refusal("strip,time,strength\nP1,2026-01-03 09:00,spoiled\n").contains("tested once")
+  })
+}
+
+test "a reserved strip's result is refused until the final test" with scenarios {
+  with_loaded_ovens(() => {
+    _ = add("strip,time,oven\nR1,2026-01-09 08:00,out\n")
+    expect refusal("strip,time,strength\nR1,2026-01-09 23:59,20\n")
+      == "the strip is reserved for the final test, and that day hadn't come, on line 2"
+    expect refusal("strip,time,strength\nR1,2026-01-13 00:00,20\n").contains("hasn't come yet")
+    expect add("strip,time,strength\nR1,2026-01-10 00:00,20\n").exit_code == 0
+  })
+}
+
+test "a saved study that was edited to break a rule isn't read" with scenarios {
+  with_loaded_ovens(() => {
+    _ = add("strip,time,oven\nR1,2026-01-09 08:00,out\n")
+    _ = add("strip,time,strength\nR1,2026-01-10 09:00,20\n")
+    saved = read_file("study") else panic("the study was saved")
+    write_file("study", saved.replace("2026-01-10 09:00", "2026-01-09 09:00"))
+    expect ovens("report").exit_code == 2
+  })
+}

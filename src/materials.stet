@@ -1,8 +1,12 @@
 // What the lab says about a material before it's aged.
 import json { Json }
 
+pub type FourPlaces = Decimal(4)
+
 // In any unit, so long as a material's strengths all use the same one.
-pub type Strength = Decimal(4) where 0 <= it <= 1_000_000_000
+pub type Strength = FourPlaces where 0 <= it <= 1_000_000_000
+
+pub fn read_strength(text: Str) -> Strength? { Strength.of(try FourPlaces.read(text)) }
 
 // A temperature that the lab chooses, as opposed to one that it measures.
 pub type SetCelsius = Int where -50 <= it <= 600

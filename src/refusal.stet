@@ -5,5 +5,8 @@ pub table Refusal  | message: Str {
   strip_differs    | "the study already has this strip, with other values"
   move_differs     | "the strip already has another move at that time (a transfer is one row)"
   not_in_an_oven   | "the strip can't be removed, since it wasn't in an oven then"
+  already_tested   | "the strip already has another result, and can only be tested once"
+  reserved         | "the strip is reserved for the final test, and that day hadn't come"
+  not_removed      | "a strip's last move must be a removal, no later than its test"
   in_the_future    | "that time hasn't come yet"
 }

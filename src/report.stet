@@ -23,6 +23,7 @@ pub fn strip_list(study: Study) -> Text {
 }
 
 fn state(strip: Strip) -> Text {
+  if strip.test is some(test) { return "tested on {test.time.date()}: {test.outcome}" }
   place = if strip.oven() is some(oven) { "in oven {oven}" } else { "on the shelf" }
   if strip.purpose.final_test is some(day) { "{place}, reserved for {day}" } else { place }
 }

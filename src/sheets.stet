@@ -4,7 +4,7 @@ import time
 import ./lab_time { Time }
 import ./materials { KjPerMol, Material, Percent, SetCelsius, Strength, UnagedStrength }
 import ./names { Name, means_out }
-import ./strips { Move, Purpose }
+import ./strips { Move, Outcome, Purpose, Test }
 
 pub data MaterialRow {
   material: Name,
@@ -41,6 +41,12 @@ pub fn MoveRow.move(self) -> Move {
   Move { time: @time, oven: if means_out(@oven) { none } else { @oven } }
 }
 
+pub data ResultRow { strip: Name, time: Time, strength: Outcome }
+
+ResultRow is csv.Csv
+
+pub fn ResultRow.test(self) -> Test { Test { time: @time, outcome: @strength } }
+
 // Where a row came from, for messages.
 pub data Place { file: Size, line: Size }
 pub data Placed<T> { place: Place, row: T }
@@ -51,6 +57,7 @@ pub data Batch {
   materials: List<Placed<MaterialRow>> = [],
   strips: List<Placed<StripRow>> = [],
   moves: List<Placed<MoveRow>> = [],
+  results: List<Placed<ResultRow>> = [],
 }
 
 pub data BadInput { message: Text }
@@ -63,6 +70,7 @@ table Kind  | required: Str                        | optional: Str {
   materials | "material,unaged_strength,service_c" | "fails_at_percent,activation_kj"
   strips    | "strip,material,aging_c"             | "final_test"
   moves     | "strip,time,oven"                    | ""
+  results   | "strip,time,strength"                | ""
 }
 
 // An unknown column is refused, since it may be an optional one that's misspelled.
@@ -104,6 +112,7 @@ fn Batch.add_rows(edit self, file: Size, text: Str) {
       :materials => @materials.push(Placed { place, row: reader.decode<MaterialRow>(options) })
       :strips => @strips.push(Placed { place, row: reader.decode<StripRow>(options) })
       :moves => @moves.push(Placed { place, row: reader.decode<MoveRow>(options) })
+      :results => @results.push(Placed { place, row: reader.decode<ResultRow>(options) })
     }
   }
 }

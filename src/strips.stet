@@ -2,7 +2,7 @@
 import json { Json }
 import time
 import ./lab_time { Time }
-import ./materials { SetCelsius }
+import ./materials { SetCelsius, Strength, read_strength }
 import ./names { Name }
 import ./refusal { Refusal }
 
@@ -12,11 +12,47 @@ pub data Purpose { material: Name, aging_c: SetCelsius, final_test: time.Date? }
 // From this time until its next move, the strip is in this oven, or in none.
 pub data Move { time: Time, oven: Name? }
 
-pub type Strip { pub readonly purpose: Purpose, pub readonly moves: List<Move> = [] }
+// A strip that broke in the grips or was lost is spoiled: it's spent, but tells us nothing.
+pub type Outcome = strength(Strength) | spoiled
+
+pub data Test { time: Time, outcome: Outcome }
+
+pub type Strip {
+  pub readonly purpose: Purpose,
+  pub readonly moves: List<Move> = [],
+  pub readonly test: Test? = none,
+}
   // A strip is in one place at a time.
   claim every i in 1..@moves.size { @moves[i - 1].time < @moves[i].time }
+  // Testing destroys a strip, so it's in no oven then or afterwards.
+  claim if @test is some(done) {
+    @moves.last() is some(move) and move.oven is none and move.time <= done.time
+  }
+  // A reserved strip isn't tested before the day of its final test.
+  claim if @test is some(done) and @purpose.final_test is some(day) { done.time.date() >= day }
+  // A strip is tested at most once, and a reservation stands.
+  claim every method {
+    @purpose == old @purpose and (old @test is none or @test == old @test)
+  }
 
 pub Strip is Json
+
+pub Outcome is Shown {
+  fn text(self) -> Text {
+    match self {
+      :strength(strength) => strength.text().without_trailing_zeros()
+      :spoiled => "spoiled"
+    }
+  }
+}
+
+pub Outcome is FromText {
+  misfit = "must be a number from 0 to a billion, with at most 4 decimals, or the word spoiled"
+
+  fn read(text: Str) -> Outcome? {
+    if text.equals_no_case_ascii("spoiled") { :spoiled } else { :strength(try read_strength(text)) }
+  }
+}
 
 pub fn Strip.new(purpose: Purpose) -> Strip { Strip { purpose } }
 
@@ -29,6 +65,19 @@ pub fn Strip.add_move(edit self, move: Move) -> Bool {
   at = @moves.partition_point(other => other.time < move.time)
   if at < @moves.size and @moves[at].time == move.time { fail Refusal.move_differs }
   if move.oven is none and (at == 0 or @moves[at - 1].oven is none) { fail Refusal.not_in_an_oven }
+  if @test is not none and at == @moves.size { fail Refusal.not_removed }
   @moves.insert(at, move)
+  true
+}
+
+pub fn Strip.add_test(edit self, test: Test) -> Bool {
+  claim if succeeds { @test == test }
+
+  if @test == test { return false }
+  if @test is not none { fail Refusal.already_tested }
+  if @purpose.final_test is some(day) and test.time.date() < day { fail Refusal.reserved }
+  last = @moves.last() else fail Refusal.not_removed
+  if last.oven is not none or last.time > test.time { fail Refusal.not_removed }
+  @test = test
   true
 }

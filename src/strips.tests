@@ -19,3 +19,44 @@ test "a strip can't be in two places, or leave an oven that it isn't in" {
   expect strip.add_move(each(into("B", 10), out(10), into("A", 20))) fails :move_differs
   expect strip.add_move(out(each(5, 30))) fails :not_in_an_oven
 }
+
+fn aged(purpose: Purpose) -> Strip {
+  var strip = Strip.new(purpose)
+  for move in [into("A", 0), out(20)] { _ = strip.add_move(move) }
+  strip
+}
+
+fn test_at(at: Int) -> Test { Test { time: hour(at), outcome: :strength(12.5) } }
+
+test "a strip is tested once, and never goes back in" {
+  var strip = aged(ordinary)
+  expect strip.add_test(test_at(30))
+  expect not strip.add_test(test_at(30))
+  expect strip.add_test(test_at(31)) fails :already_tested
+  expect strip.add_test(Test { time: hour(30), outcome: :spoiled }) fails :already_tested
+  expect strip.add_move(into("A", each(25, 30, 40))) fails :not_removed
+  expect strip.add_move(into("B", 10))  // A transfer can still be entered late.
+}
+
+test "a strip is tested only once it has been removed" {
+  var strip = Strip.new(ordinary)
+  expect strip.add_test(test_at(30)) fails :not_removed
+  _ = strip.add_move(into("A", 0))
+  expect strip.add_test(test_at(30)) fails :not_removed
+  _ = strip.add_move(out(30))
+  expect strip.add_test(test_at(29)) fails :not_removed
+  expect strip.add_test(test_at(30))
+}
+
+test "a reserved strip can be tested from the first second of its day" {
+  var strip = aged(Purpose { ..ordinary, final_test: hour(48).date() })
+  too_early = Time { seconds: hour(48).seconds - 1 }
+  expect strip.add_test(Test {
+    time: too_early,
+    outcome: each(:spoiled, :strength(1)),
+  }) fails :reserved
+
+  expect strip.add_test(test_at(48))
+}
+
+expect Outcome.read(each("", "-1", "1e99", "1000000001", "nan", "12 MPa")) is none

@@ -3,13 +3,21 @@ import json { Json }
 import ./materials { Material }
 import ./names { Name }
 import ./refusal { Refusal }
-import ./strips { Move, Purpose, Strip }
+import ./strips { Move, Purpose, Strip, Test }
 
 pub type Study {
   pub readonly materials: Map<Name, Material>,
   pub readonly strips: Map<Name, Strip>,
 }
   claim every _, strip in @strips { @materials.has(strip.purpose.material) }
+  // No result is lost or replaced, and no strip's reservation changes.
+  claim every method {
+    every name, was in old @strips {
+      @strips.get(name) is some(now)
+        and now.purpose == was.purpose
+        and (was.test is none or now.test == was.test)
+    }
+  }
 
 pub Study is Json { is_saved = true }
 
@@ -37,4 +45,9 @@ pub fn Study.add_strip(edit self, name: Name, purpose: Purpose) -> Bool {
 pub fn Study.add_move(edit self, name: Name, move: Move) -> Bool {
   edit strip = @strips.get(name) else fail Refusal.unknown_strip
   strip.add_move(move)
+}
+
+pub fn Study.add_test(edit self, name: Name, test: Test) -> Bool {
+  edit strip = @strips.get(name) else fail Refusal.unknown_strip
+  strip.add_test(test)
 }
