@@ -1,5 +1,6 @@
 // Enters a batch of rows in the study.
 import ./lab_time { Time }
+import ./oven_log { ReadingDiffers }
 import ./refusal { Refusal }
 import ./sheets { Batch, Placed }
 import ./study { Study }
@@ -30,7 +31,29 @@ pub fn add(edit study: Study, batch: Batch, now: Time) -> Tally {
     study.add_test(row.strip, row.test())
   })
 
-  tally
+  added = add_readings(edit study, batch, now)
+  Tally { changed: tally.changed + added, unchanged: tally.unchanged + batch.readings.size - added }
+}
+
+// Logs are long, so each oven's readings are merged into its log in one go.
+fn add_readings(edit study: Study, batch: Batch, now: Time) -> Int {
+  if batch.readings.first_where(placed => placed.row.time > now) is some(placed) {
+    fail batch.bad_row(placed.place, Refusal.in_the_future.message)
+  }
+
+  var added = 0
+  for oven, rows in batch.readings.group_by(placed => placed.row.oven) {
+    added += study.add_readings(
+      oven,
+      rows.map(placed => placed.row.reading()),
+    ) catch ReadingDiffers(e) {
+      culprit = rows.first_where(placed => placed.row.reading() == e.reading)
+        else panic("the later of two readings is a new one")
+      fail batch.bad_row(culprit.place, Refusal.reading_differs.message)
+    }
+  }
+
+  added
 }
 
 fn refuse_future(time: Time, now: Time) {

@@ -148,3 +148,19 @@ test "a saved study that was edited to break a rule isn't read" with scenarios {
     expect ovens("report").exit_code == 2
   })
 }
+
+test "oven logs may overlap, but not disagree" with scenarios {
+  with_loaded_ovens(() => {
+    first = "oven,time,celsius\nA,2026-01-01 00:00,120.1\nB,2026-01-01 00:00,90\n"
+    _ = add(first)
+    expect add(first + "A,2026-01-01 00:00:30,119.875\n").stdout
+      .starts_with("Added 1 row, and already had 2.")
+    expect refusal(first + "B,2026-01-01 00:00,91\n")
+      == "the oven already has another temperature at that time, on line 4"
+    expect refusal(first + "B,2027-01-01 00:00,91\n") == "that time hasn't come yet, on line 4"
+    expect refusal(first + "out,2026-01-01 00:00,91\n").contains("marks a removal")
+    for glitch in ["-999", "9999", "NaN", ""] {
+      expect refusal(first + "B,2026-01-02 00:00,{glitch}\n").starts_with("celsius: ")
+    }
+  })
+}

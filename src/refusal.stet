@@ -8,5 +8,6 @@ pub table Refusal  | message: Str {
   already_tested   | "the strip already has another result, and can only be tested once"
   reserved         | "the strip is reserved for the final test, and that day hadn't come"
   not_removed      | "a strip's last move must be a removal, no later than its test"
+  reading_differs  | "the oven already has another temperature at that time"
   in_the_future    | "that time hasn't come yet"
 }

@@ -4,6 +4,7 @@ import time
 import ./lab_time { Time }
 import ./materials { KjPerMol, Material, Percent, SetCelsius, Strength, UnagedStrength }
 import ./names { Name, means_out }
+import ./oven_log { Celsius, Reading }
 import ./strips { Move, Outcome, Purpose, Test }
 
 pub data MaterialRow {
@@ -47,6 +48,13 @@ ResultRow is csv.Csv
 
 pub fn ResultRow.test(self) -> Test { Test { time: @time, outcome: @strength } }
 
+pub type OvenName = Name where not means_out(it), "can't be called out, which marks a removal"
+pub data ReadingRow { oven: OvenName, time: Time, celsius: Celsius }
+
+ReadingRow is csv.Csv
+
+pub fn ReadingRow.reading(self) -> Reading { Reading { time: @time, celsius: @celsius } }
+
 // Where a row came from, for messages.
 pub data Place { file: Size, line: Size }
 pub data Placed<T> { place: Place, row: T }
@@ -58,6 +66,7 @@ pub data Batch {
   strips: List<Placed<StripRow>> = [],
   moves: List<Placed<MoveRow>> = [],
   results: List<Placed<ResultRow>> = [],
+  readings: List<Placed<ReadingRow>> = [],
 }
 
 pub data BadInput { message: Text }
@@ -71,6 +80,7 @@ table Kind  | required: Str                        | optional: Str {
   strips    | "strip,material,aging_c"             | "final_test"
   moves     | "strip,time,oven"                    | ""
   results   | "strip,time,strength"                | ""
+  readings  | "oven,time,celsius"                  | ""
 }
 
 // An unknown column is refused, since it may be an optional one that's misspelled.
@@ -113,6 +123,7 @@ fn Batch.add_rows(edit self, file: Size, text: Str) {
       :strips => @strips.push(Placed { place, row: reader.decode<StripRow>(options) })
       :moves => @moves.push(Placed { place, row: reader.decode<MoveRow>(options) })
       :results => @results.push(Placed { place, row: reader.decode<ResultRow>(options) })
+      :readings => @readings.push(Placed { place, row: reader.decode<ReadingRow>(options) })
     }
   }
 }

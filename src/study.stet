@@ -2,12 +2,14 @@
 import json { Json }
 import ./materials { Material }
 import ./names { Name }
+import ./oven_log { OvenLog, Reading }
 import ./refusal { Refusal }
 import ./strips { Move, Purpose, Strip, Test }
 
 pub type Study {
   pub readonly materials: Map<Name, Material>,
   pub readonly strips: Map<Name, Strip>,
+  pub readonly logs: Map<Name, OvenLog>,
 }
   claim every _, strip in @strips { @materials.has(strip.purpose.material) }
   // No result is lost or replaced, and no strip's reservation changes.
@@ -21,10 +23,10 @@ pub type Study {
 
 pub Study is Json { is_saved = true }
 
-pub fn Study.new() -> Study { Study { materials: Map(), strips: Map() } }
+pub fn Study.new() -> Study { Study { materials: Map(), strips: Map(), logs: Map() } }
 
 // A material's values are the lab's choices and not observations, so a later row replaces them.
-// Like every method that adds, this returns false if the study already had just this.
+// Like the other methods that add one thing, this returns false if the study already had it.
 pub fn Study.set_material(edit self, name: Name, material: Material) -> Bool {
   if @materials.get(name) == material { return false }
   @materials[name] = material
@@ -50,4 +52,9 @@ pub fn Study.add_move(edit self, name: Name, move: Move) -> Bool {
 pub fn Study.add_test(edit self, name: Name, test: Test) -> Bool {
   edit strip = @strips.get(name) else fail Refusal.unknown_strip
   strip.add_test(test)
+}
+
+// Returns how many were new.
+pub fn Study.add_readings(edit self, oven: Name, readings: [Reading]) -> Int {
+  @logs.get_or_insert(oven, OvenLog.new()).add(readings)
 }

@@ -1,0 +1,34 @@
+// The temperatures that were measured in one oven.
+import json { Json }
+import ./lab_time { Time }
+
+// The range keeps out the -999 or 9999 that a logger writes when its sensor fails.
+pub type Celsius = F64 where -50.0 <= it <= 600.0, "must be -50 to 600"
+
+pub data Reading { time: Time, celsius: Celsius }
+
+pub type OvenLog { pub readonly readings: List<Reading> = [] }
+  claim every i in 1..@readings.size { @readings[i - 1].time < @readings[i].time }
+
+pub OvenLog is Json
+
+// The oven was said to have two temperatures at once. This is the one that was given later.
+pub data ReadingDiffers { reading: Reading }
+
+pub fn OvenLog.new() -> OvenLog { OvenLog {} }
+
+// Returns how many were new. They may be in any order, and may overlap the log or fill its gaps.
+pub fn OvenLog.add(edit self, readings: [Reading]) -> Int {
+  var merged = List<Reading>()
+  for reading in (@readings + readings).sorted_by(reading => reading.time.seconds) {
+    if merged.last() is some(previous) and previous.time >= reading.time {
+      if previous.celsius != reading.celsius { fail ReadingDiffers { reading } }
+    } else {
+      merged.push(reading)
+    }
+  }
+
+  added = merged.size - @readings.size
+  @readings = merged
+  added
+}
