@@ -19,7 +19,7 @@ data Options {
 type Command =
   | add(files: Files)  // add the rows of these CSV files to the study, and print the report
   | report             // print which strips to pull next, and each material's lifetime
-  | strips             // list every strip
+  | strips             // list every strip, with the exposure that it has earned
 
 type Files = List<cli.File> where it.size > 0
 
@@ -27,8 +27,12 @@ Options is cli.Cli { study as "STUDY", now as "--now TIME", command as "COMMAND"
 
 data DamagedStudy { reason: Text }
 
-fn decode(saved: [u8]) -> Study {
-  json.decode_saved<Study>(saved) catch e { fail DamagedStudy { reason: "{e}" } }
+data ClockIsBehind { now: Time, latest: Time }
+
+fn decode(saved: [u8], now: Time) -> Study {
+  study = json.decode_saved<Study>(saved) catch e { fail DamagedStudy { reason: "{e}" } }
+  if study.latest_time() is some(latest) and latest > now { fail ClockIsBehind { now, latest } }
+  study
 }
 
 fn read_batch(files: [cli.File]) -> Batch {
@@ -41,7 +45,7 @@ fn read_batch(files: [cli.File]) -> Batch {
 fn change_study(path: Path, batch: Batch, now: Time) -> (Study, entry.Tally) {
   var study = Study.new(), tally = entry.Tally {}
   io.update(path, contents => {
-    study = if contents is some(saved) { decode(saved) } else { Study.new() }
+    study = if contents is some(saved) { decode(saved, now) } else { Study.new() }
     tally = entry.add(edit study, batch, now)
     json.encode(study).into_bytes()
   })
@@ -58,8 +62,8 @@ fn run(options: Options) -> Text {
       "Added {tally.changed.with_noun("row", "rows")}, and already had {tally.unchanged}.\n\n"
         + report.report(study)
     }
-    :report => report.report(decode(io.read(path)))
-    :strips => report.strip_list(decode(io.read(path)))
+    :report => report.report(decode(io.read(path), now))
+    :strips => report.strip_list(decode(io.read(path), now), now)
   }
 }
 
@@ -73,6 +77,8 @@ fn main() -> u8 {
     return match e {
       BadInput(bad) => report_error(1, "{bad.message}. Nothing was saved.")
       DamagedStudy(damage) => report_error(2, "{options.study} isn't a study: {damage.reason}")
+      ClockIsBehind(clock) =>
+        report_error(2, "it's {clock.now}, but the study runs to {clock.latest}")
       io.Error(problem) => report_error(2, problem.unquoted())
     }
   }

@@ -95,11 +95,12 @@ test "a study that's missing or damaged is an error, and isn't written over" wit
 test "strips are loaded, transferred and removed" with scenarios {
   with_loaded_ovens(() => {
     _ = add("strip,time,oven\nP2,2026-01-03 08:00,B\n")
+    _ = add("oven,time,celsius\nA,2026-01-01 23:00,120\nA,2026-01-02 01:00,120\n")
     expect ovens("strips").stdout == """
-      strip  material   aging  state
-      P1     PP        120 °C  on the shelf
-      P2     PP        120 °C  in oven B
-      R1     PP        120 °C  in oven A, reserved for 2026-01-10
+      strip  material   aging  in ovens  unlogged  exposure  state
+      P1     PP        120 °C    24.0 h    23.0 h     1.0 h  on the shelf
+      P2     PP        120 °C     264 h     262 h     2.0 h  in oven B
+      R1     PP        120 °C     264 h     262 h     2.0 h  in oven A, reserved for 2026-01-10
 
       """
   })
@@ -161,6 +162,15 @@ test "oven logs may overlap, but not disagree" with scenarios {
     expect refusal(first + "out,2026-01-01 00:00,91\n").contains("marks a removal")
     for glitch in ["-999", "9999", "NaN", ""] {
       expect refusal(first + "B,2026-01-02 00:00,{glitch}\n").starts_with("celsius: ")
+    }
+  })
+}
+
+test "a clock that's behind the study is an error" with scenarios {
+  with_loaded_ovens(() => {
+    expect run_command("study --now 2026-01-01T12:00 report") == CommandResult {
+      exit_code: 2,
+      stderr: "ovens: it's 2026-01-01 12:00, but the study runs to 2026-01-02 00:00\n",
     }
   })
 }

@@ -1,5 +1,7 @@
 // Puts the state of the study into words.
 import unicode
+import ./exposure { exposure }
+import ./lab_time { Time }
 import ./materials { Material }
 import ./strips { Strip }
 import ./study { Study }
@@ -13,13 +15,24 @@ fn heading(name: Str, material: Material) -> Text {
   "{name} (fails at {material.fails_at_percent}% of {unaged})\n"
 }
 
-pub fn strip_list(study: Study) -> Text {
-  var rows: List<List<Text>> = [["strip", "material", "aging", "state"]]
+pub fn strip_list(study: Study, now: Time) -> Text {
+  var rows: List<List<Text>> = [
+    ["strip", "material", "aging", "in ovens", "unlogged", "exposure", "state"],
+  ]
   for name, strip in study.strips {
-    rows.push([name, strip.purpose.material, "{strip.purpose.aging_c} °C", state(strip)])
+    earned = exposure(study, strip, now)
+    rows.push([
+      name,
+      strip.purpose.material,
+      "{strip.purpose.aging_c} °C",
+      hours_of(earned.oven_seconds),
+      hours_of(earned.gap_seconds + earned.pending_seconds),
+      hours(earned.hours),
+      state(strip),
+    ])
   }
 
-  unicode.format_table(rows, [:left, :left, :right])
+  unicode.format_table(rows, [:left, :left, :right, :right, :right, :right])
 }
 
 fn state(strip: Strip) -> Text {
@@ -27,3 +40,9 @@ fn state(strip: Strip) -> Text {
   place = if strip.oven() is some(oven) { "in oven {oven}" } else { "on the shelf" }
   if strip.purpose.final_test is some(day) { "{place}, reserved for {day}" } else { place }
 }
+
+fn hours(amount: F64) -> Text {
+  "{amount.to_fixed(if amount < 100.0 { 1 } else { 0 }).with_commas()} h"
+}
+
+fn hours_of(seconds: Int) -> Text { hours(F64(seconds) / 3600.0) }

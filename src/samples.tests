@@ -1,8 +1,39 @@
 // Short ways to write the values that tests need.
 import ./lab_time { Time }
+import ./materials { Material, SetCelsius }
+import ./names { Name }
 import ./oven_log { Celsius, Reading }
+import ./strips { Move, Purpose }
+import ./study { Study }
+
+// Its strengths can be read as percentages.
+pub const plastic = Material {
+  unaged_strength: 100,
+  fails_at_percent: 50,
+  service_c: 60,
+  activation_kj: 100,
+}
 
 // This many hours into 2026.
 pub fn hour(hours: Int) -> Time { Time { seconds: 1_767_225_600 + hours * 3600 } }
 
 pub fn reading(at: Int, celsius: Celsius) -> Reading { Reading { time: hour(at), celsius } }
+
+pub fn new_study() -> Study {
+  var study = Study.new()
+  _ = study.set_material("PP", plastic)
+  study
+}
+
+pub fn add_strip(edit study: Study, name: Name, aging_c: SetCelsius) {
+  _ = study.add_strip(name, Purpose { material: "PP", aging_c, final_test: none })
+}
+
+pub fn move(edit study: Study, strip: Name, at: Int, oven: Name?) {
+  _ = study.add_move(strip, Move { time: hour(at), oven })
+}
+
+// A reading each hour, including the first and the last.
+pub fn add_log(edit study: Study, oven: Name, first: Int, last: Int, celsius: Celsius) {
+  _ = study.add_readings(oven, List.filled_by(last - first + 1, i => reading(first + i, celsius)))
+}

@@ -1,5 +1,6 @@
 // All that the lab has recorded. Whatever is printed is worked out afresh from this.
 import json { Json }
+import ./lab_time { Time }
 import ./materials { Material }
 import ./names { Name }
 import ./oven_log { OvenLog, Reading }
@@ -24,6 +25,16 @@ pub type Study {
 pub Study is Json { is_saved = true }
 
 pub fn Study.new() -> Study { Study { materials: Map(), strips: Map(), logs: Map() } }
+
+pub fn Study.last_reading(self, oven: Str) -> Reading? { try (try @logs.get(oven)).readings.last() }
+
+// The time of the latest move, test or reading.
+pub fn Study.latest_time(self) -> Time? {
+  moves = @strips.filter_map((_, strip) => strip.moves.last()?.time)
+  tests = @strips.filter_map((_, strip) => strip.test?.time)
+  readings = @logs.filter_map((_, log) => log.readings.last()?.time)
+  (moves + tests + readings).max()
+}
 
 // A material's values are the lab's choices and not observations, so a later row replaces them.
 // Like the other methods that add one thing, this returns false if the study already had it.
