@@ -60,9 +60,9 @@ fn run(options: Options) -> Text {
     :add(files) => {
       (study, tally) = change_study(path, read_batch(files), now)
       "Added {tally.changed.with_noun("row", "rows")}, and already had {tally.unchanged}.\n\n"
-        + report.report(study)
+        + report.report(study, now)
     }
-    :report => report.report(decode(io.read(path), now))
+    :report => report.report(decode(io.read(path), now), now)
     :strips => report.strip_list(decode(io.read(path), now), now)
   }
 }

@@ -1,5 +1,6 @@
 // These tests run the real main on a simulated machine.
 import server/scenarios { CommandResult, read_file, run_command, write_file }
+import ./samples { hour }
 
 const materials_csv = "material,unaged_strength,service_c\nPP,30,60\n"
 
@@ -172,5 +173,23 @@ test "a clock that's behind the study is an error" with scenarios {
       exit_code: 2,
       stderr: "ovens: it's 2026-01-01 12:00, but the study runs to 2026-01-02 00:00\n",
     }
+  })
+}
+
+// Oven A's hourly readings, for this many days from the start of 2026.
+fn log_csv(days: Int) -> Text {
+  "oven,time,celsius\n" + List.filled_by(days * 24 + 1, at => "A,{hour(at)},120\n").join("")
+}
+
+test "a failure time is measured once there's a result on each side" with scenarios {
+  with_loaded_ovens(() => {
+    _ = add(log_csv(11))
+    expect add("strip,time,strength\nP1,2026-01-02 09:00,24\n").stdout
+      .contains("  120 °C: unmeasured, intact at 24.0 h (P1, 80.0%); about 60.0 h\n")
+
+    _ = add("strip,time,oven\nP2,2026-01-04 00:00,out\n")
+    expect add("strip,time,strength\nP2,2026-01-04 09:00,12\n").stdout.contains(
+      "  120 °C: measured, between 24.0 h (P1, 80.0%) and 72.0 h (P2, 40.0%); about 60.0 h\n"
+    )
   })
 }

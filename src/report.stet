@@ -3,11 +3,37 @@ import unicode
 import ./exposure { exposure }
 import ./lab_time { Time }
 import ./materials { Material }
+import ./names { Name }
+import ./series { Finding, Series, series_of }
 import ./strips { Strip }
 import ./study { Study }
 
-pub fn report(study: Study) -> Text {
-  study.materials.map((name, material) => heading(name, material)).join("\n")
+pub fn report(study: Study, now: Time) -> Text {
+  study.materials
+    .map((name, material) => section(name, material, series_of(study, name, now)))
+    .join("\n")
+}
+
+fn section(name: Name, material: Material, all_series: [Series]) -> Text {
+  var text = heading(name, material)
+  for series in all_series { text.add("  {series.aging_c} °C: {failure_text(series)}\n") }
+  text
+}
+
+fn failure_text(series: Series) -> Text {
+  guess = if series.estimate() is some(estimate) { "; about {hours(estimate)}" } else { "" }
+  match series.failure() {
+    :measured(passed, failed) =>
+      "measured, between {finding_text(series, passed)} and {finding_text(series, failed)}{guess}"
+    :after(passed) => "unmeasured, intact at {finding_text(series, passed)}{guess}"
+    :before(failed) => "unmeasured, already failed at {finding_text(series, failed)}{guess}"
+    :unknown if series.findings.is_empty() => "unmeasured, no results yet"
+    :unknown => "unmeasured, the results disagree"
+  }
+}
+
+fn finding_text(series: Series, finding: Finding) -> Text {
+  "{hours(finding.hours)} ({finding.strip}, {series.percent(finding).to_fixed(1)}%)"
 }
 
 fn heading(name: Str, material: Material) -> Text {

@@ -1,8 +1,9 @@
 // Short ways to write the values that tests need.
 import ./lab_time { Time }
-import ./materials { Material, SetCelsius }
+import ./materials { FourPlaces, Material, SetCelsius }
 import ./names { Name }
 import ./oven_log { Celsius, Reading }
+import ./series { Finding, Series }
 import ./strips { Move, Purpose }
 import ./study { Study }
 
@@ -36,4 +37,13 @@ pub fn move(edit study: Study, strip: Name, at: Int, oven: Name?) {
 // A reading each hour, including the first and the last.
 pub fn add_log(edit study: Study, oven: Name, first: Int, last: Int, celsius: Celsius) {
   _ = study.add_readings(oven, List.filled_by(last - first + 1, i => reading(first + i, celsius)))
+}
+
+// Each result is the hours of exposure, and the strength.
+pub fn series_with(aging_c: SetCelsius, results: [(Int, Int)]) -> Series {
+  findings = results.map(((hours, strength)) => {
+    Finding { strip: "S{hours}", hours: F64(hours), strength: FourPlaces.units(strength * 10_000) }
+  })
+
+  Series { name: "PP", material: plastic, aging_c, findings }
 }

@@ -1,0 +1,164 @@
+// A series is the strips of one material that are aged at one temperature. This module says what
+// their results show about when it fails.
+import ./exposure { Hours, exposure, max_gap_seconds }
+import ./lab_time { Time }
+import ./materials { Material, SetCelsius, Strength }
+import ./names { Name }
+import ./strips { Strip }
+import ./study { Study }
+
+// A strip's measured strength, and the exposure that it had.
+pub data Finding { strip: Name, hours: Hours, strength: Strength }
+
+pub data Series {
+  name: Name,
+  material: Material,
+  aging_c: SetCelsius,
+  findings: List<Finding>,
+  // Strips whose results don't count yet, since an oven's log stops short of their time in it.
+  awaiting_log: List<Name> = [],
+}
+
+// Every result up to `passed` is a pass, and every one from `failed` on is a failure. So results
+// that contradict each other widen the bracket.
+pub type Failure =
+  | measured(passed: Finding, failed: Finding)
+  | after(passed: Finding)
+  | before(failed: Finding)
+  | unknown
+
+pub fn Series.has(self, strip: Strip) -> Bool {
+  strip.purpose.material == @name and strip.purpose.aging_c == @aging_c
+}
+
+// Each of a material's series, hottest first.
+pub fn series_of(study: Study, name: Name, now: Time) -> List<Series> {
+  var temperatures = List<SetCelsius>()
+  for _, strip in study.strips {
+    if strip.purpose.material == name { temperatures.push_unique(strip.purpose.aging_c) }
+  }
+
+  temperatures.sorted().reversed().map(aging_c => gather(study, name, aging_c, now))
+}
+
+fn gather(study: Study, name: Name, aging_c: SetCelsius, now: Time) -> Series {
+  // Each finding is a real result, from a strip of this series that was aged.
+  claim every finding in result.findings {
+    study.strips.get(finding.strip) is some(strip)
+      and strip.purpose.material == name
+      and strip.purpose.aging_c == aging_c
+      and strip.test is some(test)
+      and test.outcome == :strength(finding.strength)
+      and finding.hours > 0.0
+  }
+
+  var series = Series { name, material: study.materials[name], aging_c, findings: [] }
+  for strip_name, strip in study.strips {
+    if series.has(strip) and strip.test is some(test) and test.outcome is :strength(strength) {
+      earned = exposure(study, strip, now)
+      if earned.pending_seconds > max_gap_seconds {
+        series.awaiting_log.push(strip_name)
+      } else if earned.hours > 0.0 {
+        series.findings.push(Finding { strip: strip_name, hours: earned.hours, strength })
+      }
+    }
+  }
+
+  series
+}
+
+spec fn is_intact(material: Material, finding: Finding) -> Bool {
+  finding.strength.units * 100 > material.unaged_strength.units * material.fails_at_percent
+}
+
+fn Series.has_failed(self, finding: Finding) -> Bool {
+  finding.strength * 100 <= @material.unaged_strength * @material.fails_at_percent
+}
+
+fn Series.passes(self) -> List<Finding> { @findings.filter(finding => not @has_failed(finding)) }
+fn Series.failures(self) -> List<Finding> { @findings.filter(finding => @has_failed(finding)) }
+
+pub fn Series.failure(self) -> Failure {
+  // A failure time is called measured only if real results lie on both sides of it,
+  claim if result is :measured(passed, failed) {
+    @findings.has(passed)
+      and is_intact(@material, passed)
+      and @findings.has(failed)
+      and not is_intact(@material, failed)
+      and passed.hours < failed.hours
+  }
+
+  // and no result outside the bracket says otherwise.
+  claim if result is :measured(passed, failed) {
+    every finding in @findings {
+      if is_intact(@material, finding) {
+        finding.hours < failed.hours
+      } else {
+        finding.hours > passed.hours
+      }
+    }
+  }
+
+  (passes, failures) = (@passes(), @failures())
+  last_pass = passes
+    .filter(pass => failures.all(failure => pass.hours < failure.hours))
+    .max_by(pass => pass.hours)
+  first_failure = failures
+    .filter(failure => passes.all(pass => pass.hours < failure.hours))
+    .min_by(failure => failure.hours)
+  match (last_pass, first_failure) {
+    (some(passed), some(failed)) => :measured(passed, failed)
+    (some(passed), none) => :after(passed)
+    (none, some(failed)) => :before(failed)
+    (none, none) => :unknown
+  }
+}
+
+// True if one strip passed after as much aging as another failed with.
+pub fn Series.is_scattered(self) -> Bool {
+  failures = @failures()
+  @passes().any(pass => failures.any(failure => failure.hours <= pass.hours))
+}
+
+pub fn Series.earliest(self) -> Finding? { @findings.min_by(finding => finding.hours) }
+pub fn Series.latest(self) -> Finding? { @findings.max_by(finding => finding.hours) }
+
+// The share of the unaged strength that's left.
+pub fn Series.percent(self, finding: Finding) -> F64 {
+  100.0 * F64(finding.strength.units) / F64(@material.unaged_strength.units)
+}
+
+// The best guess at the failure time from this series' own results. It's within the bracket if
+// there is one, and otherwise follows the loss of strength so far.
+pub fn Series.estimate(self) -> F64? {
+  match @failure() {
+    // With scatter, strength crosses the limit more than once. Without it, these two are the same.
+    :measured(passed, failed) => {
+      first_failure = @failures().min_by(failure => failure.hours) else panic("one has failed")
+      last_pass = @passes().max_by(pass => pass.hours) else panic("one has passed")
+      (@crossing(passed, first_failure) + @crossing(last_pass, failed)) / 2.0
+    }
+    :before(failed) => @crossing(@unaged(), failed)
+    :after(_) | :unknown => {
+      latest = try @latest()
+
+      // A loss of less than a third of the way to failure may be just noise.
+      is_telling = (100.0 - @percent(latest)) * 3.0 >= F64(100 - @material.fails_at_percent)
+      if is_telling { @crossing(@unaged(), latest) } else { none }
+    }
+  }
+}
+
+fn Series.unaged(self) -> Finding {
+  Finding { strip: "unaged", hours: 0.0, strength: @material.unaged_strength }
+}
+
+// Where the line through a stronger result and a weaker one meets the limit.
+fn Series.crossing(self, stronger: Finding, weaker: Finding) -> F64 {
+  require stronger.strength > weaker.strength
+
+  limit = F64(@material.unaged_strength.units * @material.fails_at_percent) / 100.0
+  share =
+    (F64(stronger.strength.units) - limit) / F64(stronger.strength.units - weaker.strength.units)
+  stronger.hours + share * (weaker.hours - stronger.hours)
+}

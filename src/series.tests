@@ -1,0 +1,77 @@
+import ./samples { add_log, add_strip, hour, move, new_study, series_with }
+import ./strips { Outcome, Test }
+
+fn summary(results: [(Int, Int)]) -> Text {
+  series = series_with(120, results)
+  bounds = match series.failure() {
+    :measured(passed, failed) => "{passed.hours} to {failed.hours}"
+    :after(passed) => "after {passed.hours}"
+    :before(failed) => "before {failed.hours}"
+    :unknown => "unknown"
+  }
+
+  if series.estimate() is some(hours) { "{bounds}, about {hours.round()}" } else { bounds }
+}
+
+expect summary([]) == "unknown"
+expect summary([(400, 30), (100, 90), (200, 60), (800, 10)]) == "200 to 400, about 267"
+
+// One side isn't enough, however close it comes.
+expect summary([(100, 95)]) == "after 100"
+expect summary([(100, 95), (200, 51)]) == "after 200, about 204"
+expect summary([(100, 0), (200, 0)]) == "before 100, about 50"
+
+// Exactly at the limit is a failure.
+expect summary([(100, 90), (200, 50)]) == "100 to 200, about 200"
+
+// Results that tie or contradict each other aren't the sides of a bracket.
+expect summary([(100, 51), (100, 49)]).starts_with("unknown")
+expect summary([(100, 40), (200, 90)]) == "unknown"
+expect summary([(100, 90), (200, 45), (300, 60)]) == "after 100, about 375"
+expect summary([(500, 80), (900, 49), (950, 51), (2000, 20)]) == "500 to 2000, about 935"
+expect series_with(120, [(100, 51), (100, 49)]).is_scattered()
+expect not series_with(120, [(100, 51), (101, 49)]).is_scattered()
+
+type Age = Int where 1 <= it <= 12
+type Left = Int where 0 <= it <= 110
+
+test "the failure is measured if the earliest results pass and the latest fail" (
+  results: List<(Age, Left)>,
+) {
+  series = series_with(120, results.map(((age, left)) => (Int(age), Int(left))))
+  ages = results.map(((age, _)) => age)
+  is_bracketed = results.size > 0 and results.all(((age, left)) => {
+    (age != ages.min() or left > 50) and (age != ages.max() or left <= 50)
+  })
+
+  expect (series.failure() is :measured(_, _)) == is_bracketed
+  if series.failure() is :measured(passed, failed) {
+    expect series.estimate() is some(hours) and passed.hours < hours <= failed.hours
+  }
+}
+
+fn age_and_test(edit study: Study, strip: Name, oven: Name, hours: Int, outcome: Outcome) {
+  add_strip(edit study, strip, 120)
+  move(edit study, strip, 0, oven)
+  move(edit study, strip, hours, none)
+  _ = study.add_test(strip, Test { time: hour(hours), outcome })
+}
+
+test "a result counts once its strip's aging has been logged" {
+  var study = new_study()
+  add_log(edit study, "A", 0, 100, 120.0)
+  add_log(edit study, "silent", 90, 100, 120.0)
+  age_and_test(edit study, "good", "A", 102, :strength(80))
+  age_and_test(edit study, "spoiled", "A", 60, :spoiled)
+  age_and_test(edit study, "never logged", "silent", 50, :strength(20))
+  age_and_test(edit study, "late", "A", 200, :strength(20))
+  add_strip(edit study, "hotter", 130)
+
+  series = series_of(study, "PP", hour(200))
+  expect series.map(one => one.aging_c) == [130, 120]
+  expect series[1].findings == [Finding { strip: "good", hours: 100.0, strength: 80 }]
+  expect series[1].awaiting_log == ["late"]
+
+  add_log(edit study, "A", 100, 200, 120.0)
+  expect series_of(study, "PP", hour(200))[1].failure() is :measured(_, _)
+}
