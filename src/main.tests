@@ -193,3 +193,17 @@ test "a failure time is measured once there's a result on each side" with scenar
     )
   })
 }
+
+test "the lifetime says what it rests on" with scenarios {
+  with_loaded_ovens(() => {
+    expect add(log_csv(11)).stdout.contains("Provisional lifetime at 60 °C: no estimate yet\n")
+    expect add("strip,time,strength\nP1,2026-01-02 09:00,30\n").stdout.contains(
+      "60 °C: more than 5,929 h\n    From what's intact at 120 °C, and an assumed 100 kJ/mol.\n"
+    )
+
+    _ = add("strip,time,oven\nP2,2026-01-04 00:00,out\n")
+    expect add("strip,time,strength\nP2,2026-01-04 09:00,10\n").stdout.contains(
+      "60 °C: 1.7 years\n    From the failure time at 120 °C, and an assumed 100 kJ/mol.\n"
+    )
+  })
+}

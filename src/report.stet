@@ -1,6 +1,7 @@
 // Puts the state of the study into words.
 import unicode
 import ./exposure { exposure }
+import ./forecast { contradictions, forecast }
 import ./lab_time { Time }
 import ./materials { Material }
 import ./names { Name }
@@ -17,7 +18,32 @@ pub fn report(study: Study, now: Time) -> Text {
 fn section(name: Name, material: Material, all_series: [Series]) -> Text {
   var text = heading(name, material)
   for series in all_series { text.add("  {series.aging_c} °C: {failure_text(series)}\n") }
+  text.add(
+    "  Provisional lifetime at {material.service_c} °C: {lifetime_text(material, all_series)}\n"
+  )
+  for aging_c in contradictions(all_series) {
+    text.add(
+      "    That may be too long, since a strip at {aging_c} °C failed sooner than it implies.\n"
+    )
+  }
+
   text
+}
+
+fn lifetime_text(material: Material, all_series: [Series]) -> Text {
+  life = forecast(all_series, material.service_c) else return "no estimate yet"
+  amount = long_time(life.hours)
+  assumed = "an assumed {material.activation_kj} kJ/mol"
+  match life.basis {
+    :fit(count, kj, low, high) =>
+      "{amount}\n    Fitted to {count} measured failure times, at {kj.to_fixed(0)} kJ/mol. "
+        + "Their brackets allow {long_time(low)} to {long_time(high)}."
+    :measured(aging_c) => "{amount}\n    From the failure time at {aging_c} °C, and {assumed}."
+    :trend(aging_c) =>
+      "roughly {amount}\n    From the loss of strength at {aging_c} °C, and {assumed}."
+    :survival(aging_c) =>
+      "more than {amount}\n    From what's intact at {aging_c} °C, and {assumed}."
+  }
 }
 
 fn failure_text(series: Series) -> Text {
@@ -72,3 +98,13 @@ fn hours(amount: F64) -> Text {
 }
 
 fn hours_of(seconds: Int) -> Text { hours(F64(seconds) / 3600.0) }
+
+fn long_time(amount: F64) -> Text {
+  years = amount / (365.25 * 24.0)
+  if years < 1.0 { return hours(amount) }
+  if years > 10_000.0 { return "10,000+ years" }
+  "{years.to_fixed(if years < 100.0 { 1 } else { 0 }).with_commas()} years"
+}
+
+expect [12.34, 8000.0, 100_000.0, 1e7, F64.infinity()].map(long_time)
+  == ["12.3 h", "8,000 h", "11.4 years", "1,141 years", "10,000+ years"]
