@@ -1,0 +1,97 @@
+// Chooses how much exposure a series' next strip should have when it's tested.
+//
+// The strips in an oven only get older, so once one has failed, it's too late to look earlier with
+// them. The plan therefore comes at the failure from below, and takes longer steps as strips run
+// out.
+import ./arrhenius { speed }
+import ./forecast { forecast }
+import ./series { Series }
+
+// When the hottest oven's first strip is pulled, since nothing is known yet.
+const first_look_hours = 96.0
+
+// A bracket whose ends are within this ratio isn't worth another strip, and nor is a smaller step.
+const narrow_ratio = 1.25
+
+pub table Reason | text: Str {
+  first_look     | "first look"
+  searching      | "no failure in sight yet"
+  before_failure | "short of the expected failure"
+  after_failure  | "past the expected failure"
+  last_strip     | "last strip, so well past"
+  earlier        | "before the first failure"
+  narrowing      | "to narrow the bracket"
+}
+
+// A strip with any exposure from `earliest` to `latest` is near enough to `hours` to be tested.
+pub data Aim { hours: F64, earliest: F64, latest: F64, reason: Reason }
+
+// `hotter` is the material's series at higher temperatures, and `strips_left` counts this series'
+// untested strips that aren't reserved. Returns none if no more results are needed.
+pub fn aim(series: Series, hotter: [Series], strips_left: Int) -> Aim? {
+  match series.failure() {
+    :measured(passed, failed) => {
+      // Among results that disagree, one more can't narrow anything.
+      if failed.hours <= passed.hours * narrow_ratio or series.is_scattered() { return none }
+      quarter = (failed.hours - passed.hours) / 4.0
+      Aim {
+        hours: passed.hours + 2.0 * quarter,
+        earliest: passed.hours + quarter,
+        latest: failed.hours - quarter,
+        reason: :narrowing,
+      }
+    }
+    :before(_) => {
+      earliest = series.earliest() else panic("a strip has failed")
+      hours = earliest.hours / 3.0
+      Aim { hours, earliest: hours / 2.0, latest: hours * 2.0, reason: :earlier }
+    }
+    :after(_) | :unknown => {
+      reached = series.latest()?.hours else 0.0
+      (hours, reason) = if reached == 0.0 {
+        first_pull(series, hotter)
+      } else {
+        later_pull(series, hotter, reached, strips_left)
+      }
+
+      Aim { hours, earliest: hours * 0.9, latest: F64.infinity(), reason }
+    }
+  }
+}
+
+fn first_pull(series: Series, hotter: [Series]) -> (F64, Reason) {
+  hottest_c = hotter.map(other => other.aging_c).max() else series.aging_c
+  first_look =
+    first_look_hours * speed(series.material.activation_kj, F64(hottest_c), F64(series.aging_c))
+  expected = forecast(hotter, series.aging_c) else return (first_look, :first_look)
+  if expected.basis is :survival(_) { return (expected.hours, :first_look) }
+
+  // This one has to pass, even if the forecast is much too long.
+  (expected.hours * 0.6, :before_failure)
+}
+
+// `reached` is the most exposure that a tested strip has had.
+fn later_pull(series: Series, hotter: [Series], reached: F64, strips_left: Int) -> (F64, Reason) {
+  var guesses = List<F64>(), survives = 0.0
+  if series.estimate() is some(hours) { guesses.push(hours) }
+  if forecast(hotter, series.aging_c) is some(expected) {
+    if expected.basis is :survival(_) {
+      survives = expected.hours
+    } else {
+      guesses.push(expected.hours)
+    }
+  }
+
+  // A guess that the strips have already outlasted is no use.
+  expected = guesses.filter(hours => hours >= reached).min_by(hours => hours) else {
+    if strips_left <= 1 { return (4.0 * max(reached, survives), :last_strip) }
+    return (max(reached * if strips_left == 2 { 3.0 } else { 2.0 }, survives), :searching)
+  }
+
+  if strips_left <= 1 { return (expected * 1.75, :last_strip) }
+  if strips_left > 2 and expected * 0.9 >= reached * narrow_ratio {
+    return (expected * 0.9, :before_failure)
+  }
+
+  (max(expected * 1.1, reached * narrow_ratio), :after_failure)
+}

@@ -1,0 +1,58 @@
+import ./samples { series_with }
+
+// The aim at 120 °C, given its own results and those at 130 °C, where aging is 2.136 times as fast.
+fn next(own: [(Int, Int)], at_130: [(Int, Int)]? = none, strips_left: Int = 5) -> Text {
+  hotter: List<Series> = if at_130 is some(results) { [series_with(130, results)] } else { [] }
+  chosen = aim(series_with(120, own), hotter, strips_left) else return "done"
+  "{chosen.hours.round()} {chosen.reason.name}"
+}
+
+test "with nothing to go on, the steps grow as the strips run out" {
+  expect next([]) == "96 first_look"
+  expect next([(100, 99)]) == "200 searching"
+  expect next([(100, 99)], strips_left: 2) == "300 searching"
+  expect next([(100, 99)], strips_left: 1) == "400 last_strip"
+}
+
+test "a cooler oven waits for as long as the hotter one's strips have lasted" {
+  expect next([], []) == "205 first_look"
+  expect next([], [(1000, 99)]) == "2136 first_look"
+  expect next([(100, 99)], [(1000, 99)]) == "2136 searching"
+}
+
+test "a hotter oven's failure is approached from below, and then stepped over" {
+  fails_at_1000 = [(900, 60), (1100, 40)]
+  expect next([], fails_at_1000) == "1281 before_failure"
+  expect next([(1281, 95)], fails_at_1000) == "1922 before_failure"
+  expect next([(1281, 95)], fails_at_1000, 2) == "2349 after_failure"
+  expect next([(1281, 95)], fails_at_1000, 1) == "3738 last_strip"
+  expect next([(1922, 95)], fails_at_1000) == "2403 after_failure"
+  expect next([(2403, 95)], fails_at_1000) == "4806 searching"
+}
+
+test "a series' own loss of strength is followed" {
+  expect next([(100, 75)]) == "180 before_failure"
+  expect next([(100, 75)], [(900, 60), (1100, 40)]) == "180 before_failure"
+}
+
+test "after a failure, only younger strips are of use" {
+  expect next([(300, 20)]) == "100 earlier"
+  expect next([(100, 90), (300, 20)]) == "200 narrowing"
+  expect next([(100, 55), (125, 45)]) == "done"
+  expect next([(100, 90), (190, 49), (200, 51), (300, 20)]) == "done"
+}
+
+type Age = Int where 1 <= it <= 100_000
+type Left = Int where 0 <= it <= 110
+
+test "a strip is never spent where a result already stands" (
+  own: List<(Age, Left)>,
+  hot: List<(Age, Left)>,
+  strips_left: u8,
+) {
+  series = series_with(120, own.map(((age, left)) => (Int(age), Int(left))))
+  hotter = series_with(130, hot.map(((age, left)) => (Int(age), Int(left))))
+  chosen = aim(series, [hotter], strips_left) else return
+  expect 0.0 < chosen.earliest <= chosen.hours <= chosen.latest
+  expect not series.findings.any(finding => chosen.earliest <= finding.hours <= chosen.latest)
+}
