@@ -27,6 +27,9 @@ pub Time is FromText {
 
 pub fn Time.at(moment: Moment) -> Time? { Time.from_wall_clock(moment + utc_offset) }
 
+// Returns none for a day before 1970.
+pub fn Time.start_of(day: time.Date) -> Time? { Time.from_wall_clock(day.start_of_day()) }
+
 fn Time.from_wall_clock(reading: Moment) -> Time? {
   Time { seconds: try Seconds.of(reading.seconds()) }
 }

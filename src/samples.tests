@@ -4,7 +4,7 @@ import ./materials { FourPlaces, Material, SetCelsius }
 import ./names { Name }
 import ./oven_log { Celsius, Reading }
 import ./series { Finding, Series }
-import ./strips { Move, Purpose }
+import ./strips { Move, Outcome, Purpose, Test }
 import ./study { Study }
 
 // Its strengths can be read as percentages.
@@ -28,6 +28,16 @@ pub fn new_study() -> Study {
 
 pub fn add_strip(edit study: Study, name: Name, aging_c: SetCelsius) {
   _ = study.add_strip(name, Purpose { material: "PP", aging_c, final_test: none })
+}
+
+pub fn add_reserved_strip(edit study: Study, name: Name, aging_c: SetCelsius, until: Int) {
+  _ = study.add_strip(name, Purpose { material: "PP", aging_c, final_test: hour(until).date() })
+}
+
+// Removes the strip, and tests it at once.
+pub fn record(edit study: Study, strip: Name, at: Int, outcome: Outcome) {
+  move(edit study, strip, at, none)
+  _ = study.add_test(strip, Test { time: hour(at), outcome })
 }
 
 pub fn move(edit study: Study, strip: Name, at: Int, oven: Name?) {

@@ -1,5 +1,5 @@
-import ./samples { add_log, add_strip, hour, move, new_study, series_with }
-import ./strips { Outcome, Test }
+import ./samples { add_log, add_strip, hour, move, new_study, record, series_with }
+import ./strips { Outcome }
 
 fn summary(results: [(Int, Int)]) -> Text {
   series = series_with(120, results)
@@ -53,8 +53,7 @@ test "the failure is measured if the earliest results pass and the latest fail" 
 fn age_and_test(edit study: Study, strip: Name, oven: Name, hours: Int, outcome: Outcome) {
   add_strip(edit study, strip, 120)
   move(edit study, strip, 0, oven)
-  move(edit study, strip, hours, none)
-  _ = study.add_test(strip, Test { time: hour(hours), outcome })
+  record(edit study, strip, hours, outcome)
 }
 
 test "a result counts once its strip's aging has been logged" {

@@ -1,0 +1,138 @@
+// Decides which strips to pull next, and when.
+import ./aim { Aim, Reason, aim }
+import ./exposure { exposure }
+import ./lab_time { Seconds, Time }
+import ./names { Name }
+import ./series { Series }
+import ./strips { Strip }
+import ./study { Study }
+
+// An oven that's further than this from a strip's aging temperature isn't aging it as planned.
+pub const tolerance_c = 5.0
+
+pub type Goal = exposure(hours: F64, reason: Reason) | final_test
+
+// `load` is to put a strip from the shelf in an oven, and `test` is for one that's already out.
+pub type Action = load | pull | test
+
+pub data Step { strip: Name, action: Action, time: Time, goal: Goal }
+
+// Why a series has no next step.
+pub table Idle | text: Str {
+  finished     | "no more strips are needed"
+  awaiting_log | "a result is waiting for an oven's log"
+  no_strips    | "there are no strips left to spend"
+  too_old      | "the strips that are left have aged too much to help, so add a fresh one"
+  too_far      | "it's too cool to fail in any time that can be planned for"
+}
+
+pub type Advice = step(Step) | idle(Idle)
+
+// The step's strip hasn't been tested, and if it's reserved, the step waits for the final test.
+spec fn is_allowed(study: Study, step: Step) -> Bool {
+  study.strips.get(step.strip) is some(strip)
+    and strip.test is none
+    and if strip.purpose.final_test is some(day) { step.time.date() >= day }
+}
+
+// A strip that the plan may spend, and the exposure that it probably has by now.
+data Candidate { name: Name, hours: F64, is_in_oven: Bool }
+
+fn candidates(study: Study, series: Series, now: Time) -> List<Candidate> {
+  claim every candidate in result {
+    study.strips.get(candidate.name) is some(strip)
+      and strip.test is none
+      and strip.purpose.final_test is none
+  }
+
+  var found = List<Candidate>()
+  for name, strip in study.strips {
+    if series.has(strip) and strip.test is none and strip.purpose.final_test is none {
+      found.push(Candidate {
+        name,
+        hours: likely_hours(study, strip, now),
+        is_in_oven: strip.oven() is not none,
+      })
+    }
+  }
+
+  found
+}
+
+// Logs lag behind the clock. The plan supposes that the time since has been at the aging
+// temperature, unless the oven was cold when it was last heard from. No result is credited with it.
+fn likely_hours(study: Study, strip: Strip, now: Time) -> F64 {
+  earned = exposure(study, strip, now)
+  is_cold = strip.oven() is some(oven)
+    and study.last_reading(oven) is some(reading)
+    and reading.celsius < F64(strip.purpose.aging_c) - tolerance_c
+  if is_cold { earned.hours } else { earned.hours + F64(earned.pending_seconds) / 3600.0 }
+}
+
+// A strip that's out and ready comes first, and then one that's aging. So a spare on the shelf is
+// kept until the strips in the oven are too old.
+fn choose(candidates: [Candidate], target: Aim) -> Candidate? {
+  claim if result is some(chosen) { candidates.has(chosen) }
+
+  try candidates.filter(candidate => candidate.hours <= target.latest).min_by(candidate => {
+    rank = if candidate.is_in_oven { 1 } else if candidate.hours >= target.earliest { 0 } else { 2 }
+    (rank, (candidate.hours - target.hours).abs())
+  })
+}
+
+// The next step for a series. `hotter` is the material's series at higher temperatures.
+pub fn advise(study: Study, series: Series, hotter: [Series], now: Time) -> Advice {
+  claim if result is :step(step) { is_allowed(study, step) }
+
+  if not series.awaiting_log.is_empty() { return :idle(:awaiting_log) }
+  supply = candidates(study, series, now)
+  target = aim(series, hotter, supply.size) else return :idle(:finished)
+  if supply.is_empty() { return :idle(:no_strips) }
+  chosen = choose(supply, target) else return :idle(:too_old)
+  due = hours_after(now, max(target.hours - chosen.hours, 0.0)) else return :idle(:too_far)
+
+  goal = Goal.exposure(target.hours, target.reason)
+  :step(
+    if chosen.is_in_oven {
+      Step { strip: chosen.name, action: :pull, time: due, goal }
+    } else {
+      Step {
+        strip: chosen.name,
+        action: if chosen.hours >= target.earliest { :test } else { :load },
+        time: now,
+        goal,
+      }
+    }
+  )
+}
+
+// To the nearest minute. Returns none if that's past the end of the calendar.
+fn hours_after(start: Time, hours: F64) -> Time? {
+  minutes = try (hours * 60.0).round().to_int(0, 1 << 40)
+  Time { seconds: try Seconds.of(start.seconds + minutes * 60) }
+}
+
+// A step for each reserved strip that has been loaded and is still to be tested.
+pub fn final_test_steps(study: Study, now: Time) -> List<Step> {
+  claim every step in result { is_allowed(study, step) }
+
+  var steps = List<Step>()
+  for name, strip in study.strips {
+    if strip.test is none and strip.purpose.final_test is some(day) and not strip.moves.is_empty() {
+      time = if now.date() >= day {
+        now
+      } else {
+        Time.start_of(day) else panic("the day is after today")
+      }
+
+      steps.push(Step {
+        strip: name,
+        action: if strip.oven() is none { :test } else { :pull },
+        time,
+        goal: :final_test,
+      })
+    }
+  }
+
+  steps
+}

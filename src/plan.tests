@@ -1,0 +1,86 @@
+import ./samples { add_log, add_reserved_strip, add_strip, hour, move, new_study, record }
+import ./series { series_of }
+
+// Oven A has been at 120 °C for this many hours, with these strips in it from the start.
+fn aging(strips: [Str], hours: Int) -> Study {
+  var study = new_study()
+  add_log(edit study, "A", 0, hours, 120.0)
+  for strip in strips {
+    add_strip(edit study, strip, 120)
+    move(edit study, strip, 0, "A")
+  }
+
+  study
+}
+
+fn describe(step: Step) -> Text {
+  "{step.action.name} {step.strip} at {(step.time.seconds - hour(0).seconds) / 3600}"
+}
+
+fn next(study: Study, at: Int) -> Text {
+  match advise(study, series_of(study, "PP", hour(at))[0], [], hour(at)) {
+    :step(step) => describe(step)
+    :idle(why) => "{why.name}"
+  }
+}
+
+test "a pull is timed as if the oven has stayed hot since its log ended" {
+  study = aging(["P1", "P2"], 10)
+  expect next(study, each(10, 50)) == "pull P1 at 96"
+  expect next(study, 150) == "pull P1 at 150"
+}
+
+test "an outage puts a pull back" {
+  var study = aging(["P1", "P2"], 10)
+  add_log(edit study, "A", 11, 20, 25.0)
+  expect next(study, 40) == "pull P1 at 125"
+
+  add_log(edit study, "A", 31, 40, 120.0)
+  expect next(study, 40) == "pull P1 at 116"
+}
+
+test "a strip that's been pulled is tested before another is, unless it came out too soon" {
+  var study = aging(["P1", "P2", "P3"], 100)
+  move(edit study, "P1", 40, none)
+  expect next(study, 100) == "pull P2 at 100"
+  move(edit study, "P2", 95, none)
+  expect next(study, 100) == "test P2 at 100"
+}
+
+test "a wide bracket is narrowed with a younger strip" {
+  var study = aging(["P1", "P2", "P3"], 300)
+  record(edit study, "P1", 100, :strength(90))
+  record(edit study, "P2", 300, :strength(20))
+  expect next(study, 300) == "too_old"
+
+  add_strip(edit study, "spare", 120)
+  expect next(study, 300) == "load spare at 300"
+  move(edit study, "spare", 300, "A")
+  expect next(study, 300) == "pull spare at 500"
+}
+
+test "the plan waits for a result's log" {
+  var study = aging(["P1", "P2"], 10)
+  record(edit study, "P1", 100, :strength(90))
+  expect next(study, 100) == "awaiting_log"
+}
+
+test "a reserved strip isn't spent even when there's no other" {
+  var study = aging(["P1"], 100)
+  add_reserved_strip(edit study, "R1", 120, 240)
+  move(edit study, "R1", 0, "A")
+  record(edit study, "P1", 100, :spoiled)
+  expect next(study, each(100, 300)) == "no_strips"
+  expect final_test_steps(study, hour(100)).map(describe) == ["pull R1 at 240"]
+  expect final_test_steps(study, hour(300)).map(describe) == ["pull R1 at 300"]
+
+  record(edit study, "R1", 300, :strength(40))
+  expect final_test_steps(study, hour(300)).is_empty()
+}
+
+test "an oven that's far too cool gets no date" {
+  var study = aging(["P1"], 10)
+  add_strip(edit study, "C1", -50)
+  series = series_of(study, "PP", hour(10))
+  expect advise(study, series[1], series[..1], hour(10)) == :idle(:too_far)
+}
