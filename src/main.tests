@@ -207,3 +207,24 @@ test "the lifetime says what it rests on" with scenarios {
     )
   })
 }
+
+test "the report leads with the strips to pull" with scenarios {
+  with_loaded_ovens(() => {
+    _ = add(log_csv(2))
+    _ = add("strip,time,strength\nP1,2026-01-02 09:00,29\n")
+    _ = add("strip,material,aging_c\nC1,PP,110\n")
+    expect run_command("study --now 2026-01-03T00:00 report").stdout == """
+      Next, as of Sat 2026-01-03 00:00
+        now                   load C1 from the shelf  PP at 110 °C  53.3 h, first look
+        Mon 2026-01-05 00:00  pull P2 from oven A     PP at 120 °C  96.0 h, last strip, so well past
+        Sat 2026-01-10 00:00  pull R1 from oven A     PP at 120 °C  final test
+
+      PP (fails at 50% of 30)
+        120 °C: unmeasured, intact at 24.0 h (P1, 96.7%)
+        110 °C: unmeasured, no results yet
+        Provisional lifetime at 60 °C: more than 5,929 h
+          From what's intact at 120 °C, and an assumed 100 kJ/mol.
+
+      """
+  })
+}

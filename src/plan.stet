@@ -3,7 +3,7 @@ import ./aim { Aim, Reason, aim }
 import ./exposure { exposure }
 import ./lab_time { Seconds, Time }
 import ./names { Name }
-import ./series { Series }
+import ./series { Series, series_of }
 import ./strips { Strip }
 import ./study { Study }
 
@@ -26,13 +26,40 @@ pub table Idle | text: Str {
   too_far      | "it's too cool to fail in any time that can be planned for"
 }
 
-pub type Advice = step(Step) | idle(Idle)
+type Advice = step(Step) | idle(Idle)
 
 // The step's strip hasn't been tested, and if it's reserved, the step waits for the final test.
 spec fn is_allowed(study: Study, step: Step) -> Bool {
   study.strips.get(step.strip) is some(strip)
     and strip.test is none
     and if strip.purpose.final_test is some(day) { step.time.date() >= day }
+}
+
+pub data Outlook { series: Series, idle: Idle? }
+
+// The steps are in order of time. There's an outlook for each series, hottest first in its
+// material.
+pub data Plan { steps: List<Step>, outlooks: List<Outlook> }
+
+pub fn plan(study: Study, now: Time) -> Plan {
+  claim every step in result.steps { is_allowed(study, step) }
+
+  var steps = final_test_steps(study, now), outlooks = List<Outlook>()
+  for material, _ in study.materials {
+    all_series = series_of(study, material, now)
+    for at, series in all_series {
+      match advise(study, series, all_series[..at], now) {
+        :step(step) => {
+          steps.push(step)
+          outlooks.push(Outlook { series, idle: none })
+        }
+        :idle(why) => outlooks.push(Outlook { series, idle: why })
+      }
+    }
+  }
+
+  steps.sort_by(step => step.time.seconds)
+  Plan { steps, outlooks }
 }
 
 // A strip that the plan may spend, and the exposure that it probably has by now.
@@ -81,7 +108,7 @@ fn choose(candidates: [Candidate], target: Aim) -> Candidate? {
 }
 
 // The next step for a series. `hotter` is the material's series at higher temperatures.
-pub fn advise(study: Study, series: Series, hotter: [Series], now: Time) -> Advice {
+fn advise(study: Study, series: Series, hotter: [Series], now: Time) -> Advice {
   claim if result is :step(step) { is_allowed(study, step) }
 
   if not series.awaiting_log.is_empty() { return :idle(:awaiting_log) }
@@ -113,7 +140,7 @@ fn hours_after(start: Time, hours: F64) -> Time? {
 }
 
 // A step for each reserved strip that has been loaded and is still to be tested.
-pub fn final_test_steps(study: Study, now: Time) -> List<Step> {
+fn final_test_steps(study: Study, now: Time) -> List<Step> {
   claim every step in result { is_allowed(study, step) }
 
   var steps = List<Step>()

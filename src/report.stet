@@ -5,19 +5,57 @@ import ./forecast { contradictions, forecast }
 import ./lab_time { Time }
 import ./materials { Material }
 import ./names { Name }
-import ./series { Finding, Series, series_of }
+import ./plan { Outlook, Plan, Step, plan }
+import ./series { Finding, Series }
 import ./strips { Strip }
 import ./study { Study }
 
 pub fn report(study: Study, now: Time) -> Text {
-  study.materials
-    .map((name, material) => section(name, material, series_of(study, name, now)))
-    .join("\n")
+  Plan { steps, outlooks } = plan(study, now)
+  var sections = [steps_text(study, steps, now)] + study.materials.map((name, material) => {
+    material_text(name, material, outlooks.filter(outlook => outlook.series.name == name))
+  })
+
+  sections.join("\n")
 }
 
-fn section(name: Name, material: Material, all_series: [Series]) -> Text {
+fn steps_text(study: Study, steps: [Step], now: Time) -> Text {
+  if steps.is_empty() {
+    return "As of {with_weekday(now)}, there are no strips to pull.\n"
+  }
+
+  rows = steps.map(step => step_cells(study.strips[step.strip], step, now))
+  "Next, as of {with_weekday(now)}\n" + indented(unicode.format_table(rows, []).lines())
+}
+
+fn step_cells(strip: Strip, step: Step, now: Time) -> List<Text> {
+  when: Text = if step.time <= now { "now" } else { with_weekday(step.time) }
+  source: Text = if strip.oven() is some(oven) { "oven {oven}" } else { "the shelf" }
+  goal: Text = match step.goal {
+    :exposure(amount, reason) => "{hours(amount)}, {reason.text}"
+    :final_test => "final test"
+  }
+
+  [
+    when,
+    "{step.action.name} {step.strip} from {source}",
+    "{strip.purpose.material} at {strip.purpose.aging_c} °C",
+    goal,
+  ]
+}
+
+fn material_text(name: Name, material: Material, outlooks: [Outlook]) -> Text {
   var text = heading(name, material)
-  for series in all_series { text.add("  {series.aging_c} °C: {failure_text(series)}\n") }
+  for outlook in outlooks {
+    text.add("  {outlook.series.aging_c} °C: {failure_text(outlook.series)}\n")
+    if outlook.series.is_scattered() {
+      text.add("    A strip passed after as much aging as another failed with.\n")
+    }
+
+    if outlook.idle is some(why) { text.add("    Nothing to pull: {why.text}.\n") }
+  }
+
+  all_series = outlooks.map(outlook => outlook.series)
   text.add(
     "  Provisional lifetime at {material.service_c} °C: {lifetime_text(material, all_series)}\n"
   )
@@ -108,3 +146,9 @@ fn long_time(amount: F64) -> Text {
 
 expect [12.34, 8000.0, 100_000.0, 1e7, F64.infinity()].map(long_time)
   == ["12.3 h", "8,000 h", "11.4 years", "1,141 years", "10,000+ years"]
+
+const weekdays = ["Mon", "Tue", "Wed", "Thu", "Fri", "Sat", "Sun"]
+
+fn with_weekday(time: Time) -> Text { "{weekdays[time.date().weekday() - 1]} {time.to_minute()}" }
+
+fn indented(lines: [Str]) -> Text { lines.map(line => "  {line}\n").join("") }
