@@ -228,3 +228,9 @@ test "the report leads with the strips to pull" with scenarios {
       """
   })
 }
+
+test "the report ends with what to check" with scenarios {
+  with_loaded_ovens(() => {
+    expect ovens("report").stdout.ends_with("\nCheck\n  Oven A has no log yet: P2, R1\n")
+  })
+}

@@ -9,6 +9,7 @@ import ./plan { Outlook, Plan, Step, plan }
 import ./series { Finding, Series }
 import ./strips { Strip }
 import ./study { Study }
+import ./warnings { Warnings, warnings }
 
 pub fn report(study: Study, now: Time) -> Text {
   Plan { steps, outlooks } = plan(study, now)
@@ -16,8 +17,23 @@ pub fn report(study: Study, now: Time) -> Text {
     material_text(name, material, outlooks.filter(outlook => outlook.series.name == name))
   })
 
+  found = warnings(study, outlooks.map(outlook => outlook.series), now)
+  if not found.is_empty() { sections.push(warnings_text(found)) }
   sections.join("\n")
 }
+
+fn warnings_text(found: Warnings) -> Text {
+  lines = found.map((message, strips) => "  {message}: {some_names(strips)}\n")
+  "Check\n" + lines.join("")
+}
+
+fn some_names(names: [Name]) -> Text {
+  shown = names.first_items(6)
+  rest = names.size - shown.size
+  if rest == 0 { shown.join(", ") } else { "{shown.join(", ")} and {rest} more" }
+}
+
+expect some_names(["a", "b", "c", "d", "e", "f", "g", "h"]) == "a, b, c, d, e, f and 2 more"
 
 fn steps_text(study: Study, steps: [Step], now: Time) -> Text {
   if steps.is_empty() {

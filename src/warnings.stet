@@ -1,0 +1,76 @@
+// Finds what the lab should look into before it trusts the report.
+import ./exposure { exposure }
+import ./lab_time { Time }
+import ./names { Name }
+import ./plan { tolerance_c }
+import ./series { Series }
+import ./strips { Strip }
+import ./study { Study }
+
+// A log that's further behind than this makes the plan's times a guess.
+const stale_seconds = 24 * 3600
+
+// Each message has the strips that it's about.
+pub type Warnings = Map<Text, List<Name>>
+
+pub fn warnings(study: Study, all_series: [Series], now: Time) -> Warnings {
+  var found = Map<Text, List<Name>>()
+  for series in all_series {
+    for name in series.awaiting_log {
+      found.get_or_insert("These results won't count until the ovens' logs reach their removal", [])
+        .push(name)
+    }
+  }
+
+  for name, strip in study.strips {
+    if strip.test?.outcome == :spoiled { continue }
+    for message in about_place(study, strip, now) + about_history(study, strip, now) {
+      found.get_or_insert(message, []).push(name)
+    }
+  }
+
+  found
+}
+
+fn about_place(study: Study, strip: Strip, now: Time) -> List<Text> {
+  oven = strip.oven() else {
+    is_waiting = strip.purpose.final_test is some(day)
+      and strip.test is none
+      and (now.date() < day or strip.moves.is_empty())
+    return if is_waiting { ["These are reserved, but aren't aging in an oven"] } else { [] }
+  }
+
+  reading = study.last_reading(oven) else return ["Oven {oven} has no log yet"]
+  var messages = List<Text>()
+  if now.seconds - reading.time.seconds > stale_seconds {
+    messages.push(
+      "Oven {oven}'s log ends at {reading.time.to_minute()}, so add the rest before pulling"
+    )
+  }
+
+  aging_c = strip.purpose.aging_c
+  if (reading.celsius - F64(aging_c)).abs() > tolerance_c {
+    messages.push(
+      "Oven {oven} last read {reading.celsius.to_fixed(1)} °C, but the plan needs {aging_c} °C"
+    )
+  }
+
+  messages
+}
+
+fn about_history(study: Study, strip: Strip, now: Time) -> List<Text> {
+  earned = exposure(study, strip, now)
+  var messages = List<Text>()
+  if earned.gap_seconds >= 60 {
+    messages.push(
+      "Gaps in the logs earned nothing for {(F64(earned.gap_seconds) / 3600.0).to_fixed(1)} h"
+    )
+  }
+
+  // The extra aging is credited, but only by the assumed activation energy, and it may be a glitch.
+  if earned.peak_c is some(peak) and peak > F64(strip.purpose.aging_c) + tolerance_c {
+    messages.push("Overheated, to {peak.to_fixed(1)} °C")
+  }
+
+  messages
+}

@@ -1,0 +1,54 @@
+import ./samples { add_log, add_reserved_strip, add_strip, hour, move, new_study, record }
+import ./series { series_of }
+
+fn listed(study: Study, at: Int) -> List<Text> {
+  warnings(study, series_of(study, "PP", hour(at)), hour(at))
+    .map((message, strips) => "{message}: {strips.join(" ")}")
+}
+
+fn loaded_study() -> Study {
+  var study = new_study()
+  for strip in ["P1", "P2"] {
+    add_strip(edit study, strip, 120)
+    move(edit study, strip, 0, "A")
+  }
+
+  study
+}
+
+test "a log that's missing or behind is reported" {
+  var study = loaded_study()
+  expect listed(study, 10) == ["Oven A has no log yet: P1 P2"]
+  add_log(edit study, "A", 0, 10, 124.0)
+  expect listed(study, 34).is_empty()
+
+  record(edit study, "P1", 20, :strength(90))
+  expect listed(study, 35) == [
+    "These results won't count until the ovens' logs reach their removal: P1",
+    "Oven A's log ends at 2026-01-01 10:00, so add the rest before pulling: P2",
+  ]
+}
+
+test "outages and overheating are reported" {
+  var study = loaded_study()
+  add_log(edit study, "A", 0, 10, 131.0)
+  add_log(edit study, "A", 20, 30, 40.0)
+  record(edit study, "P1", 5, :strength(90))
+  expect listed(study, 30) == [
+    "Overheated, to 131.0 °C: P1 P2",
+    "Oven A last read 40.0 °C, but the plan needs 120 °C: P2",
+    "Gaps in the logs earned nothing for 10.0 h: P2",
+  ]
+}
+
+test "a reserved strip should stay in its oven until its day" {
+  var study = new_study()
+  add_log(edit study, "A", 0, 10, 120.0)
+  add_reserved_strip(edit study, "R1", 120, 48)
+  expect listed(study, each(10, 48)) == ["These are reserved, but aren't aging in an oven: R1"]
+
+  move(edit study, "R1", 0, "A")
+  move(edit study, "R1", 10, none)
+  expect listed(study, 47).size == 1
+  expect listed(study, 48).is_empty()
+}
