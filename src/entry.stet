@@ -1,4 +1,4 @@
-// Enters a batch of rows in the study.
+// Adds a batch of rows to the study, or withdraws it.
 import ./lab_time { Time }
 import ./oven_log { ReadingDiffers }
 import ./refusal { Refusal }
@@ -58,4 +58,38 @@ fn add_readings(edit study: Study, batch: Batch, now: Time) -> Int {
 
 fn refuse_future(time: Time, now: Time) {
   if time > now { fail Refusal.in_the_future }
+}
+
+// Takes back rows that were added by mistake, and returns how many. It fails as `add` does.
+pub fn withdraw(edit study: Study, batch: Batch) -> Int {
+  withdraw_each(batch, batch.results, row => study.withdraw_test(row.strip, row.test()))
+  withdraw_each(batch, batch.moves, row => study.withdraw_move(row.strip, row.move()))
+  withdraw_each(batch, batch.strips, row => study.withdraw_strip(row.strip, row.purpose()))
+  withdraw_each(batch, batch.materials, row => study.withdraw_material(row.material, row.values()))
+  withdraw_readings(edit study, batch)
+    + batch.results.size
+    + batch.moves.size
+    + batch.strips.size
+    + batch.materials.size
+}
+
+fn withdraw_each<T>(batch: Batch, rows: [Placed<T>], withdraw_row: fn(T) fails Refusal) {
+  for placed in rows {
+    withdraw_row(placed.row) catch e { fail batch.bad_row(placed.place, e.message) }
+  }
+}
+
+fn withdraw_readings(edit study: Study, batch: Batch) -> Int {
+  if batch.readings.first_where(
+    placed => not study.has_reading(placed.row.oven, placed.row.reading())
+  ) is some(placed) {
+    fail batch.bad_row(placed.place, Refusal.not_in_study.message)
+  }
+
+  var withdrawn = 0
+  for oven, rows in batch.readings.group_by(placed => placed.row.oven) {
+    withdrawn += study.withdraw_readings(oven, Set.of(rows.map(placed => placed.row.time)))
+  }
+
+  withdrawn
 }

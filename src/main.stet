@@ -17,9 +17,10 @@ data Options {
 }
 
 type Command =
-  | add(files: Files)  // add the rows of these CSV files to the study, and print the report
-  | report             // print which strips to pull next, and each material's lifetime
-  | strips             // list every strip, with the exposure that it has earned
+  | add(files: Files)       // add the rows of these CSV files to the study, and print the report
+  | withdraw(files: Files)  // take back the rows of these CSV files, which were added by mistake
+  | report                  // print which strips to pull next, and each material's lifetime
+  | strips                  // list every strip, with the exposure that it has earned
 
 type Files = List<cli.File> where it.size > 0
 
@@ -41,27 +42,37 @@ fn read_batch(files: [cli.File]) -> Batch {
   batch
 }
 
+type Change = add(Batch) | withdraw(Batch)
+
+// Returns a line that says what was done.
+fn apply(edit study: Study, change: Change, now: Time) -> Text {
+  match change {
+    :add(batch) => {
+      tally = entry.add(edit study, batch, now)
+      "Added {tally.changed.with_noun("row", "rows")}, and already had {tally.unchanged}."
+    }
+    :withdraw(batch) => "Withdrew {entry.withdraw(edit study, batch).with_noun("row", "rows")}."
+  }
+}
+
 // Every change is saved here, in one piece, while other runs wait their turn.
-fn change_study(path: Path, batch: Batch, now: Time) -> (Study, entry.Tally) {
-  var study = Study.new(), tally = entry.Tally {}
+fn save_and_report(path: Path, change: Change, now: Time) -> Text {
+  var study = Study.new(), summary = ""
   io.update(path, contents => {
     study = if contents is some(saved) { decode(saved, now) } else { Study.new() }
-    tally = entry.add(edit study, batch, now)
+    summary = apply(edit study, change, now)
     json.encode(study).into_bytes()
   })
 
-  (study, tally)
+  "{summary}\n\n{report.report(study, now)}"
 }
 
 fn run(options: Options) -> Text {
   path = options.study.path()
   now = options.now else Time.at(Clock.now()) else panic("the clock is between 1970 and 9999")
   match options.command {
-    :add(files) => {
-      (study, tally) = change_study(path, read_batch(files), now)
-      "Added {tally.changed.with_noun("row", "rows")}, and already had {tally.unchanged}.\n\n"
-        + report.report(study, now)
-    }
+    :add(files) => save_and_report(path, :add(read_batch(files)), now)
+    :withdraw(files) => save_and_report(path, :withdraw(read_batch(files)), now)
     :report => report.report(decode(io.read(path), now), now)
     :strips => report.strip_list(decode(io.read(path), now), now)
   }

@@ -234,3 +234,43 @@ test "the report ends with what to check" with scenarios {
     expect ovens("report").stdout.ends_with("\nCheck\n  Oven A has no log yet: P2, R1\n")
   })
 }
+
+fn withdraw(rows: Str) -> CommandResult {
+  write_file("wrong.csv", rows)
+  ovens("withdraw wrong.csv")
+}
+
+test "a mistyped result is withdrawn, and the right one added" with scenarios {
+  with_loaded_ovens(() => {
+    mistyped = "strip,time,strength\nP1,2026-01-02 09:00,2.8\n"
+    correct = "strip,time,strength\nP1,2026-01-02 09:00,28\n"
+    _ = add(mistyped)
+    expect withdraw(correct).stderr.contains("no row just like this one, on line 2")
+    expect withdraw("strip,time,oven\nP1,2026-01-02 00:00,out\n").stderr
+      .contains("result has to be")
+    expect withdraw(mistyped).stdout.starts_with("Withdrew 1 row.\n")
+    expect add(correct).exit_code == 0
+  })
+}
+
+test "withdrawing readings leaves the study as it was without them" with scenarios {
+  with_loaded_ovens(() => {
+    _ = add(log_csv(2))
+    before = read_file("study")
+    glitch = "oven,time,celsius\nA,2026-01-01 05:30,420\n"
+    _ = add(glitch)
+    expect withdraw(glitch.replace("420", "421")).exit_code == 1
+    expect withdraw(glitch).exit_code == 0
+    expect read_file("study") == before
+  })
+}
+
+test "a row can't be withdrawn from under those that depend on it" with scenarios {
+  with_loaded_ovens(() => {
+    expect withdraw("strip,material,aging_c,final_test\nR1,PP,120,2026-01-10\n").stderr
+      .contains("moves have to be")
+    expect withdraw(materials_csv).stderr.contains("strips have to be")
+    expect ovens("withdraw materials.csv strips.csv moves.csv").stdout
+      == "Withdrew 8 rows.\n\nAs of Mon 2026-01-12 00:00, there are no strips to pull.\n"
+  })
+}

@@ -32,3 +32,14 @@ pub fn OvenLog.add(edit self, readings: [Reading]) -> Int {
   @readings = merged
   added
 }
+
+pub fn OvenLog.has(self, reading: Reading) -> Bool {
+  @readings.get(@readings.partition_point(other => other.time < reading.time)) == reading
+}
+
+// Drops the readings at these times, and returns how many there were.
+pub fn OvenLog.withdraw(edit self, times: Set<Time>) -> Int {
+  size_before = @readings.size
+  @readings.retain(reading => not times.has(reading.time))
+  size_before - @readings.size
+}

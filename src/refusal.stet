@@ -1,4 +1,4 @@
-// Why a well-formed row can't be entered in the study.
+// Why a well-formed row can't be added to the study, or withdrawn from it.
 pub table Refusal  | message: Str {
   unknown_material | "the study has no such material"
   unknown_strip    | "the study has no such strip"
@@ -9,5 +9,9 @@ pub table Refusal  | message: Str {
   reserved         | "the strip is reserved for the final test, and that day hadn't come"
   not_removed      | "a strip's last move must be a removal, no later than its test"
   reading_differs  | "the oven already has another temperature at that time"
+  not_in_study     | "the study has no row just like this one"
+  has_result       | "the strip's result has to be withdrawn before its removal"
+  has_moves        | "the strip's moves have to be withdrawn first"
+  has_strips       | "the material's strips have to be withdrawn first"
   in_the_future    | "that time hasn't come yet"
 }

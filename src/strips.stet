@@ -30,10 +30,9 @@ pub type Strip {
   }
   // A reserved strip isn't tested before the day of its final test.
   claim if @test is some(done) and @purpose.final_test is some(day) { done.time.date() >= day }
-  // A strip is tested at most once, and a reservation stands.
-  claim every method {
-    @purpose == old @purpose and (old @test is none or @test == old @test)
-  }
+  // A reservation stands, and a strip is tested at most once.
+  claim every method { @purpose == old @purpose }
+  claim every method except [withdraw_test] { old @test is none or @test == old @test }
 
 pub Strip is Json
 
@@ -80,4 +79,16 @@ pub fn Strip.add_test(edit self, test: Test) -> Bool {
   if last.oven is not none or last.time > test.time { fail Refusal.not_removed }
   @test = test
   true
+}
+
+// The lab withdraws a row that was entered by mistake, and the strip is then as if it never had it.
+pub fn Strip.withdraw_test(edit self, test: Test) {
+  if @test != test { fail Refusal.not_in_study }
+  @test = none
+}
+
+pub fn Strip.withdraw_move(edit self, move: Move) {
+  at = @moves.find(move) else fail Refusal.not_in_study
+  if @test is not none and at == @moves.size - 1 { fail Refusal.has_result }
+  _ = @moves.remove(at)
 }

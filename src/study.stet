@@ -13,12 +13,18 @@ pub type Study {
   pub readonly logs: Map<Name, OvenLog>,
 }
   claim every _, strip in @strips { @materials.has(strip.purpose.material) }
-  // No result is lost or replaced, and no strip's reservation changes.
+  // No result is lost or replaced, unless the lab withdraws it.
+  claim every method except [withdraw_test] {
+    every name, was in old @strips {
+      if was.test is not none { @strips.get(name) is some(now) and now.test == was.test }
+    }
+  }
+  // A strip with any moves on record stays in the study, and so does its reservation.
   claim every method {
     every name, was in old @strips {
-      @strips.get(name) is some(now)
-        and now.purpose == was.purpose
-        and (was.test is none or now.test == was.test)
+      if not was.moves.is_empty() {
+        @strips.get(name) is some(now) and now.purpose == was.purpose
+      }
     }
   }
 
@@ -68,4 +74,37 @@ pub fn Study.add_test(edit self, name: Name, test: Test) -> Bool {
 // Returns how many were new.
 pub fn Study.add_readings(edit self, oven: Name, readings: [Reading]) -> Int {
   @logs.get_or_insert(oven, OvenLog.new()).add(readings)
+}
+
+pub fn Study.withdraw_material(edit self, name: Name, material: Material) {
+  if @materials.get(name) != material { fail Refusal.not_in_study }
+  if @strips.any((_, strip) => strip.purpose.material == name) { fail Refusal.has_strips }
+  @materials.retain((other, _) => other != name)
+}
+
+pub fn Study.withdraw_strip(edit self, name: Name, purpose: Purpose) {
+  strip = @strips.get(name) else fail Refusal.unknown_strip
+  if strip.purpose != purpose { fail Refusal.not_in_study }
+  if not strip.moves.is_empty() { fail Refusal.has_moves }
+  @strips.retain((other, _) => other != name)
+}
+
+pub fn Study.withdraw_move(edit self, name: Name, move: Move) {
+  edit strip = @strips.get(name) else fail Refusal.unknown_strip
+  strip.withdraw_move(move)
+}
+
+pub fn Study.withdraw_test(edit self, name: Name, test: Test) {
+  edit strip = @strips.get(name) else fail Refusal.unknown_strip
+  strip.withdraw_test(test)
+}
+
+pub fn Study.has_reading(self, oven: Name, reading: Reading) -> Bool {
+  @logs.get(oven) is some(log) and log.has(reading)
+}
+
+// Drops the oven's readings at these times, and returns how many there were.
+pub fn Study.withdraw_readings(edit self, oven: Name, times: Set<Time>) -> Int {
+  edit log = @logs.get(oven) else return 0
+  log.withdraw(times)
 }
