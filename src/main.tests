@@ -1,5 +1,7 @@
 // These tests run the real main on a simulated machine.
-import server/scenarios { CommandResult, read_file, run_command, write_file }
+import server/scenarios {
+  CommandResult, check_all_or_nothing, check_concurrent, read_file, run_command, write_file,
+}
 import ./samples { hour }
 
 const materials_csv = "material,unaged_strength,service_c\nPP,30,60\n"
@@ -272,5 +274,51 @@ test "a row can't be withdrawn from under those that depend on it" with scenario
     expect withdraw(materials_csv).stderr.contains("strips have to be")
     expect ovens("withdraw materials.csv strips.csv moves.csv").stdout
       == "Withdrew 8 rows.\n\nAs of Mon 2026-01-12 00:00, there are no strips to pull.\n"
+  })
+}
+
+table Concurrent | command: Str {
+  result         | "add result.csv"
+  rival_result   | "add rival.csv"
+  log            | "add log.csv"
+  undo_removal   | "withdraw removal.csv"
+  look           | "strips"
+}
+
+fn with_pending_files(scene: fn()) {
+  with_loaded_ovens(() => {
+    write_file("result.csv", "strip,time,strength\nP1,2026-01-02 09:00,28\n")
+    write_file("rival.csv", "strip,time,strength\nP1,2026-01-02 10:00,14\n")
+    write_file("log.csv", "oven,time,celsius\nA,2026-01-01 00:00,120\nA,2026-01-01 01:00,120\n")
+    write_file("removal.csv", "strip,time,oven\nP1,2026-01-02 00:00,out\n")
+    scene()
+  })
+}
+
+test "two runs at once act as if one came after the other" with scenarios {
+  (first, second) = (on_study(each(Concurrent.all).command), on_study(each(Concurrent.all).command))
+  with_pending_files(() => check_concurrent(first, second, reads: [on_study("strips")]))
+}
+
+test "whatever fails, the study has all of a run's rows or none" with scenarios {
+  command = on_study(each("add result.csv log.csv", "withdraw removal.csv"))
+  with_pending_files(() => check_all_or_nothing(command, reads: [on_study("strips")]))
+}
+
+test "a refusal in one file keeps out the others' rows too" with scenarios {
+  with_pending_files(() => {
+    before = read_file("study")
+    expect ovens("add log.csv result.csv rival.csv").stderr.starts_with("ovens: rival.csv: ")
+    expect read_file("study") == before
+  })
+}
+
+test "the same files change nothing when they're added again" with scenarios {
+  with_pending_files(() => {
+    everything = "add result.csv log.csv moves.csv strips.csv materials.csv"
+    _ = ovens(everything)
+    before = read_file("study")
+    expect ovens(everything).stdout.starts_with("Added 0 rows, and already had 11.")
+    expect read_file("study") == before
   })
 }

@@ -1,0 +1,103 @@
+// Throws rows of every kind at a study, fair and unfair, and checks it after each.
+import json
+import ./exposure { exposure }
+import ./materials { Material, SetCelsius }
+import ./oven_log { Celsius }
+import ./report { report, strip_list }
+import ./samples { hour }
+import ./strips { Outcome }
+
+// With few names and times, rows often meet.
+table Specimen | aging: Int | final_test: Str {
+  hot          | 0          | ""
+  also_hot     | 0          | ""
+  cool         | 1          | ""
+  also_cool    | 1          | ""
+  reserved     | 1          | "2026-01-02"
+}
+
+type Place = a | b | out
+type Hour = Int where 0 <= it <= 30
+
+type Row =
+  | move(Specimen, Hour, Place)
+  | result(Specimen, Hour, Outcome)
+  | log(is_oven_a: Bool, first: Hour, last: Hour, Celsius)
+  // The three rows that it takes to get a result, which seldom turn up one by one.
+  | life(Specimen, removed: Hour, Outcome)
+
+fn sheets_of(row: Row) -> List<Text> {
+  match row {
+    :move(strip, at, place) => ["strip,time,oven\n{strip.name},{hour(at)},{place.name}"]
+    :result(strip, at, outcome) => ["strip,time,strength\n{strip.name},{hour(at)},{outcome}"]
+    :log(is_oven_a, first, last, celsius) => {
+      var text = "oven,time,celsius\n"
+      for at in first..=last {
+        text.add("{if is_oven_a { "a" } else { "b" }},{hour(at)},{celsius}\n")
+      }
+
+      [text]
+    }
+    :life(strip, removed, outcome) => sheets_of(:move(strip, 0, :a))
+      + sheets_of(:move(strip, removed, :out))
+      + sheets_of(:result(strip, removed, outcome))
+  }
+}
+
+fn batch_of(sheets: [Text]) -> Batch {
+  var batch = Batch {}
+  for sheet in sheets { batch.add_file("rows.csv", sheet) }
+  batch
+}
+
+test "no rows can break the rules, the saved study or the report" (
+  material: Material,
+  temperatures: [SetCelsius; 2],
+  first_log: Celsius,
+  rows: List<(Row, Bool)>,
+) {
+  now = hour(30)
+  var study = Study.new(), strips = "strip,material,aging_c,final_test\n"
+  _ = study.set_material("PP", material)
+  for strip in Specimen.all {
+    strips.add("{strip.name},PP,{temperatures[strip.aging]},{strip.final_test}\n")
+  }
+
+  _ = add(edit study, batch_of([strips] + sheets_of(:log(true, 0, 26, first_log))), now)
+
+  for (row, is_added) in rows.first_items(25) {
+    batch = batch_of(sheets_of(row))
+    var next = copy study
+    if is_added {
+      _ = add(edit next, batch, now) catch _ { continue }
+      expect add(edit next, batch, now).changed == 0
+      expect study.strips.all((name, was) => was.test is none or next.strips[name].test == was.test)
+    } else {
+      _ = withdraw(edit next, batch) catch _ { continue }
+    }
+
+    study = next
+    if study.strips["reserved"].test is some(test) { expect test.time >= hour(24) }
+    for _, strip in study.strips {
+      earned = exposure(study, strip, now)
+      if earned.oven_seconds == 0 { expect earned.hours == 0.0 }
+    }
+
+    text = report(study, now) + strip_list(study, now)
+    expect not text.contains("NaN") and not text.contains("inf")
+  }
+
+  expect json.decode_saved<Study>(json.encode(study)) == study
+}
+
+test "a damaged file is read or refused" (position: u16, new_byte: u8?) {
+  var bytes = copy "strip,time,strength,note\r\nP1,2026-01-02 09:00,28.5,\"a, b\"\r\n".bytes
+  at = Int(position) % bytes.size
+  if new_byte is some(byte) { bytes[at] = byte } else { bytes.truncate(at) }
+  batch = batch_of([bytes.utf8_lossy()]) catch e {
+    expect e.message.starts_with("rows.csv: ")
+    return
+  }
+
+  expect batch.results.size <= 1
+}
