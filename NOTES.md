@@ -18,3 +18,30 @@
 3. A strip that's reserved for the final test is never spent early.
 4. No failure time is called measured until real results lie on both sides of it.
 5. A run saves all that it was given or none of it, and giving it the same file again changes nothing.
+
+## Other rules
+- A row that's dated after the present is refused, and a run stops if its clock is behind the study.
+- A new row for a known material replaces its values. Any other row that differs from a saved one is
+  refused, until that one is withdrawn.
+- Withdrawing says that a row was never true, and leaves no trace. A result goes before its strip's
+  removal, moves before their strip, and strips before their material. That's the only way to change
+  a result or a reservation.
+- A strip can be removed only from an oven, has one move at a time, and is tested only once it's out.
+- A reserved strip may be moved or shelved early, with a warning if it's shelved. It can't be recorded
+  as spoiled until its day either. Its result then counts like any other.
+- Ovens aren't declared. Names are compared exactly, and no oven can be called `out`.
+- Temperatures are from -50 to 600 °C, which keeps out loggers' error codes. Aging and service
+  temperatures are whole degrees. Strengths have at most four decimals.
+- A reading holds until the next. Nothing is credited after a log's last reading, but the plan supposes
+  that the time since was at the aging temperature, unless that reading was over 5 °C too cold.
+- A result doesn't count while over two hours of its strip's time lie past the end of a log, and no
+  ordinary strip is pulled for that material and temperature meanwhile. If an oven has died, add one
+  reading by hand for the time of the removal. A result from a strip with no exposure never counts.
+- Results that disagree widen the bracket, to the last pass before any failure and the first failure
+  after every pass. No more strips are spent on such a bracket.
+- The hottest oven's first strip is pulled at 96 hours. Pull times take no account of working hours, and
+  may fall after the final test.
+- If measured failures come no later in cooler ovens, no line is fitted, and the lifetime is the
+  shortest that the assumed activation energy gives.
+- The report warns of a log that's over a day behind, an oven that's over 5 °C from what its strips need,
+  and strips that were overheated by that much or lost a minute or more to gaps.

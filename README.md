@@ -1,3 +1,88 @@
 # Specimens in the Aging Ovens
 
-Tracks plastic strips through months of heat aging. SPEC.md says what it's for.
+`ovens` tracks plastic strips through months of heat aging. You add oven logs, removals and measured
+strengths to a study file. It credits each strip with its real exposure, says which strips to pull
+next so that a small supply brackets each failure, and gives a provisional lifetime for each material.
+
+## Try it
+
+    stet build -o tmp/ovens
+    tmp/ovens tmp/study.json --now "2026-12-31 09:00" add example/*.csv
+
+```
+Added 283 rows, and already had 0.
+
+Next, as of Thu 2026-12-31 09:00
+  now                   load H5 from the shelf  PP at 140 °C  aim for 217 h, to narrow the bracket
+  Wed 2027-01-06 13:56  pull C1 from oven B     PP at 125 °C  aim for 397 h, short of the expected failure
+  Mon 2027-03-01 00:00  pull R1 from oven B     PP at 125 °C  final test
+
+PP (fails at 50% of 32)
+  140 °C: measured, between 192 h (H2, 59.7%) and 241 h (H3, 43.1%); about 221 h
+  125 °C: unmeasured, no results yet
+  Provisional lifetime at 60 °C: 27.4 years
+    From the failure time at 140 °C, and an assumed 100 kJ/mol.
+
+Check
+  Gaps in the logs earned nothing for 18.0 h: C1, C2, C3, R1
+```
+
+| Command | What it does |
+|-|-|
+| `ovens STUDY add FILE...` | Adds the files' rows, creating the study if need be, and prints the report |
+| `ovens STUDY withdraw FILE...` | Takes back rows that were added by mistake. Write them as they were added |
+| `ovens STUDY report` | Prints the report |
+| `ovens STUDY strips` | Lists each strip's time in ovens, exposure and result |
+
+`--now` stands in for the clock. The exit code is 1 if a row or a header is refused, and then nothing
+is saved. It's 2 for a wrong command or a file that can't be used, and 3 if the output was lost.
+
+## The files
+They're CSV in UTF-8, in any order, and their columns say what they are. Any may have a `note`
+column, which is ignored. Rows that the study already has are skipped, so a growing sheet can be added
+again. Times are Saudi time, as in `2027-01-08 09:30`, unless they're RFC 3339 with an offset.
+
+| Rows | Columns | |
+|-|-|-|
+| Materials | `material`, `unaged_strength`, `service_c` | Optional: `fails_at_percent` (50) and the assumed `activation_kj` per mole (100) |
+| Strips | `strip`, `material`, `aging_c` | Optional: `final_test`, a date that reserves the strip until then |
+| Moves | `strip`, `time`, `oven` | A loading or a transfer. For a removal, the oven is `out` |
+| Oven logs | `oven`, `time`, `celsius` | At least one reading every two hours |
+| Results | `strip`, `time`, `strength` | Write `spoiled` for a strip that was lost or gave no value |
+
+Keep a strip or two on the shelf for each temperature. Once one strip has failed, those beside it are
+too old to narrow the bracket, and the plan will ask for a fresh one.
+
+## How it works
+- **Exposure** is in hours at the strip's own aging temperature. Logged time in an oven is weighted by
+  the Arrhenius law, so a cold oven earns almost nothing and a hotter one earns more. Time on the
+  shelf, or in a gap of over two hours in a log, earns nothing.
+- **The plan** spends one strip at a time at each temperature. It aims short of the failure that the
+  hotter ovens or the strips' own loss of strength suggest, then past it, and takes longer steps as
+  strips run out. It stops when the ends of the bracket are within 25% of each other.
+- **The lifetime** is an Arrhenius line through the measured failure times. Until there are two, it
+  uses the assumed activation energy, and says so. The range beside it covers only the width of the
+  brackets, and isn't a confidence interval.
+
+## What's proved, and what's tested
+Proved:
+- A strip has at most one result, which stays unless you withdraw it. No strip is on record as being in
+  an oven after its test, and the plan never names a tested strip.
+- Every stretch of time that a strip is credited with lies within one of its stays in an oven, and no
+  two overlap. That none is missed, and the weighting and adding up, are only tested, against a count
+  of each minute.
+- A reserved strip has no result from before the day of its final test, and the plan has no step for it
+  before that day. Its reservation can't change while it has moves on record. Which day a time falls
+  on is only tested.
+- A failure time is measured only with a passing and a failing result of that material and temperature,
+  from real strips, the pass with less exposure, and with none of the results that count contradicting
+  them from outside. That such a pair is found when there is one is only tested.
+
+A saved study is checked against the rules for a strip's moves and result each time that it's read.
+
+Only tested: reading the files, the wording of the report, the warnings, the estimates, and saving all
+or nothing through crashes and runs at the same time. The choice of pulls is tested on 27 simulated
+materials without noise, where six strips an oven bracket every failure and find the lifetime to within 20%.
+
+With 1,000 strips and a year of five ovens' logs, a run takes about 3 seconds if the readings are five
+minutes apart, and 17 seconds and 500 MB if they're one minute apart.

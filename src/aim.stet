@@ -18,7 +18,7 @@ pub table Reason | text: Str {
   searching      | "no failure in sight yet"
   before_failure | "short of the expected failure"
   after_failure  | "past the expected failure"
-  last_strip     | "last strip, so well past"
+  last_strip     | "with the last strip"
   earlier        | "before the first failure"
   narrowing      | "to narrow the bracket"
 }

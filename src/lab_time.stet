@@ -21,7 +21,10 @@ pub Time is FromText {
   fn read(text: Str) -> Time? {
     if time.parse(text) is some(moment) { return Time.at(moment) }
     (day, some(clock)) = text.cut(if text.has('T') { 'T' } else { ' ' }) else return none
-    Time.from_wall_clock((try time.Date.parse(day)).at(try time.TimeOfDay.parse(clock)))
+
+    // Spreadsheets write 9:30.
+    padded: Text = if clock.find(':') == 1 { "0{clock}" } else { clock }
+    Time.from_wall_clock((try time.Date.parse(day)).at(try time.TimeOfDay.parse(padded)))
   }
 }
 
@@ -42,7 +45,8 @@ pub fn Time.to_minute(self) -> Text {
 }
 
 test "a time is the lab's unless it has an offset" {
-  written = each("2027-01-08 09:30", "2027-01-08T09:30:00", "2027-01-08T06:30:00Z")
+  written =
+    each("2027-01-08 09:30", "2027-01-08 9:30", "2027-01-08T09:30:00", "2027-01-08T06:30:00Z")
   expect Time.read(written)?.text() == "2027-01-08 09:30"
 }
 

@@ -71,6 +71,9 @@ test "a file is read as a spreadsheet writes it" with scenarios {
   with_lab(() => {
     sheet = "\u{feff}Service_C; Material;Note;unaged_strength\r\n60; PP ;lot 4;30\r\n;;;\r\n"
     expect add(sheet).stdout.contains("PP (fails at 50% of 30)\n")
+
+    blanks = "material,unaged_strength,service_c,fails_at_percent,activation_kj,,\nPP,30,60,,,,\n"
+    expect add(blanks).stdout.starts_with("Added 0 rows, and already had 1.")
   })
 }
 
@@ -217,8 +220,8 @@ test "the report leads with the strips to pull" with scenarios {
     _ = add("strip,material,aging_c\nC1,PP,110\n")
     expect run_command("study --now 2026-01-03T00:00 report").stdout == """
       Next, as of Sat 2026-01-03 00:00
-        now                   load C1 from the shelf  PP at 110 °C  53.3 h, first look
-        Mon 2026-01-05 00:00  pull P2 from oven A     PP at 120 °C  96.0 h, last strip, so well past
+        now                   load C1 from the shelf  PP at 110 °C  aim for 53.3 h, first look
+        Mon 2026-01-05 00:00  pull P2 from oven A     PP at 120 °C  aim for 96.0 h, with the last strip
         Sat 2026-01-10 00:00  pull R1 from oven A     PP at 120 °C  final test
 
       PP (fails at 50% of 30)

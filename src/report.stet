@@ -48,7 +48,7 @@ fn step_cells(strip: Strip, step: Step, now: Time) -> List<Text> {
   when: Text = if step.time <= now { "now" } else { with_weekday(step.time) }
   source: Text = if strip.oven() is some(oven) { "oven {oven}" } else { "the shelf" }
   goal: Text = match step.goal {
-    :exposure(amount, reason) => "{hours(amount)}, {reason.text}"
+    :exposure(amount, reason) => "aim for {hours(amount)}, {reason.text}"
     :final_test => "final test"
   }
 

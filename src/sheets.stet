@@ -11,8 +11,8 @@ pub data MaterialRow {
   material: Name,
   unaged_strength: UnagedStrength,
   service_c: SetCelsius,
-  fails_at_percent: Percent = 50,
-  activation_kj: KjPerMol = 100,
+  fails_at_percent: Percent?,
+  activation_kj: KjPerMol?,
 }
 
 MaterialRow is csv.Csv
@@ -20,9 +20,9 @@ MaterialRow is csv.Csv
 pub fn MaterialRow.values(self) -> Material {
   Material {
     unaged_strength: @unaged_strength,
-    fails_at_percent: @fails_at_percent,
+    fails_at_percent: @fails_at_percent else 50,
     service_c: @service_c,
-    activation_kj: @activation_kj,
+    activation_kj: @activation_kj else 100,
   }
 }
 
@@ -87,7 +87,10 @@ table Kind  | required: Str                        | optional: Str {
 fn Kind.fits(self, columns: [Text]) -> Bool {
   @required.split(',').all(name => columns.any(column => column == name))
     and columns.all(column => {
-      column == "note" or @required.split(',').has(column) or @optional.split(',').has(column)
+      column == ""
+        or column == "note"
+        or @required.split(',').has(column)
+        or @optional.split(',').has(column)
     })
 }
 

@@ -1,13 +1,16 @@
 #!/bin/sh
-# Runs the built program, $PROGRAM, on real files. It starts in an empty folder.
+# Runs README.md's example through the built program, $PROGRAM. It starts in an empty folder.
 set -eu
+project=$(dirname "$0")/..
 
-printf 'material,unaged_strength,service_c\nPP,30,60\n' > materials.csv
-"$PROGRAM" study.json add materials.csv > out
-"$PROGRAM" study.json report > out
-grep -qF 'PP (fails at 50% of 30)' out
+"$PROGRAM" study.json --now "2026-12-31 09:00" add "$project"/example/*.csv > out
+sed -n '/^```$/,/^```$/p' "$project/README.md" | grep -v '^```$' > expected
+diff expected out
+
+"$PROGRAM" study.json --now "2026-12-31 09:00" report > out
+tail -n +3 expected | diff - out
 
 code=0
-"$PROGRAM" study.json add missing.csv 2> err || code=$?
+"$PROGRAM" study.json --now "2026-12-31 09:00" add missing.csv 2> err || code=$?
 test "$code" = 2
 grep -qF 'no such file or folder' err
