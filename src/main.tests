@@ -236,7 +236,13 @@ test "the report leads with the strips to pull" with scenarios {
 
 test "the report ends with what to check" with scenarios {
   with_loaded_ovens(() => {
-    expect ovens("report").stdout.ends_with("\nCheck\n  Oven A has no log yet: P2, R1\n")
+    expect ovens("report").stdout.ends_with("""
+
+      Check
+        Oven A's log must reach the time that these left it, or their results won't count: P1
+        Oven A has no log yet: P2, R1
+
+      """)
   })
 }
 

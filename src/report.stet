@@ -17,7 +17,7 @@ pub fn report(study: Study, now: Time) -> Text {
     material_text(name, material, outlooks.filter(outlook => outlook.series.name == name))
   })
 
-  found = warnings(study, outlooks.map(outlook => outlook.series), now)
+  found = warnings(study, now)
   if not found.is_empty() { sections.push(warnings_text(found)) }
   sections.join("\n")
 }

@@ -1,9 +1,8 @@
 // Finds what the lab should look into before it trusts the report.
-import ./exposure { exposure }
+import ./exposure { exposure, max_gap_seconds }
 import ./lab_time { Time }
 import ./names { Name }
 import ./plan { tolerance_c }
-import ./series { Series }
 import ./strips { Strip }
 import ./study { Study }
 
@@ -13,15 +12,8 @@ const stale_seconds = 24 * 3600
 // Each message has the strips that it's about.
 pub type Warnings = Map<Text, List<Name>>
 
-pub fn warnings(study: Study, all_series: [Series], now: Time) -> Warnings {
+pub fn warnings(study: Study, now: Time) -> Warnings {
   var found = Map<Text, List<Name>>()
-  for series in all_series {
-    for name in series.awaiting_log {
-      found.get_or_insert("These results won't count until the ovens' logs reach their removal", [])
-        .push(name)
-    }
-  }
-
   for name, strip in study.strips {
     if strip.test?.outcome == :spoiled { continue }
     for message in about_place(study, strip, now) + about_history(study, strip, now) {
@@ -60,7 +52,10 @@ fn about_place(study: Study, strip: Strip, now: Time) -> List<Text> {
 
 fn about_history(study: Study, strip: Strip, now: Time) -> List<Text> {
   earned = exposure(study, strip, now)
-  var messages = List<Text>()
+  var messages = unfinished_logs(study, strip).map(oven => {
+    "Oven {oven}'s log must reach the time that these left it, or their results won't count"
+  })
+
   if earned.gap_seconds >= 60 {
     messages.push(
       "Gaps in the logs earned nothing for {(F64(earned.gap_seconds) / 3600.0).to_fixed(1)} h"
@@ -73,4 +68,21 @@ fn about_history(study: Study, strip: Strip, now: Time) -> List<Text> {
   }
 
   messages
+}
+
+// The ovens whose logs stop short of the strip's leaving them, if that holds up its result. An
+// oven that has broken down may never log again, so the lab has to be told.
+fn unfinished_logs(study: Study, strip: Strip) -> List<Name> {
+  var ovens = List<Name>(), missing_seconds = 0
+  for next in 1..strip.moves.size {
+    oven = strip.moves[next - 1].oven else continue
+    logged_until = study.last_reading(oven)?.time.seconds else 0
+    missing = strip.moves[next].time.seconds - max(logged_until, strip.moves[next - 1].time.seconds)
+    if missing > 0 {
+      ovens.push_unique(oven)
+      missing_seconds += missing
+    }
+  }
+
+  if missing_seconds > max_gap_seconds { ovens } else { [] }
 }

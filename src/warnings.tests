@@ -1,9 +1,7 @@
 import ./samples { add_log, add_reserved_strip, add_strip, hour, move, new_study, record }
-import ./series { series_of }
 
 fn listed(study: Study, at: Int) -> List<Text> {
-  warnings(study, series_of(study, "PP", hour(at)), hour(at))
-    .map((message, strips) => "{message}: {strips.join(" ")}")
+  warnings(study, hour(at)).map((message, strips) => "{message}: {strips.join(" ")}")
 }
 
 fn loaded_study() -> Study {
@@ -24,7 +22,7 @@ test "a log that's missing or behind is reported" {
 
   record(edit study, "P1", 20, :strength(90))
   expect listed(study, 35) == [
-    "These results won't count until the ovens' logs reach their removal: P1",
+    "Oven A's log must reach the time that these left it, or their results won't count: P1",
     "Oven A's log ends at 2026-01-01 10:00, so add the rest before pulling: P2",
   ]
 }
@@ -51,4 +49,17 @@ test "a reserved strip should stay in its oven until its day" {
   move(edit study, "R1", 10, none)
   expect listed(study, 47).size == 1
   expect listed(study, 48).is_empty()
+}
+
+test "a strip that was rescued from a dead oven is reported before it's tested" {
+  var study = loaded_study()
+  add_log(edit study, "A", 0, 10, 120.0)
+  add_log(edit study, "B", 0, 60, 120.0)
+  move(edit study, "P1", 12, "B")
+  move(edit study, "P2", 50, "B")
+  expect listed(study, 60)
+    == ["Oven A's log must reach the time that these left it, or their results won't count: P2"]
+
+  add_log(edit study, "A", 50, 50, 25.0)
+  expect listed(study, 60).all(message => message.starts_with("Gaps in the logs"))
 }
