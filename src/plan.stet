@@ -3,7 +3,7 @@ import ./aim { Aim, Reason, aim }
 import ./exposure { exposure }
 import ./lab_time { Seconds, Time }
 import ./names { Name }
-import ./series { Series, series_of }
+import ./series { Series, is_real, series_of }
 import ./strips { Strip }
 import ./study { Study }
 
@@ -43,6 +43,7 @@ pub data Plan { steps: List<Step>, outlooks: List<Outlook> }
 
 pub fn plan(study: Study, now: Time) -> Plan {
   claim every step in result.steps { is_allowed(study, step) }
+  claim every outlook in result.outlooks { is_real(study, outlook.series) }
 
   var steps = final_test_steps(study, now), outlooks = List<Outlook>()
   for material, _ in study.materials {

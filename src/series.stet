@@ -31,8 +31,23 @@ pub fn Series.has(self, strip: Strip) -> Bool {
   strip.purpose.material == @name and strip.purpose.aging_c == @aging_c
 }
 
+// Each finding is a real result, from a strip of this series that was aged, and is judged by the
+// study's own limit.
+pub spec fn is_real(study: Study, series: Series) -> Bool {
+  study.materials.get(series.name) == series.material and every finding in series.findings {
+    study.strips.get(finding.strip) is some(strip)
+      and strip.purpose.material == series.name
+      and strip.purpose.aging_c == series.aging_c
+      and strip.test is some(test)
+      and test.outcome == :strength(finding.strength)
+      and finding.hours > 0.0
+  }
+}
+
 // Each of a material's series, hottest first.
 pub fn series_of(study: Study, name: Name, now: Time) -> List<Series> {
+  claim every series in result { is_real(study, series) }
+
   var temperatures = List<SetCelsius>()
   for _, strip in study.strips {
     if strip.purpose.material == name { temperatures.push_unique(strip.purpose.aging_c) }
@@ -42,15 +57,7 @@ pub fn series_of(study: Study, name: Name, now: Time) -> List<Series> {
 }
 
 fn gather(study: Study, name: Name, aging_c: SetCelsius, now: Time) -> Series {
-  // Each finding is a real result, from a strip of this series that was aged.
-  claim every finding in result.findings {
-    study.strips.get(finding.strip) is some(strip)
-      and strip.purpose.material == name
-      and strip.purpose.aging_c == aging_c
-      and strip.test is some(test)
-      and test.outcome == :strength(finding.strength)
-      and finding.hours > 0.0
-  }
+  claim is_real(study, result)
 
   var series = Series { name, material: study.materials[name], aging_c, findings: [] }
   for strip_name, strip in study.strips {
