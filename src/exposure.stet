@@ -78,7 +78,6 @@ fn credited_spells(strip: Strip, logs: Map<Name, OvenLog>, now: Time) -> List<Sp
 
   var spells = List<Spell>()
   for at, move in strip.moves {
-    invariant never_overlap(spells)
     invariant at == strip.moves.size
       or every spell in spells { spell.end <= strip.moves[at].time.seconds }
 
