@@ -305,6 +305,7 @@ fn with_pending_files(scene: fn()) {
 }
 
 test "two runs at once act as if one came after the other" with scenarios {
+  set_time_limit(120s)
   (first, second) = (on_study(each(Concurrent.all).command), on_study(each(Concurrent.all).command))
   with_pending_files(() => check_concurrent(first, second, reads: [on_study("strips")]))
 }
