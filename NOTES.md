@@ -18,15 +18,18 @@
 3. A strip that's reserved for the final test is never spent early.
 4. No failure time is called measured until real results lie on both sides of it.
 5. A run saves all that it was given or none of it, and giving it the same file again changes nothing.
+6. A strip can be removed only from an oven, whatever order its moves are added or withdrawn in.
 
 ## Other rules
 - A row that's dated after the present is refused, and a run stops if its clock is behind the study.
 - A new row for a known material replaces its values. Any other row that differs from a saved one is
   refused, until that one is withdrawn.
 - Withdrawing says that a row was never true, and leaves no trace. A result goes before its strip's
-  removal, moves before their strip, and strips before their material. That's the only way to change
-  a result or a reservation.
-- A strip can be removed only from an oven, has one move at a time, and is tested only once it's out.
+  removal, a removal before its loading, moves before their strip, and strips before their material.
+  That's the only way to change a result or a reservation.
+- A strip has one move at a time, and is tested only once it's out.
+- A run's moves are judged together. So time on the shelf that's entered late needs its removal and
+  its reloading in one run, or else the reloading first.
 - A reserved strip may be moved or shelved early, with a warning if it's shelved. It can't be recorded
   as spoiled until its day either. Its result then counts like any other.
 - Ovens aren't declared. Names are compared exactly, and no oven can be called `out`.

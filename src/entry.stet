@@ -2,7 +2,7 @@
 import ./lab_time { Time }
 import ./oven_log { ReadingDiffers }
 import ./refusal { Refusal }
-import ./sheets { Batch, Placed }
+import ./sheets { Batch, MoveRow, Placed }
 import ./study { Study }
 
 pub data Tally { changed: Int = 0, unchanged: Int = 0 }
@@ -21,7 +21,7 @@ pub fn add(edit study: Study, batch: Batch, now: Time) -> Tally {
   var tally = Tally {}
   tally.count(batch, batch.materials, row => study.set_material(row.material, row.values()))
   tally.count(batch, batch.strips, row => study.add_strip(row.strip, row.purpose()))
-  tally.count(batch, batch.moves.sorted_by(placed => placed.row.time), row => {
+  tally.count(batch, loadings_first(batch.moves), row => {
     refuse_future(row.time, now)
     study.add_move(row.strip, row.move())
   })
@@ -33,6 +33,13 @@ pub fn add(edit study: Study, batch: Batch, now: Time) -> Tally {
 
   added = add_readings(edit study, batch, now)
   Tally { changed: tally.changed + added, unchanged: tally.unchanged + batch.readings.size - added }
+}
+
+// A removal needs a loading before it, and another before the next removal, while a loading needs
+// nothing. So if the moves are sound together, each is sound when it's added in this order, or
+// withdrawn in the opposite one.
+fn loadings_first(moves: [Placed<MoveRow>]) -> List<Placed<MoveRow>> {
+  moves.sorted_by(placed => (placed.row.move().oven is none, placed.row.time))
 }
 
 // Logs are long, so each oven's readings are merged into its log in one go.
@@ -63,7 +70,10 @@ fn refuse_future(time: Time, now: Time) {
 // Takes back rows that were added by mistake, and returns how many. It fails as `add` does.
 pub fn withdraw(edit study: Study, batch: Batch) -> Int {
   withdraw_each(batch, batch.results, row => study.withdraw_test(row.strip, row.test()))
-  withdraw_each(batch, batch.moves, row => study.withdraw_move(row.strip, row.move()))
+  withdraw_each(batch, loadings_first(batch.moves).reversed(), row => {
+    study.withdraw_move(row.strip, row.move())
+  })
+
   withdraw_each(batch, batch.strips, row => study.withdraw_strip(row.strip, row.purpose()))
   withdraw_each(batch, batch.materials, row => study.withdraw_material(row.material, row.values()))
   withdraw_readings(edit study, batch)

@@ -4,7 +4,7 @@ import ./exposure { exposure }
 import ./materials { Material, SetCelsius }
 import ./oven_log { Celsius }
 import ./report { report, strip_list }
-import ./samples { hour }
+import ./samples { add_strip, hour, new_study }
 import ./strips { Outcome }
 
 // With few names and times, rows often meet.
@@ -88,6 +88,61 @@ test "no rows can break the rules, the saved study or the report" (
   }
 
   expect json.decode_saved<Study>(json.encode(study)) == study
+}
+
+// What a strip does in each of four hours: nothing, go into oven a, or come out.
+const histories = 81
+
+fn moves_in(history: Int) -> Set<(Int, Place)> {
+  Set.of([0, 1, 2, 3].filter_map(at => {
+    match history / 3.pow(at) % 3 {
+      0 => none
+      1 => (at, Place.a)
+      else => (at, Place.out)
+    }
+  }))
+}
+
+fn could_happen(moves: Set<(Int, Place)>) -> Bool {
+  var is_inside = false, last_hour = -1
+  for (at, place) in moves.keys().sorted_by(move => move.0) {
+    if at == last_hour or (place is :out and not is_inside) { return false }
+    is_inside = place is not :out
+    last_hour = at
+  }
+
+  true
+}
+
+fn batch_of_moves(moves: Set<(Int, Place)>) -> Batch {
+  batch_of(moves.keys().flat_map(((at, place)) => sheets_of(:move(:hot, Hour(at), place))))
+}
+
+test "a run's moves are added or withdrawn just when the history that's left could happen" {
+  had = moves_in(each(0..histories))
+  if not could_happen(had) { return }
+  var study = new_study()
+  add_strip(edit study, "hot", 120)
+  _ = add(edit study, batch_of_moves(had), hour(30))
+
+  for history in 0..histories {
+    given = moves_in(history)
+    batch = batch_of_moves(given)
+    var added = copy study, withdrawn = copy study
+    if could_happen(had.union(given)) {
+      _ = add(edit added, batch, hour(30))
+      expect added.strips["hot"].moves.size == had.union(given).size
+    } else {
+      expect add(edit added, batch, hour(30)) fails _
+    }
+
+    if had.has_all(given) and could_happen(had.difference(given)) {
+      _ = withdraw(edit withdrawn, batch)
+      expect withdrawn.strips["hot"].moves.size == had.size - given.size
+    } else {
+      expect withdraw(edit withdrawn, batch) fails _
+    }
+  }
 }
 
 test "a damaged file is read or refused" (position: u16, new_byte: u8?) {

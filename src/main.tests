@@ -286,6 +286,33 @@ test "a row can't be withdrawn from under those that depend on it" with scenario
   })
 }
 
+test "a result's exposure can't be cut short by a second removal, or lose its loading"
+    with scenarios {
+  with_loaded_ovens(() => {
+    _ = add("strip,time,strength\nP1,2026-01-02 09:00,28\n")
+    expect refusal("strip,time,oven\nP1,2026-01-01 10:00,out\n")
+      == "the strip already has a later removal, with no loading between the two, on line 2"
+
+    before = read_file("study")
+    expect withdraw("strip,time,oven\nP1,2026-01-01 00:00,A\n").stderr
+      .contains("the strip's removal has to be withdrawn before its loading, on line 2")
+    expect read_file("study") == before
+  })
+}
+
+test "time on the shelf can be entered late, and withdrawn, as a pair of rows" with scenarios {
+  with_loaded_ovens(() => {
+    _ = add("strip,time,strength\nP1,2026-01-02 09:00,28\n")
+    before = read_file("study")
+    (removal, loading) = ("P1,2026-01-01 10:00,out\n", "P1,2026-01-01 14:00,A\n")
+    pair = "strip,time,oven\n" + each(removal + loading, loading + removal)
+    expect add(pair).exit_code == 0
+    expect ovens("strips").stdout.contains("P1     PP        120 °C    20.0 h")
+    expect withdraw(pair).exit_code == 0
+    expect read_file("study") == before
+  })
+}
+
 table Concurrent | command: Str {
   result         | "add result.csv"
   rival_result   | "add rival.csv"

@@ -33,6 +33,18 @@ pub type Strip {
   // A reservation stands, and a strip is tested at most once.
   claim every method { @purpose == old @purpose }
   claim every method except [withdraw_test] { old @test is none or @test == old @test }
+  // A strip is removed only from an oven. This is a claim about each change, and not about each
+  // Strip, because earlier versions saved strips that break it. Those have to be read to be mended.
+  claim every method {
+    if leaves_only_ovens(old @moves) { leaves_only_ovens(@moves) }
+  }
+
+// Each removal comes straight after a move into an oven.
+pub spec fn leaves_only_ovens(moves: [Move]) -> Bool {
+  every i in 0..moves.size {
+    moves[i].oven is not none or (i > 0 and moves[i - 1].oven is not none)
+  }
+}
 
 pub Strip is Json
 
@@ -58,12 +70,18 @@ pub fn Strip.new(purpose: Purpose) -> Strip { Strip { purpose } }
 // The oven that the strip was last put in, unless it has been taken out.
 pub fn Strip.oven(self) -> Name? { (try @moves.last()).oven }
 
+// Whether the strip was in an oven just before the move at this position.
+fn Strip.is_in_oven_before(self, at: Size) -> Bool { at > 0 and @moves[at - 1].oven is not none }
+
+fn Strip.is_removal(self, at: Size) -> Bool { at < @moves.size and @moves[at].oven is none }
+
 // A move may be entered late, and takes its place among the others by its time.
 pub fn Strip.add_move(edit self, move: Move) -> Bool {
   if @moves.has(move) { return false }
   at = @moves.partition_point(other => other.time < move.time)
   if at < @moves.size and @moves[at].time == move.time { fail Refusal.move_differs }
-  if move.oven is none and (at == 0 or @moves[at - 1].oven is none) { fail Refusal.not_in_an_oven }
+  if move.oven is none and not @is_in_oven_before(at) { fail Refusal.not_in_an_oven }
+  if move.oven is none and @is_removal(at) { fail Refusal.removed_later }
   if @test is not none and at == @moves.size { fail Refusal.not_removed }
   @moves.insert(at, move)
   true
@@ -90,5 +108,9 @@ pub fn Strip.withdraw_test(edit self, test: Test) {
 pub fn Strip.withdraw_move(edit self, move: Move) {
   at = @moves.find(move) else fail Refusal.not_in_study
   if @test is not none and at == @moves.size - 1 { fail Refusal.has_result }
+  if move.oven is not none and @is_removal(at + 1) and not @is_in_oven_before(at) {
+    fail Refusal.has_removal
+  }
+
   _ = @moves.remove(at)
 }

@@ -18,6 +18,17 @@ test "a strip can't be in two places, or leave an oven that it isn't in" {
   for move in [into("A", 10), out(20)] { _ = strip.add_move(move) }
   expect strip.add_move(each(into("B", 10), out(10), into("A", 20))) fails :move_differs
   expect strip.add_move(out(each(5, 30))) fails :not_in_an_oven
+  expect strip.add_move(out(15)) fails :removed_later
+}
+
+test "a loading can't be withdrawn from under its removal, but it can be replaced" {
+  var strip = Strip.new(ordinary)
+  for move in [into("A", 0), out(10), into("A", 20), out(30)] { _ = strip.add_move(move) }
+  expect strip.withdraw_move(into("A", each(0, 20))) fails :has_removal
+
+  _ = strip.add_move(into("A", 22))
+  strip.withdraw_move(into("A", 20))
+  expect strip.moves == [into("A", 0), out(10), into("A", 22), out(30)]
 }
 
 fn aged(purpose: Purpose) -> Strip {

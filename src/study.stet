@@ -5,7 +5,7 @@ import ./materials { Material }
 import ./names { Name }
 import ./oven_log { OvenLog, Reading }
 import ./refusal { Refusal }
-import ./strips { Move, Purpose, Strip, Test }
+import ./strips { Move, Purpose, Strip, Test, leaves_only_ovens }
 
 pub type Study {
   pub readonly materials: Map<Name, Material>,
@@ -25,6 +25,13 @@ pub type Study {
       if not was.moves.is_empty() {
         @strips.get(name) is some(now) and now.purpose == was.purpose
       }
+    }
+  }
+  // No change, to a strip old or new, has it leave an oven that it wasn't in.
+  claim every method {
+    every name, strip in @strips {
+      leaves_only_ovens(strip.moves)
+        or ((old @strips).get(name) is some(was) and not leaves_only_ovens(was.moves))
     }
   }
 
