@@ -5,7 +5,9 @@ import ./materials { Material, SetCelsius }
 import ./oven_log { Celsius }
 import ./report { report, strip_list }
 import ./samples { add_strip, hour, new_study }
+import ./series { series_of }
 import ./strips { Outcome }
+import ./warnings { warnings }
 
 // With few names and times, rows often meet.
 table Specimen | aging: Int | final_test: Str {
@@ -50,6 +52,18 @@ fn batch_of(sheets: [Text]) -> Batch {
   batch
 }
 
+fn expect_no_result_is_dropped_in_silence(study: Study, now: Time) {
+  counted = series_of(study, "PP", now).flat_map(series => series.findings.map(one => one.strip))
+  for name, strip in study.strips {
+    if strip.test?.outcome is some(:strength(_)) {
+      is_warned_of = warnings(study, now)
+        .any((message, strips) => { message.contains("n't count") and strips.has(name) })
+
+      expect counted.has(name) != is_warned_of
+    }
+  }
+}
+
 test "no rows can break the rules, the saved study or the report" (
   material: Material,
   temperatures: [SetCelsius; 2],
@@ -83,6 +97,7 @@ test "no rows can break the rules, the saved study or the report" (
       if earned.oven_seconds == 0 { expect earned.hours == 0.0 }
     }
 
+    expect_no_result_is_dropped_in_silence(study, now)
     text = report(study, now) + strip_list(study, now)
     expect not text.contains("NaN") and not text.contains("inf")
   }

@@ -313,6 +313,27 @@ test "time on the shelf can be entered late, and withdrawn, as a pair of rows" w
   })
 }
 
+// An earlier version let P1 be removed twice, and P2's loading be withdrawn.
+const study_with_stray_removals: [u8] = embed "stray_removals.json"
+
+test "stray removals that an earlier version saved are reported, and can be mended" with scenarios {
+  with_lab(() => {
+    write_file("study", study_with_stray_removals)
+    expect add(log_csv(5)).stdout.ends_with("""
+
+      Check
+        These have a removal with no loading, so add that or withdraw the removal: P1, P2
+        These earned no exposure, so their results don't count: P2
+
+      """)
+
+    _ = withdraw("strip,time,oven\nP1,2026-01-01 10:00,out\n")
+    mended = add("strip,time,oven\nP2,2026-01-01 00:00,A\n").stdout
+    expect not mended.contains("Check")
+    expect ovens("strips").stdout.count("100 h  tested") == 2
+  })
+}
+
 table Concurrent | command: Str {
   result         | "add result.csv"
   rival_result   | "add rival.csv"

@@ -75,6 +75,17 @@ fn Strip.is_in_oven_before(self, at: Size) -> Bool { at > 0 and @moves[at - 1].o
 
 fn Strip.is_removal(self, at: Size) -> Bool { at < @moves.size and @moves[at].oven is none }
 
+// Only a study that an earlier version saved can have one.
+pub fn Strip.has_stray_removal(self) -> Bool {
+  claim result == not leaves_only_ovens(@moves)
+
+  for at in 0..@moves.size {
+    if @is_removal(at) and not @is_in_oven_before(at) { return true }
+  }
+
+  false
+}
+
 // A move may be entered late, and takes its place among the others by its time.
 pub fn Strip.add_move(edit self, move: Move) -> Bool {
   if @moves.has(move) { return false }

@@ -56,6 +56,14 @@ fn about_history(study: Study, strip: Strip, now: Time) -> List<Text> {
     "Oven {oven}'s log must reach the time that these left it, or their results won't count"
   })
 
+  if strip.test is not none and earned.hours == 0.0 and earned.pending_seconds <= max_gap_seconds {
+    messages.push("These earned no exposure, so their results don't count")
+  }
+
+  if strip.has_stray_removal() {
+    messages.push("These have a removal with no loading, so add that or withdraw the removal")
+  }
+
   if earned.gap_seconds >= 60 {
     messages.push(
       "Gaps in the logs earned nothing for {(F64(earned.gap_seconds) / 3600.0).to_fixed(1)} h"

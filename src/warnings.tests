@@ -63,3 +63,14 @@ test "a strip that was rescued from a dead oven is reported before it's tested" 
   add_log(edit study, "A", 50, 50, 25.0)
   expect listed(study, 60).all(message => message.starts_with("Gaps in the logs"))
 }
+
+test "a result with no exposure is reported, since it doesn't count" {
+  var study = loaded_study()
+  add_log(edit study, "A", 0, 0, 120.0)
+  record(edit study, "P1", 2, :strength(90))
+  record(edit study, "P2", 2, :spoiled)
+  expect listed(study, 2) == ["These earned no exposure, so their results don't count: P1"]
+
+  add_log(edit study, "A", 2, 2, 120.0)
+  expect listed(study, 2).is_empty()
+}
