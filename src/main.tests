@@ -199,6 +199,16 @@ test "a failure time is measured once there's a result on each side" with scenar
   })
 }
 
+test "a minute is enough for a bracket, and its two ends never read the same" with scenarios {
+  with_loaded_ovens(() => {
+    _ = add(log_csv(11))
+    _ = add("strip,time,oven\nP2,2026-01-02 00:01,out\n")
+    results = "strip,time,strength\nP1,2026-01-02 09:00,24\nP2,2026-01-02 09:00,12\n"
+    expect add(results).stdout
+      .contains("measured, between 24.00 h (P1, 80.0%) and 24.02 h (P2, 40.0%); about 24.01 h\n")
+  })
+}
+
 test "the lifetime says what it rests on" with scenarios {
   with_loaded_ovens(() => {
     expect add(log_csv(11)).stdout.contains("Provisional lifetime at 60 °C: no estimate yet\n")

@@ -101,10 +101,14 @@ fn lifetime_text(material: Material, all_series: [Series]) -> Text {
 }
 
 fn failure_text(series: Series) -> Text {
-  guess = if series.estimate() is some(estimate) { "; about {hours(estimate)}" } else { "" }
-  match series.failure() {
-    :measured(passed, failed) =>
-      "measured, between {finding_text(series, passed)} and {finding_text(series, failed)}{guess}"
+  failure = series.failure()
+
+  // The ends of a narrow bracket mustn't be rounded to the same number.
+  is_narrow = failure is :measured(passed, failed) and failed.hours - passed.hours <= 1.0
+  guess = if series.estimate() is some(amount) { "; about {hours(amount, is_narrow)}" } else { "" }
+  match failure {
+    :measured(passed, failed) => "measured, between {finding_text(series, passed, is_narrow)} "
+      + "and {finding_text(series, failed, is_narrow)}{guess}"
     :after(passed) => "unmeasured, intact at {finding_text(series, passed)}{guess}"
     :before(failed) => "unmeasured, already failed at {finding_text(series, failed)}{guess}"
     :unknown if series.findings.is_empty() => "unmeasured, no results yet"
@@ -112,8 +116,8 @@ fn failure_text(series: Series) -> Text {
   }
 }
 
-fn finding_text(series: Series, finding: Finding) -> Text {
-  "{hours(finding.hours)} ({finding.strip}, {series.percent(finding).to_fixed(1)}%)"
+fn finding_text(series: Series, finding: Finding, is_precise: Bool = false) -> Text {
+  "{hours(finding.hours, is_precise)} ({finding.strip}, {series.percent(finding).to_fixed(1)}%)"
 }
 
 fn heading(name: Str, material: Material) -> Text {
@@ -147,8 +151,9 @@ fn state(strip: Strip) -> Text {
   if strip.purpose.final_test is some(day) { "{place}, reserved for {day}" } else { place }
 }
 
-fn hours(amount: F64) -> Text {
-  "{amount.to_fixed(if amount < 100.0 { 1 } else { 0 }).with_commas()} h"
+fn hours(amount: F64, is_precise: Bool = false) -> Text {
+  places = if is_precise { 2 } else if amount < 100.0 { 1 } else { 0 }
+  "{amount.to_fixed(places).with_commas()} h"
 }
 
 fn hours_of(seconds: Int) -> Text { hours(F64(seconds) / 3600.0) }

@@ -20,7 +20,7 @@ pub data Series {
 }
 
 // Every result up to `passed` is a pass, and every one from `failed` on is a failure. So results
-// that contradict each other widen the bracket.
+// that tie or contradict each other widen the bracket.
 pub type Failure =
   | measured(passed: Finding, failed: Finding)
   | after(passed: Finding)
@@ -85,6 +85,18 @@ fn Series.has_failed(self, finding: Finding) -> Bool {
 fn Series.passes(self) -> List<Finding> { @findings.filter(finding => not @has_failed(finding)) }
 fn Series.failures(self) -> List<Finding> { @findings.filter(finding => @has_failed(finding)) }
 
+// Exposures tie unless they're over a hundredth of an hour and a millionth apart. Rounding depends
+// on how a strip's time is split up, but stays under a millionth for billions of readings.
+fn Finding.is_before(self, other: Finding) -> Bool {
+  claim result == is_clearly_less(@hours, other.hours)
+
+  @hours + 0.01 < other.hours and @hours * 1.000001 < other.hours
+}
+
+spec fn is_clearly_less(hours: F64, more: F64) -> Bool {
+  hours < more and hours + 0.01 < more and hours * 1.000001 < more
+}
+
 pub fn Series.failure(self) -> Failure {
   // A failure time is called measured only if real results lie on both sides of it,
   claim if result is :measured(passed, failed) {
@@ -92,26 +104,26 @@ pub fn Series.failure(self) -> Failure {
       and is_intact(@material, passed)
       and @findings.has(failed)
       and not is_intact(@material, failed)
-      and passed.hours < failed.hours
+      and is_clearly_less(passed.hours, failed.hours)
   }
 
   // and no result outside the bracket says otherwise.
   claim if result is :measured(passed, failed) {
     every finding in @findings {
       if is_intact(@material, finding) {
-        finding.hours < failed.hours
+        is_clearly_less(finding.hours, failed.hours)
       } else {
-        finding.hours > passed.hours
+        is_clearly_less(passed.hours, finding.hours)
       }
     }
   }
 
   (passes, failures) = (@passes(), @failures())
   last_pass = passes
-    .filter(pass => failures.all(failure => pass.hours < failure.hours))
+    .filter(pass => failures.all(failure => pass.is_before(failure)))
     .max_by(pass => pass.hours)
   first_failure = failures
-    .filter(failure => passes.all(pass => pass.hours < failure.hours))
+    .filter(failure => passes.all(pass => pass.is_before(failure)))
     .min_by(failure => failure.hours)
   match (last_pass, first_failure) {
     (some(passed), some(failed)) => :measured(passed, failed)
@@ -124,7 +136,7 @@ pub fn Series.failure(self) -> Failure {
 // True if one strip passed after as much aging as another failed with.
 pub fn Series.is_scattered(self) -> Bool {
   failures = @failures()
-  @passes().any(pass => failures.any(failure => failure.hours <= pass.hours))
+  @passes().any(pass => failures.any(failure => not pass.is_before(failure)))
 }
 
 pub fn Series.earliest(self) -> Finding? { @findings.min_by(finding => finding.hours) }

@@ -1,5 +1,8 @@
-import ./samples { add_log, add_strip, hour, move, new_study, record, series_with }
-import ./strips { Outcome }
+import random
+import ./samples {
+  add_log, add_strip, hour, move, new_study, plastic, reading, record, series_with,
+}
+import ./strips { Move, Outcome }
 
 fn summary(results: [(Int, Int)]) -> Text {
   series = series_with(120, results)
@@ -73,4 +76,37 @@ test "a result counts once its strip's aging has been logged" {
 
   add_log(edit study, "A", 100, 200, 120.0)
   expect series_of(study, "PP", hour(200))[1].failure() is :measured(_, _)
+}
+
+// Oven A's hourly readings for 200 hours, within a degree of this temperature.
+fn add_drawn_log(edit study: Study, celsius: F64, seed: Int) {
+  var rng = random.new(seed)
+  readings = List.filled_by(201, at => reading(at, celsius + F64(rng.between(-10, 10)) / 10.0))
+  _ = study.add_readings("A", readings)
+}
+
+test "a pass and a failure that spent the same minutes in an oven aren't a bracket" {
+  // At 590 °C, the exposure is so large that its rounding is far more than a minute.
+  var study = new_study()
+  add_drawn_log(edit study, each(120.0, 590.0), each(0..20))
+  _ = study.set_material("PP", Material { ..plastic, activation_kj: 200 })
+  age_and_test(edit study, "pass", "A", 100, :strength(80))
+  age_and_test(edit study, "failure", "A", 100, :strength(20))
+
+  // This changes nothing but how that strip's time is added up.
+  reloading = Move { time: Time { seconds: hour(90).seconds + 17 * 60 }, oven: "A" }
+  _ = study.add_move(each("pass", "failure"), reloading)
+
+  series = series_of(study, "PP", hour(200))[0]
+  expect series.failure() == :unknown
+  expect series.is_scattered()
+}
+
+test "nor are two whose only difference is time in a cold oven" {
+  var study = new_study()
+  add_log(edit study, "A", 0, 99, 120.0)
+  add_log(edit study, "A", 100, 124, 25.0)
+  age_and_test(edit study, "pass", "A", 100, :strength(80))
+  age_and_test(edit study, "failure", "A", 124, :strength(20))
+  expect series_of(study, "PP", hour(200))[0].failure() == :unknown
 }
