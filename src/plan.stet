@@ -3,7 +3,7 @@ import ./aim { Aim, Reason, aim }
 import ./exposure { exposure }
 import ./lab_time { Seconds, Time }
 import ./names { Name }
-import ./series { Series, is_real, series_of }
+import ./series { Series, is_complete, is_for, is_real, series_of }
 import ./strips { Strip }
 import ./study { Study }
 
@@ -43,12 +43,28 @@ pub data Plan { steps: List<Step>, outlooks: List<Outlook> }
 
 pub fn plan(study: Study, now: Time) -> Plan {
   claim every step in result.steps { is_allowed(study, step) }
-  claim every outlook in result.outlooks { is_real(study, outlook.series) }
+  claim every outlook in result.outlooks {
+    is_real(study, outlook.series, now) and is_complete(study, outlook.series, now)
+  }
+
+  // Every strip's series is reported.
+  claim every _, strip in study.strips {
+    any outlook in result.outlooks { is_for(outlook.series, strip) }
+  }
 
   var steps = final_test_steps(study, now), outlooks = List<Outlook>()
   for material, _ in study.materials {
+    invariant every _, strip in study.strips {
+      _rest.has(strip.purpose.material) or any outlook in outlooks { is_for(outlook.series, strip) }
+    }
+
     all_series = series_of(study, material, now)
+    spec earlier = outlooks
     for at, series in all_series {
+      invariant outlooks.size == earlier.size + at
+      invariant every i in 0..earlier.size { identical(outlooks[i], earlier[i]) }
+      invariant every i in 0..at { identical(outlooks[earlier.size + i].series, all_series[i]) }
+
       match advise(study, series, all_series[..at], now) {
         :step(step) => {
           steps.push(step)

@@ -1,6 +1,6 @@
 // A series is the strips of one material that are aged at one temperature. This module says what
 // their results show about when it fails.
-import ./exposure { Hours, exposure, max_gap_seconds }
+import ./exposure { Exposure, Hours, exposure, max_gap_seconds }
 import ./lab_time { Time }
 import ./materials { Material, SetCelsius, Strength }
 import ./names { Name }
@@ -31,33 +31,75 @@ pub fn Series.has(self, strip: Strip) -> Bool {
   strip.purpose.material == @name and strip.purpose.aging_c == @aging_c
 }
 
-// Each finding is a real result, from a strip of this series that was aged, and is judged by the
-// study's own limit.
-pub spec fn is_real(study: Study, series: Series) -> Bool {
+pub spec fn is_for(series: Series, strip: Strip) -> Bool {
+  strip.purpose.material == series.name and strip.purpose.aging_c == series.aging_c
+}
+
+// A result counts if its strip was aged, and at most two hours of that are still to be logged.
+spec fn counts(earned: Exposure) -> Bool {
+  earned.hours > 0.0 and earned.pending_seconds <= 2 * 3600
+}
+
+// Each finding is a result that counts, from a strip of this series, with that strip's own strength
+// and exposure. It's judged by the study's own limit.
+pub spec fn is_real(study: Study, series: Series, now: Time) -> Bool {
   study.materials.get(series.name) == series.material and every finding in series.findings {
     study.strips.get(finding.strip) is some(strip)
-      and strip.purpose.material == series.name
-      and strip.purpose.aging_c == series.aging_c
+      and is_for(series, strip)
       and strip.test is some(test)
       and test.outcome == :strength(finding.strength)
-      and finding.hours > 0.0
+      and counts(exposure(study, strip, now))
+      and finding.hours == exposure(study, strip, now).hours
+  }
+}
+
+// No result that counts is left out.
+pub spec fn is_complete(study: Study, series: Series, now: Time) -> Bool {
+  every name, strip in study.strips {
+    if is_for(series, strip) and strip.test is some(test) and test.outcome is :strength(_) {
+      if counts(exposure(study, strip, now)) {
+        series.findings.any(finding => finding.strip == name)
+      }
+    }
   }
 }
 
 // Each of a material's series, hottest first.
 pub fn series_of(study: Study, name: Name, now: Time) -> List<Series> {
-  claim every series in result { is_real(study, series) }
+  claim every series in result {
+    is_real(study, series, now) and is_complete(study, series, now)
+  }
+
+  claim every _, strip in study.strips {
+    if strip.purpose.material == name {
+      any series in result { is_for(series, strip) }
+    }
+  }
 
   var temperatures = List<SetCelsius>()
   for _, strip in study.strips {
+    invariant every key, done in study.strips {
+      _rest.has(key) or done.purpose.material != name or temperatures.has(done.purpose.aging_c)
+    }
+
     if strip.purpose.material == name { temperatures.push_unique(strip.purpose.aging_c) }
   }
 
-  temperatures.sorted().reversed().map(aging_c => gather(study, name, aging_c, now))
+  spec found = temperatures
+  hottest_first = temperatures.sorted().reversed()
+  prove every aging_c in found { hottest_first.has(aging_c) }
+  all_series = hottest_first.map(aging_c => gather(study, name, aging_c, now))
+  prove every at, aging_c in hottest_first {
+    all_series[at].name == name and all_series[at].aging_c == aging_c
+  }
+
+  all_series
 }
 
 fn gather(study: Study, name: Name, aging_c: SetCelsius, now: Time) -> Series {
-  claim is_real(study, result)
+  claim result.name == name and result.aging_c == aging_c
+  claim is_real(study, result, now)
+  claim is_complete(study, result, now)
 
   var series = Series { name, material: study.materials[name], aging_c, findings: [] }
   for strip_name, strip in study.strips {
