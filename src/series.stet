@@ -116,8 +116,8 @@ fn gather(study: Study, name: Name, aging_c: SetCelsius, now: Time) -> Series {
   series
 }
 
-spec fn is_intact(material: Material, finding: Finding) -> Bool {
-  finding.strength.units * 100 > material.unaged_strength.units * material.fails_at_percent
+spec fn is_intact(material: Material, strength: Strength) -> Bool {
+  strength.units * 100 > material.unaged_strength.units * material.fails_at_percent
 }
 
 fn Series.has_failed(self, finding: Finding) -> Bool {
@@ -139,39 +139,78 @@ spec fn is_clearly_less(hours: F64, more: F64) -> Bool {
   hours < more and hours + 0.01 < more and hours * 1.000001 < more
 }
 
-pub fn Series.failure(self) -> Failure {
-  // A failure time is called measured only if real results lie on both sides of it,
-  claim if result is :measured(passed, failed) {
-    @findings.has(passed)
-      and is_intact(@material, passed)
-      and @findings.has(failed)
-      and not is_intact(@material, failed)
-      and is_clearly_less(passed.hours, failed.hours)
-  }
-
-  // and no result outside the bracket says otherwise.
-  claim if result is :measured(passed, failed) {
-    every finding in @findings {
-      if is_intact(@material, finding) {
+// A pass and then a failure, with no result outside them that says otherwise.
+spec fn brackets(series: Series, passed: Finding, failed: Finding) -> Bool {
+  is_intact(series.material, passed.strength)
+    and not is_intact(series.material, failed.strength)
+    and is_clearly_less(passed.hours, failed.hours)
+    and every finding in series.findings {
+      if is_intact(series.material, finding.strength) {
         is_clearly_less(finding.hours, failed.hours)
       } else {
         is_clearly_less(passed.hours, finding.hours)
       }
     }
+}
+
+pub fn Series.failure(self) -> Failure {
+  // A failure time is called measured only if real results lie on both sides of it.
+  claim if result is :measured(passed, failed) {
+    @findings.has(passed) and @findings.has(failed) and brackets(self, passed, failed)
+  }
+
+  // It's measured whenever there's such a pair, and no other is narrower.
+  claim every pass in @findings {
+    every failure in @findings {
+      if brackets(self, pass, failure) {
+        result is :measured(passed, failed)
+          and pass.hours <= passed.hours
+          and failed.hours <= failure.hours
+      }
+    }
   }
 
   (passes, failures) = (@passes(), @failures())
-  last_pass = passes
-    .filter(pass => failures.all(failure => pass.is_before(failure)))
-    .max_by(pass => pass.hours)
-  first_failure = failures
-    .filter(failure => passes.all(pass => pass.is_before(failure)))
-    .min_by(failure => failure.hours)
+  early_passes = passes.filter(pass => failures.all(failure => pass.is_before(failure)))
+  late_failures = failures.filter(failure => passes.all(pass => pass.is_before(failure)))
+  last_pass = early_passes.max_by(pass => pass.hours)
+  first_failure = late_failures.min_by(failure => failure.hours)
+  prove every pass in early_passes { last_pass is some(last) and pass.hours <= last.hours }
+  prove every failure in late_failures {
+    first_failure is some(first) and first.hours <= failure.hours
+  }
+
+  prove every pass in @findings {
+    every failure in @findings {
+      if brackets(self, pass, failure) { early_passes.has(pass) and late_failures.has(failure) }
+    }
+  }
+
   match (last_pass, first_failure) {
     (some(passed), some(failed)) => :measured(passed, failed)
     (some(passed), none) => :after(passed)
     (none, some(failed)) => :before(failed)
     (none, none) => :unknown
+  }
+}
+
+// The harm to rule out, in terms of the study itself: the lab is told that a failure is measured,
+// though one of its strips was still intact by the end of the bracket, or had failed by its start.
+pub proof fn no_strip_contradicts_a_measured_failure(study: Study, series: Series, now: Time) {
+  require is_real(study, series, now), is_complete(study, series, now)
+
+  claim if series.failure() is :measured(passed, failed) {
+    passed.strip != failed.strip and every _, strip in study.strips {
+      if is_for(series, strip)
+          and strip.test?.outcome is some(:strength(strength))
+          and counts(exposure(study, strip, now)) {
+        if is_intact(study.materials[strip.purpose.material], strength) {
+          exposure(study, strip, now).hours < failed.hours
+        } else {
+          exposure(study, strip, now).hours > passed.hours
+        }
+      }
+    }
   }
 }
 
