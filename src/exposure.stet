@@ -27,16 +27,80 @@ pub data Exposure {
 // Time at one temperature, in the oven that the strip's move with this index put it in.
 data Spell { move: Size, start: Seconds, end: Seconds, celsius: Celsius }
 
+spec fn stay_end(moves: [Move], at: Int, now: Time) -> Int {
+  if moves.get(at + 1) is some(next) { next.time.seconds } else { now.seconds }
+}
+
 spec fn is_in_an_oven(moves: [Move], spell: Spell, now: Time) -> Bool {
   spell.move < moves.size
     and moves[spell.move].oven is not none
     and moves[spell.move].time.seconds <= spell.start < spell.end
-    and spell.end
-      <= if spell.move + 1 < moves.size { moves[spell.move + 1].time.seconds } else { now.seconds }
+    and spell.end <= stay_end(moves, spell.move, now)
+}
+
+// The reading before this one holds until it, since the log has no gap there.
+spec fn is_unbroken(log: OvenLog, next: Int) -> Bool {
+  1 <= next < log.readings.size
+    and log.readings[next].time.seconds - log.readings[next - 1].time.seconds <= 2 * 3600
+}
+
+// The log covers the whole spell, and gives its temperature.
+spec fn is_logged(log: OvenLog, spell: Spell) -> Bool {
+  any next in 1..log.readings.size {
+    is_unbroken(log, next)
+      and log.readings[next - 1].time.seconds <= spell.start
+      and spell.end <= log.readings[next].time.seconds
+      and spell.celsius == log.readings[next - 1].celsius
+  }
+}
+
+// Some spell has all that the log covers of this stay, between these two readings.
+spec fn is_credited(spells: [Spell], log: OvenLog, next: Int, start: Int, end: Int) -> Bool {
+  if not is_unbroken(log, next) { return true }
+  from = max(start, log.readings[next - 1].time.seconds)
+  until = min(end, log.readings[next].time.seconds)
+  from >= until or any spell in spells { spell.start == from and spell.end == until }
+}
+
+// No time that the log covers between `start` and `end` is left out of the spells.
+spec fn misses_nothing(spells: [Spell], log: OvenLog, start: Int, end: Int) -> Bool {
+  every next in 1..log.readings.size { is_credited(spells, log, next, start, end) }
 }
 
 spec fn never_overlap(spells: [Spell]) -> Bool {
   every i in 1..spells.size { spells[i - 1].end <= spells[i].start }
+}
+
+spec fn is_at_its_oven_temperature(moves: [Move], logs: Map<Name, OvenLog>, spell: Spell) -> Bool {
+  moves.get(spell.move) is some(move)
+    and move.oven is some(oven)
+    and logs.get(oven) is some(log)
+    and is_logged(log, spell)
+}
+
+spec fn stay_is_credited(
+  spells: [Spell],
+  moves: [Move],
+  at: Int,
+  logs: Map<Name, OvenLog>,
+  now: Time,
+) -> Bool {
+  if moves.get(at) is some(move) and move.oven is some(oven) and logs.get(oven) is some(log) {
+    misses_nothing(spells, log, move.time.seconds, stay_end(moves, at, now))
+  }
+}
+
+// How much of the stay that this move began lies past the last reading in its oven's log.
+spec fn past_the_log(moves: [Move], at: Int, logs: Map<Name, OvenLog>, now: Time) -> Int {
+  move = moves.get(at) else return 0
+  oven = move.oven else return 0
+  last = if logs.get(oven) is some(log) and log.readings.last() is some(reading) {
+    reading.time.seconds
+  } else {
+    0
+  }
+
+  max(stay_end(moves, at, now) - max(move.time.seconds, last), 0)
 }
 
 // When the strip left the place that this move put it in, or now if it's still there.
@@ -50,11 +114,16 @@ fn spells_of_stay(log: OvenLog, move: Size, start: Seconds, end: Seconds) -> Lis
   }
 
   claim never_overlap(result)
+  claim every spell in result { is_logged(log, spell) }
+  claim misses_nothing(result, log, start, end)
 
   var spells = List<Spell>()
   readings = log.readings
   first = max(readings.partition_point(reading => reading.time.seconds <= start), 1)
   for i in first..readings.size {
+    invariant every spell in spells { is_logged(log, spell) }
+    invariant every next in 1..i { is_credited(spells, log, next, start, end) }
+
     (earlier, later) = (readings[i - 1].time.seconds, readings[i].time.seconds)
     if earlier >= end { break }
     spell = Spell {
@@ -76,8 +145,16 @@ fn credited_spells(strip: Strip, logs: Map<Name, OvenLog>, now: Time) -> List<Sp
   claim every spell in result { is_in_an_oven(strip.moves, spell, now) }
   claim never_overlap(result)
 
+  // It earns that at the temperatures in the log of the oven that it was in,
+  claim every spell in result { is_at_its_oven_temperature(strip.moves, logs, spell) }
+
+  // and for all of the time that those logs cover.
+  claim every at in 0..strip.moves.size { stay_is_credited(result, strip.moves, at, logs, now) }
+
   var spells = List<Spell>()
   for at, move in strip.moves {
+    invariant every spell in spells { is_at_its_oven_temperature(strip.moves, logs, spell) }
+    invariant every done in 0..at { stay_is_credited(spells, strip.moves, done, logs, now) }
     invariant at == strip.moves.size
       or every spell in spells { spell.end <= strip.moves[at].time.seconds }
 
@@ -91,8 +168,28 @@ fn credited_spells(strip: Strip, logs: Map<Name, OvenLog>, now: Time) -> List<Sp
 
 // `now` mustn't be earlier than the strip's moves.
 pub fn exposure(study: Study, strip: Strip, now: Time) -> Exposure {
+  // The hours come from the credited spells alone, each weighted for the strip's own material and
+  // aging temperature.
+  claim result.hours
+    == credited_spells(strip, study.logs, now).sum(spell => {
+      F64(spell.end - spell.start) * arrhenius.speed(
+        study.materials[strip.purpose.material].activation_kj,
+        spell.celsius,
+        F64(strip.purpose.aging_c),
+      )
+    }) / 3600.0
+
+  claim result.pending_seconds
+    == range_list(0, strip.moves.size).sum(at => past_the_log(strip.moves, at, study.logs, now))
+
+  // A strip that has never been in an oven has earned nothing.
+  claim if strip.moves.all(move => move.oven is none) { result.hours == 0.0 }
+
   var oven_seconds = 0, pending_seconds = 0
   for at, move in strip.moves {
+    invariant pending_seconds
+      == range_list(0, at).sum(done => past_the_log(strip.moves, done, study.logs, now))
+
     oven = move.oven else continue
     end = end_of_stay(strip, at, now)
     logged_until = study.last_reading(oven)?.time.seconds else 0
