@@ -1,9 +1,12 @@
 // A lab that does just what the plan says, with a material whose real behavior only this file
 // knows.
+import random
 import ./forecast { forecast }
 import ./materials { FourPlaces, SetCelsius }
 import ./plan { Plan, plan }
-import ./samples { add_log, add_strip, hour, move, new_study, record }
+import ./samples { add_log, add_reserved_strip, add_strip, hour, move, new_study, record }
+import ./series { Series }
+import ./strips { Outcome }
 import ./study { Study }
 
 const temperatures: [SetCelsius; 3] = [140, 125, 110]
@@ -44,9 +47,34 @@ fn log_ovens(edit study: Study, start: Int, end: Int) {
   }
 }
 
-// Each oven starts with five strips, and has a sixth on the shelf. Returns the last plan.
-fn follow_the_plan(truth: Truth) -> Plan {
+// How far a lab's results are from the truth.
+data Noise {
+  seed: Int = 0,
+  // The standard deviation of a strength, as a share of it.
+  scatter: F64 = 0.0,
+  // The chance that a strip is spoiled, and again that a flaw takes away half of its strength.
+  mishaps: F64 = 0.0,
+}
+
+fn Noise.outcome(self, edit rng: random.Rng, percent: F64) -> Outcome {
+  if rng.chance(@mishaps) { return :spoiled }
+  flaw = if rng.chance(@mishaps) { 0.5 } else { 1.0 }
+  measured = percent * flaw * max(1.0 + @scatter * rng.normal(), 0.0)
+  :strength(FourPlaces.from_float(measured, :half_even) else panic("it's small"))
+}
+
+// What the lab itself writes down about a test.
+data Note { celsius: Int, tested_at: Int, hours: Int, outcome: Outcome }
+
+data Ending { plan: Plan, notebook: Map<Text, Note> }
+
+fn Ending.all_series(self) -> List<Series> { @plan.outlooks.map(outlook => outlook.series) }
+
+// Each oven starts with five strips, and has a sixth on the shelf. If there's a final test, at that
+// hour, it also has a reserved one.
+fn follow_the_plan(truth: Truth, noise: Noise = Noise {}, final_test: Int? = none) -> Ending {
   var study = new_study(), loaded_at = Map<Text, Int>(), now = 0
+  var rng = random.new(noise.seed), notebook = Map<Text, Note>()
   for celsius in temperatures {
     for number in 1..=6 {
       strip = "{celsius}-{number}"
@@ -56,12 +84,18 @@ fn follow_the_plan(truth: Truth) -> Plan {
         loaded_at[strip] = 0
       }
     }
+
+    if final_test is some(at) {
+      add_reserved_strip(edit study, "{celsius}-reserved", celsius, at)
+      move(edit study, "{celsius}-reserved", 0, "{celsius}")
+      loaded_at["{celsius}-reserved"] = 0
+    }
   }
 
   log_ovens(edit study, 0, 0)
   loop {
     current = plan(study, hour(now))
-    step = current.steps.first() else return current
+    step = current.steps.first() else return Ending { plan: current, notebook }
     celsius = study.strips[step.strip].purpose.aging_c
     due = (step.time.seconds - hour(0).seconds).ceil_div(3600)
     if due > now {
@@ -73,28 +107,27 @@ fn follow_the_plan(truth: Truth) -> Plan {
       move(edit study, step.strip, now, "{celsius}")
       loaded_at[step.strip] = now
     } else {
-      percent = truth.percent_left(celsius, hot_hours(loaded_at[step.strip], now))
-      record(
-        edit study,
-        step.strip,
-        now,
-        :strength(FourPlaces.from_float(percent, :half_even) else panic("it's small")),
-      )
+      expect not notebook.has(step.strip)
+      hours = hot_hours(loaded_at[step.strip], now)
+      outcome = noise.outcome(edit rng, truth.percent_left(celsius, hours))
+      notebook[step.strip] = Note { celsius, tested_at: now, hours, outcome }
+      record(edit study, step.strip, now, outcome)
     }
   }
+}
+
+// The lab assumes 100 kJ/mol, whatever the truth is.
+fn truths() -> List<Truth> {
+  [60.0, 250.0, 900.0].flat_map(hours_at_140 => {
+    [75.0, 100.0, 125.0].flat_map(kj => Shape.all.map(shape => Truth { hours_at_140, kj, shape }))
+  })
 }
 
 test "following the plan brackets every failure, and finds the lifetime" {
   set_time_limit(120s)
 
-  // The lab assumes 100 kJ/mol, whatever the truth is.
-  truth = Truth {
-    hours_at_140: each(60.0, 250.0, 900.0),
-    kj: each(75.0, 100.0, 125.0),
-    shape: each(Shape.all),
-  }
-
-  all_series = follow_the_plan(truth).outlooks.map(outlook => outlook.series)
+  truth = each(truths())
+  all_series = follow_the_plan(truth).all_series()
   for series in all_series {
     :measured(passed, failed) = series.failure() else panic("{series.aging_c} °C wasn't measured")
     expect passed.hours < truth.failure_hours(series.aging_c) <= failed.hours * 1.0001
@@ -103,4 +136,83 @@ test "following the plan brackets every failure, and finds the lifetime" {
   life = forecast(all_series, 60) else panic("there are results")
   expect life.basis is :fit(3, _, low, high) and low <= truth.failure_hours(60) <= high
   expect 0.8 <= life.hours / truth.failure_hours(60) <= 1.05
+}
+
+// What the plan achieves on the seeds below. The errors are factors, either way. One strip at a
+// pull can't average out scatter, so not every bracket holds the real failure time.
+table Scatter | share: F64 | failure_error: F64 | usual_life_error: F64 | life_error: F64
+    | holding: Int {
+  slight | 0.05 | 1.25 | 1.15 | 2.0 | 260
+  heavy  | 0.1  | 1.5  | 1.25 | 3.0 | 216
+}
+
+// Each material is aged four times over, which makes 108 lifetimes and 324 series.
+test "with scatter, the plan still measures every failure, and comes near the real one" {
+  set_time_limit(120s)
+  scatter = each(Scatter.all)
+  var life_errors = List<F64>(), holding = 0
+  for at, truth in truths() {
+    for repeat in 1..=4 {
+      noise = Noise { seed: at * 4 + repeat, scatter: scatter.share }
+      all_series = follow_the_plan(truth, noise).all_series()
+      for series in all_series {
+        :measured(passed, failed) =
+          series.failure() else panic("{series.aging_c} °C wasn't measured")
+        real = truth.failure_hours(series.aging_c)
+        expect series.estimate() is some(hours) and factor(hours, real) <= scatter.failure_error
+        if passed.hours < real <= failed.hours { holding += 1 }
+      }
+
+      life = forecast(all_series, 60) else panic("there are results")
+      life_errors.push(factor(life.hours, truth.failure_hours(60)))
+    }
+  }
+
+  expect holding >= scatter.holding
+  expect life_errors.all(error => error <= scatter.life_error)
+  expect life_errors.count(error => error <= scatter.usual_life_error) * 2 >= life_errors.size
+}
+
+// How many times too large or too small an estimate is.
+fn factor(estimate: F64, real: F64) -> F64 { max(estimate / real, real / estimate) }
+
+type Percent = Int where 0 <= it <= 40
+
+test "however bad the results, the plan ends, and says no more than the lab's notebook shows" (
+  seed: Int,
+  scatter: Percent,
+  mishaps: Percent,
+  shape: Shape,
+) {
+  set_time_limit(120s)
+  noise = Noise { seed, scatter: F64(scatter) / 100.0, mishaps: F64(mishaps) / 100.0 }
+  final_test = 15 * 24
+  Ending { plan: last_plan, notebook } =
+    follow_the_plan(Truth { hours_at_140: 60.0, kj: 75.0, shape }, noise, final_test)
+
+  expect last_plan.outlooks.size == temperatures.size
+  for outlook in last_plan.outlooks {
+    celsius = outlook.series.aging_c
+    expect notebook["{celsius}-reserved"].tested_at == final_test
+
+    notes = notebook.values().filter(note => note.celsius == celsius and note.hours > 0)
+    passes =
+      notes.filter(note => note.outcome is :strength(left) and left > 50).map(note => note.hours)
+    failures =
+      notes.filter(note => note.outcome is :strength(left) and left <= 50).map(note => note.hours)
+    start = passes.filter(pass => failures.all(failure => pass < failure)).max()
+    end = failures.filter(failure => passes.all(pass => pass < failure)).min()
+    if outlook.series.failure() is :measured(passed, failed) {
+      expect start is some(hours) and passed.hours == F64(hours)
+      expect end is some(hours) and failed.hours == F64(hours)
+    } else {
+      expect start is none or end is none
+
+      // The plan gives up only when the strips are all spent, or a failure has to be looked for
+      // earlier than their age. Either way, it asks for more.
+      is_all_spent = notebook.count((_, note) => note.celsius == celsius) == 7
+      expect outlook.idle == if is_all_spent { :no_strips } else { :too_old }
+      expect is_all_spent or not failures.is_empty()
+    }
+  }
 }
