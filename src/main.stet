@@ -9,6 +9,10 @@ import ./report
 import ./sheets { BadInput, Batch }
 import ./study { Study }
 
+// A run changes no file but by one update, which saves all or nothing.
+claim never uses files except [files.read, io.update]
+claim before io.update(_, _, _, _) { io.update never called }
+
 // Tracks plastic strips through heat aging, and says which to pull next.
 data Options {
   study: cli.File,

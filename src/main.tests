@@ -181,6 +181,26 @@ test "a clock that's behind the study is an error" with scenarios {
   })
 }
 
+test "so is one that's behind only a reading, or only a result" with scenarios {
+  with_loaded_ovens(() => {
+    _ = add(
+      each(
+        "oven,time,celsius\nB,2026-01-03 00:00,120\n",
+        "strip,time,strength\nP1,2026-01-03 00:00,28\n",
+      )
+    )
+    expect run_command("study --now 2026-01-02T23:59 report").stderr
+      == "ovens: it's 2026-01-02 23:59, but the study runs to 2026-01-03 00:00\n"
+  })
+}
+
+test "without --now, the time is the clock's, as it reads in the lab" with scenarios {
+  with_lab(() => {
+    // The simulated clock starts at 09:00 UTC.
+    expect run_command("study add materials.csv").stdout.contains("As of Mon 2027-03-01 12:00,")
+  })
+}
+
 // Oven A's hourly readings, for this many days from the start of 2026.
 fn log_csv(days: Int) -> Text {
   "oven,time,celsius\n" + List.filled_by(days * 24 + 1, at => "A,{hour(at)},120\n").join("")
@@ -220,6 +240,24 @@ test "the lifetime says what it rests on" with scenarios {
     expect add("strip,time,strength\nP2,2026-01-04 09:00,10\n").stdout.contains(
       "60 °C: 1.7 years\n    From the failure time at 120 °C, and an assumed 100 kJ/mol.\n"
     )
+  })
+}
+
+test "a strip is aged and judged by its own material's values, and among its own kind"
+    with scenarios {
+  with_loaded_ovens(() => {
+    _ = add("material,unaged_strength,service_c,activation_kj\nPE,60,60,50\n")
+    _ = add("strip,material,aging_c\nE1,PE,110\nE2,PE,120\n")
+    _ = add(log_csv(11))
+    for strip in ["E1", "E2"] {
+      _ = add("strip,time,oven\n{strip},2026-01-01 00:00,A\n{strip},2026-01-03 00:00,out\n")
+      _ = add("strip,time,strength\n{strip},2026-01-03 09:00,24\n")
+    }
+
+    report = add("strip,time,strength\nP1,2026-01-02 09:00,24\n").stdout
+    expect report.contains("of 30)\n  120 °C: unmeasured, intact at 24.0 h (P1, 80.0%)")
+    expect report.contains("of 60)\n  120 °C: unmeasured, already failed at 48.0 h (E2, 40.0%)")
+    expect report.contains("110 °C: unmeasured, already failed at 71.6 h (E1, 40.0%)")
   })
 }
 
@@ -271,6 +309,26 @@ test "a mistyped result is withdrawn, and the right one added" with scenarios {
       .contains("result has to be")
     expect withdraw(mistyped).stdout.starts_with("Withdrew 1 row.\n")
     expect add(correct).exit_code == 0
+  })
+}
+
+test "only a row just like a saved one is withdrawn" with scenarios {
+  with_loaded_ovens(() => {
+    _ = add("material,unaged_strength,service_c\nPE,30,60\n")
+    _ = add("strip,material,aging_c,final_test\nR2,PP,120,2026-01-10\n")
+    before = read_file("study")
+    for rows in [
+      "material,unaged_strength,service_c\nPE,31,60\n",
+      "strip,material,aging_c\nR2,PP,120\n",
+      "strip,material,aging_c\nP9,PP,120\n",
+      "strip,time,oven\nP2,2026-01-01 00:00,B\n",
+      "strip,time,oven\nP9,2026-01-01 00:00,A\n",
+      "strip,time,strength\nP9,2026-01-02 09:00,28\n",
+      "oven,time,celsius\nA,2026-01-01 00:00,120\n",
+    ] {
+      expect withdraw(rows).stderr.starts_with("ovens: wrong.csv: the study has no ")
+      expect read_file("study") == before
+    }
   })
 }
 

@@ -19,8 +19,19 @@ pub fn OvenLog.new() -> OvenLog { OvenLog {} }
 
 // Returns how many were new. They may be in any order, and may overlap the log or fill its gaps.
 pub fn OvenLog.add(edit self, readings: [Reading]) -> Int {
+  // The log gains just these readings, and loses none.
+  claim if succeeds {
+    every reading in old @readings + readings { @readings.has(reading) }
+  }
+
+  claim every reading in @readings { (old @readings).has(reading) or readings.has(reading) }
+
   var merged = List<Reading>()
-  for reading in (@readings + readings).sorted_by(reading => reading.time.seconds) {
+  in_order = (@readings + readings).sorted_by(reading => reading.time.seconds)
+  for at, reading in in_order {
+    invariant every done in in_order[..at] { merged.has(done) }
+    invariant every kept in merged { in_order[..at].has(kept) }
+
     if merged.last() is some(previous) and previous.time >= reading.time {
       if previous.celsius != reading.celsius { fail ReadingDiffers { reading } }
     } else {

@@ -88,6 +88,13 @@ pub fn Strip.has_stray_removal(self) -> Bool {
 
 // A move may be entered late, and takes its place among the others by its time.
 pub fn Strip.add_move(edit self, move: Move) -> Bool {
+  claim if succeeds {
+    @moves.has(move) and every other in old @moves { @moves.has(other) }
+  }
+
+  claim every other in @moves { other == move or (old @moves).has(other) }
+  claim if (old @moves).has(move) { succeeds and not result and @moves == old @moves }
+
   if @moves.has(move) { return false }
   at = @moves.partition_point(other => other.time < move.time)
   if at < @moves.size and @moves[at].time == move.time { fail Refusal.move_differs }
@@ -99,7 +106,18 @@ pub fn Strip.add_move(edit self, move: Move) -> Bool {
 }
 
 pub fn Strip.add_test(edit self, test: Test) -> Bool {
-  claim if succeeds { @test == test }
+  claim if succeeds { @test == test and result == (old @test is none) }
+
+  // A result is accepted again, or else if it's the first, the strip is out and its day has come.
+  claim succeeds
+    == if old @test is some(known) {
+      known == test
+    } else {
+      @moves.last() is some(move)
+        and move.oven is none
+        and move.time <= test.time
+        and if @purpose.final_test is some(day) { test.time.date() >= day }
+    }
 
   if @test == test { return false }
   if @test is not none { fail Refusal.already_tested }
