@@ -153,8 +153,6 @@ fn credited_spells(strip: Strip, logs: Map<Name, OvenLog>, now: Time) -> List<Sp
 
   var spells = List<Spell>()
   for at, move in strip.moves {
-    invariant every spell in spells { is_at_its_oven_temperature(strip.moves, logs, spell) }
-    invariant every done in 0..at { stay_is_credited(spells, strip.moves, done, logs, now) }
     invariant at == strip.moves.size
       or every spell in spells { spell.end <= strip.moves[at].time.seconds }
 

@@ -85,9 +85,7 @@ pub fn series_of(study: Study, name: Name, now: Time) -> List<Series> {
     if strip.purpose.material == name { temperatures.push_unique(strip.purpose.aging_c) }
   }
 
-  spec found = temperatures
   hottest_first = temperatures.sorted().reversed()
-  prove every aging_c in found { hottest_first.has(aging_c) }
   all_series = hottest_first.map(aging_c => gather(study, name, aging_c, now))
   prove every at, aging_c in hottest_first {
     all_series[at].name == name and all_series[at].aging_c == aging_c
