@@ -10,7 +10,10 @@
   log doesn't cover earns nothing, which can only shorten a failure time.
 - **Is the unaged strength a result on the near side of a failure?** No. It takes an aged strip.
 - **Does the lab test several strips at each pull?** The supply is limited, so the plan spends one
-  at a time. More are accepted, and each counts as a result of its own.
+  at a time. More are accepted, and each counts as a result of its own. The price is that with 10%
+  scatter in strengths, about a third of the brackets miss the material's real failure time.
+- **How far apart must the two sides of a measured failure be?** The spec counts exposure in minutes, so
+  a minute at the aging temperature is enough, and 36 seconds isn't. The lab may want much more.
 
 ## Rules that must always hold
 1. A strip is tested at most once, and nobody is told to pull a strip that's already been tested.

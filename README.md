@@ -68,21 +68,44 @@ too old to narrow the bracket, and the plan will ask for a fresh one.
 Proved:
 - A strip has at most one result, which stays unless you withdraw it. No strip is on record as being in
   an oven after its test, and the plan never names a tested strip.
-- Every stretch of time that a strip is credited with lies within one of its stays in an oven, and no
-  two overlap. That none is missed, and the weighting and adding up, are only tested, against a count
-  of each minute.
+- No row that's added or withdrawn leaves a strip with a removal that doesn't follow a loading, unless
+  the strip had one already. Earlier versions could save those, and the report warns of them. The
+  warning, and that every possible history is accepted, are only tested.
+- A strip is credited with just the time that it spent in an oven and that the oven's log covers, once,
+  at the temperatures in that log. Its exposure is the weighted sum of that time. The Arrhenius weight
+  itself is only tested, against a count of each minute.
 - A reserved strip has no result from before the day of its final test, and the plan has no step for it
   before that day. Its reservation can't change while it has moves on record. Which day a time falls
   on is only tested.
-- A failure time is measured only with a passing and a failing result of that material and temperature,
-  from real strips, the pass with less exposure, and with none of the results that count contradicting
-  them from outside. That such a pair is found when there is one is only tested.
+- Each material and temperature is judged on all of its results that count and on no others, each with
+  its own strip's strength and exposure. A result counts if its strip has some exposure, and at most two
+  hours of its time lie past the end of a log. That the report names the others is only tested.
+- A failure time is measured just when those results have a pass and then a failure, with none
+  contradicting them from outside, and the bracket is the narrowest such pair. Its ends are over 0.01 h
+  and a millionth apart. That rounding stays below that is only tested.
+- A strip accepts its first result if it's out and, when reserved, its day has come. A strip or a log
+  that accepts a move or a reading has it, and loses none that it had.
+- A run writes no file except by one update.
 
-A saved study is checked against the rules for a strip's moves and result each time that it's read.
+These proofs stop at the study and the plan: reading rows from the files, and putting the plan into
+words, are only tested. Each time that a saved study is read, it's checked for moves and readings that
+are out of order, and for a result that comes before its strip's removal or reserved day.
 
-Only tested: reading the files, the wording of the report, the warnings, the estimates, and saving all
-or nothing through crashes and runs at the same time. The choice of pulls is tested on 27 simulated
-materials without noise, where six strips an oven bracket every failure and find the lifetime to within 20%.
+Also only tested: the warnings, the estimates, that adding a file again changes nothing, and saving all or
+nothing through crashes and runs at the same time.
+
+The choice of pulls is tested on 27 simulated materials, with six strips for each of three ovens. Scatter
+is the standard deviation of a strength, and those rows are for four fixed draws of each material.
+
+| Scatter | Failures measured | Brackets that hold the real failure time | Lifetime |
+|-|-|-|-|
+| None | All | All | Within 20% |
+| 5% | All | About 4 in 5 | Half within a factor of 1.15, and all within 2 |
+| 10% | All | About 2 in 3 | Half within a factor of 1.25, and all within 3 |
+
+So with scatter, "measured" says where strips passed and failed, and the material's own failure time may
+be outside that. With up to 40% scatter, flawed and spoiled strips, the tests ask only that the plan ends,
+keeps the reserved strips, reports the brackets that the results give, and asks for more strips otherwise.
 
 With 1,000 strips and a year of five ovens' logs, a run takes about 3 seconds if the readings are five
 minutes apart, and 17 seconds and 500 MB if they're one minute apart.
