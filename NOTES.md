@@ -52,7 +52,7 @@
 - If measured failures come no later in cooler ovens, no line is fitted, and the lifetime is the
   shortest that the assumed activation energy gives.
 - The report warns of a log that's over a day behind, an oven that's over 5 °C from what its strips need,
-  and strips that were overheated by that much or lost a minute or more to gaps. It names every strip whose
+  and strips that were overheated by that much or lost a minute or more to gaps. It warns of every strip whose
   strength doesn't count.
 - A study that an earlier version saved may break rule 6. It's still read, with a warning, so that it can
   be mended. Until then, a removal with no loading before it is ignored.

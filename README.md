@@ -79,7 +79,7 @@ Proved:
   on is only tested.
 - Each material and temperature is judged on all of its results that count and on no others, each with
   its own strip's strength and exposure. A result counts if its strip has some exposure, and at most two
-  hours of its time lie past the end of a log. That the report names the others is only tested.
+  hours of its time lie past the end of a log. That the report warns of the others is only tested.
 - A failure time is measured just when those results have a pass and then a failure, with none
   contradicting them from outside, and the bracket is the narrowest such pair. Its ends are over 0.01 h
   and a millionth apart. That rounding stays below that is only tested.
@@ -105,7 +105,7 @@ is the standard deviation of a strength, and those rows are for four fixed draws
 
 So with scatter, "measured" says where strips passed and failed, and the material's own failure time may
 be outside that. With up to 40% scatter, flawed and spoiled strips, the tests ask only that the plan ends,
-keeps the reserved strips, reports the brackets that the results give, and asks for more strips otherwise.
+keeps the reserved strips, reports the brackets that the results give, and otherwise says that it lacks strips.
 
 With 1,000 strips and a year of five ovens' logs, a run takes about 3 seconds if the readings are five
 minutes apart, and 17 seconds and 500 MB if they're one minute apart.
