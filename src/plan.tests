@@ -39,6 +39,15 @@ test "an outage puts a pull back" {
   expect next(study, 40) == "pull P1 at 116"
 }
 
+test "a strip that's rescued from a dead oven isn't taken to have aged there" {
+  var study = aging(["P1"], 9)
+  add_log(edit study, "A", 10, 10, 25.0)
+  add_log(edit study, "B", 0, 100, 120.0)
+  (place, expected): (Name?, Str) = each((some("B"), "pull P1 at 186"), (none, "load P1 at 100"))
+  move(edit study, "P1", 100, place)
+  expect next(study, 100) == expected
+}
+
 test "a strip that's been pulled is tested before another is, unless it came out too soon" {
   var study = aging(["P1", "P2", "P3"], 100)
   move(edit study, "P1", 40, none)
