@@ -93,3 +93,32 @@ test "an oven that's far too cool gets no date" {
   series = series_of(study, "PP", hour(10))
   expect advise(study, series[1], series[..1], hour(10)) == :idle(:too_far)
 }
+
+type Oven = a | b
+type Hour = Int where 0 <= it <= 40
+type Heat = Int where 20 <= it <= 150
+
+test "if each oven stays as it last read, its log bears out the exposure that the plan supposed" (
+  moves: Map<Hour, Oven?>,
+  logs: [(Hour, Heat); 2],
+) {
+  var study = new_study()
+  add_strip(edit study, "P1", 120)
+  for at in moves.keys().sorted() {
+    oven: Name? = if moves[at] is some(oven) { "{oven.name}" } else { none }
+    if oven is not none or study.strips["P1"].oven() is not none {
+      move(edit study, "P1", at, oven)
+    }
+  }
+
+  var caught_up = copy study
+  for oven in Oven.all {
+    (last, heat) = logs[Int(oven)]
+    add_log(edit study, "{oven.name}", 0, last, F64(heat))
+    add_log(edit caught_up, "{oven.name}", 0, 40, F64(heat))
+  }
+
+  supposed = candidates(study, series_of(study, "PP", hour(40))[0], hour(40))[0].hours
+  real = exposure(caught_up, caught_up.strips["P1"], hour(40)).hours
+  expect (supposed - real).abs() <= real * 1e-9
+}
