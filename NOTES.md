@@ -39,7 +39,7 @@
 - Temperatures are from -50 to 600 °C, which keeps out loggers' error codes. Aging and service
   temperatures are whole degrees. Strengths have at most four decimals.
 - A reading holds until the next. Nothing is credited after a log's last reading, but the plan supposes
-  that the time since was at the aging temperature, unless that reading was over 5 °C too cold.
+  that each oven has stayed as it last read, or at the aging temperature if it has no log.
 - A result doesn't count while over two hours of its strip's time lie past the end of a log, and no
   ordinary strip is pulled for that material and temperature meanwhile. If an oven has died, add one
   reading by hand for the time of the removal. A result from a strip with no exposure never counts.

@@ -21,6 +21,8 @@ pub data Exposure {
   gap_seconds: Int,
   // The part of it that came after a log's last reading, and may be credited by the next log.
   pending_seconds: Int,
+  // What that part will earn if each oven has stayed as it last read. It isn't in `hours`.
+  pending_hours: Hours,
   peak_c: Celsius?,
 }
 
@@ -183,21 +185,24 @@ pub fn exposure(study: Study, strip: Strip, now: Time) -> Exposure {
   // A strip that has never been in an oven has earned nothing.
   claim if strip.moves.all(move => move.oven is none) { result.hours == 0.0 }
 
-  var oven_seconds = 0, pending_seconds = 0
+  kj = study.materials[strip.purpose.material].activation_kj
+  aging_c = F64(strip.purpose.aging_c)
+  var oven_seconds = 0, pending_seconds = 0, pending_hours = 0.0
   for at, move in strip.moves {
     invariant pending_seconds
       == range_list(0, at).sum(done => past_the_log(strip.moves, done, study.logs, now))
 
     oven = move.oven else continue
     end = end_of_stay(strip, at, now)
-    logged_until = study.last_reading(oven)?.time.seconds else 0
+    last = study.last_reading(oven)
+    pending = max(end - max(last?.time.seconds else 0, move.time.seconds), 0)
     oven_seconds += end - move.time.seconds
-    pending_seconds += max(end - max(logged_until, move.time.seconds), 0)
+    pending_seconds += pending
+    pending_hours += F64(pending) / 3600.0
+      * arrhenius.speed(kj, last?.celsius else aging_c, aging_c)
   }
 
   spells = credited_spells(strip, study.logs, now)
-  kj = study.materials[strip.purpose.material].activation_kj
-  aging_c = F64(strip.purpose.aging_c)
   aged_seconds =
     spells.sum(spell => F64(spell.end - spell.start) * arrhenius.speed(kj, spell.celsius, aging_c))
   Exposure {
@@ -205,6 +210,7 @@ pub fn exposure(study: Study, strip: Strip, now: Time) -> Exposure {
     oven_seconds,
     gap_seconds: oven_seconds - pending_seconds - spells.sum(spell => spell.end - spell.start),
     pending_seconds,
+    pending_hours,
     peak_c: spells.max_by(spell => spell.celsius)?.celsius,
   }
 }

@@ -20,6 +20,7 @@ test "time before loading and on the shelf earns nothing" {
     oven_seconds: 30 * 3600,
     gap_seconds: 0,
     pending_seconds: 0,
+    pending_hours: 0.0,
     peak_c: 120.0,
   }
 }

@@ -4,7 +4,6 @@ import ./exposure { exposure }
 import ./lab_time { Seconds, Time }
 import ./names { Name }
 import ./series { Series, is_complete, is_for, is_real, series_of }
-import ./strips { Strip }
 import ./study { Study }
 
 // An oven that's further than this from a strip's aging temperature isn't aging it as planned.
@@ -92,25 +91,17 @@ fn candidates(study: Study, series: Series, now: Time) -> List<Candidate> {
   var found = List<Candidate>()
   for name, strip in study.strips {
     if series.has(strip) and strip.test is none and strip.purpose.final_test is none {
+      // Logs lag behind the clock, so the plan counts time that no result is credited with yet.
+      earned = exposure(study, strip, now)
       found.push(Candidate {
         name,
-        hours: likely_hours(study, strip, now),
+        hours: earned.hours + earned.pending_hours,
         is_in_oven: strip.oven() is not none,
       })
     }
   }
 
   found
-}
-
-// Logs lag behind the clock. The plan supposes that the time since has been at the aging
-// temperature, unless the oven was cold when it was last heard from. No result is credited with it.
-fn likely_hours(study: Study, strip: Strip, now: Time) -> F64 {
-  earned = exposure(study, strip, now)
-  is_cold = strip.oven() is some(oven)
-    and study.last_reading(oven) is some(reading)
-    and reading.celsius < F64(strip.purpose.aging_c) - tolerance_c
-  if is_cold { earned.hours } else { earned.hours + F64(earned.pending_seconds) / 3600.0 }
 }
 
 // A strip that's out and ready comes first, and then one that's aging. So a spare on the shelf is
