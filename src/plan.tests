@@ -48,6 +48,13 @@ test "a strip that's rescued from a dead oven isn't taken to have aged there" {
   expect next(study, 100) == expected
 }
 
+test "a strip that's moved to a hotter oven is pulled sooner" {
+  var study = aging(["P1"], 10)
+  add_log(edit study, "B", 0, 10, 140.0)
+  move(edit study, "P1", 10, "B")
+  expect next(study, 10) == "pull P1 at 29"  // 10 + 86 / 4.397
+}
+
 test "a strip that's been pulled is tested before another is, unless it came out too soon" {
   var study = aging(["P1", "P2", "P3"], 100)
   move(edit study, "P1", 40, none)
