@@ -129,3 +129,24 @@ test "if each oven stays as it last read, its log bears out the exposure that th
   real = exposure(caught_up, caught_up.strips["P1"], hour(40)).hours
   expect (supposed - real).abs() <= real * 1e-9
 }
+
+type WorkingHeat = Int where 115 <= it <= 150
+
+test "a strip that's pulled when the plan says has the exposure that it aimed for" (
+  earlier_heat: Heat,
+  heat: WorkingHeat,
+  loaded: Hour,
+) {
+  // The oven may have been set to quite another temperature until the strip went in.
+  var study = new_study()
+  add_strip(edit study, "P1", 120)
+  old_setting = if (earlier_heat - heat).abs() > 5 { earlier_heat } else { heat }
+  add_log(edit study, "A", -30, loaded - 1, F64(old_setting))
+  add_log(edit study, "A", loaded, loaded + 2, F64(heat))
+  move(edit study, "P1", loaded, "A")
+  [step] = plan(study, hour(loaded + 4)).steps else panic("there's one strip")
+
+  add_log(edit study, "A", loaded, loaded + 200, F64(heat))
+  at_pull = exposure(study, study.strips["P1"], step.time).hours
+  expect step.goal == :exposure(96.0, :first_look) and (at_pull - 96.0).abs() < 0.1
+}
