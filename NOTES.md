@@ -40,6 +40,8 @@
   temperatures are whole degrees. Strengths have at most four decimals.
 - A reading holds until the next. Nothing is credited after a log's last reading, but the plan supposes
   that each oven has stayed as it last read, or at the aging temperature if it has no log.
+- A pull is timed by its oven's mean temperature over the last day of its log, among the readings within
+  5 °C of the last. If the last is over 5 °C too cold, the plan supposes that the oven is mended at once.
 - A result doesn't count while over two hours of its strip's time lie past the end of a log, and no
   ordinary strip is pulled for that material and temperature meanwhile. If an oven has died, add one
   reading by hand for the time of the removal. A result from a strip with no exposure never counts.

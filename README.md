@@ -14,7 +14,7 @@ Added 283 rows, and already had 0.
 
 Next, as of Thu 2026-12-31 09:00
   now                   load H5 from the shelf  PP at 140 °C  aim for 217 h, to narrow the bracket
-  Wed 2027-01-06 13:55  pull C1 from oven B     PP at 125 °C  aim for 397 h, short of the expected failure
+  Wed 2027-01-06 12:47  pull C1 from oven B     PP at 125 °C  aim for 397 h, short of the expected failure
   Mon 2027-03-01 00:00  pull R1 from oven B     PP at 125 °C  final test
 
 PP (fails at 50% of 32)

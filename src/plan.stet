@@ -1,9 +1,11 @@
 // Decides which strips to pull next, and when.
 import ./aim { Aim, Reason, aim }
+import ./arrhenius { speed }
 import ./exposure { exposure }
 import ./lab_time { Seconds, Time }
 import ./names { Name }
 import ./series { Series, is_complete, is_for, is_real, series_of }
+import ./strips { Strip }
 import ./study { Study }
 
 // An oven that's further than this from a strip's aging temperature isn't aging it as planned.
@@ -115,6 +117,26 @@ fn choose(candidates: [Candidate], target: Aim) -> Candidate? {
   })
 }
 
+// The exposure that the strip is expected to earn in each hour from now on. An oven that's too cold
+// is supposed to be mended at once, since a pull can be put back but aging can't be undone.
+fn pace(study: Study, strip: Strip) -> F64 {
+  aging_c = F64(strip.purpose.aging_c)
+  if strip.oven() is some(oven)
+      and study.logs.get(oven) is some(log)
+      and log.readings.last() is some(last)
+      and last.celsius >= aging_c - tolerance_c {
+    // A day's mean evens out the thermostat, and leaves out an outage or an earlier setting.
+    first =
+      log.readings.partition_point(reading => last.time.seconds - reading.time.seconds > 24 * 3600)
+    steady =
+      log.readings[first..].filter(reading => (reading.celsius - last.celsius).abs() <= tolerance_c)
+    mean_c = steady.sum(reading => reading.celsius) / F64(steady.size)
+    speed(study.materials[strip.purpose.material].activation_kj, mean_c, aging_c)
+  } else {
+    1.0
+  }
+}
+
 // The next step for a series. `hotter` is the material's series at higher temperatures.
 fn advise(study: Study, series: Series, hotter: [Series], now: Time) -> Advice {
   claim if result is :step(step) { is_allowed(study, step) }
@@ -124,7 +146,8 @@ fn advise(study: Study, series: Series, hotter: [Series], now: Time) -> Advice {
   target = aim(series, hotter, supply.size) else return :idle(:finished)
   if supply.is_empty() { return :idle(:no_strips) }
   chosen = choose(supply, target) else return :idle(:too_old)
-  due = hours_after(now, max(target.hours - chosen.hours, 0.0)) else return :idle(:too_far)
+  wait_hours = max(target.hours - chosen.hours, 0.0) / pace(study, study.strips[chosen.name])
+  due = hours_after(now, wait_hours) else return :idle(:too_far)
 
   goal = Goal.exposure(target.hours, target.reason)
   :step(

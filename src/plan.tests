@@ -55,6 +55,16 @@ test "a strip that's moved to a hotter oven is pulled sooner" {
   expect next(study, 10) == "pull P1 at 29"  // 10 + 86 / 4.397
 }
 
+test "a thermostat's swings don't move a pull" {
+  var study = aging(["P1"], 0)
+  last = each(29, 30)
+  for at in 1..=last {
+    add_log(edit study, "A", at, at, if at % 2 == 0 { 122.0 } else { 118.0 })
+  }
+
+  expect (pace(study, study.strips["P1"]) - 1.0).abs() < 0.01
+}
+
 test "a strip that's been pulled is tested before another is, unless it came out too soon" {
   var study = aging(["P1", "P2", "P3"], 100)
   move(edit study, "P1", 40, none)
