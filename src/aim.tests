@@ -20,6 +20,11 @@ test "a cooler oven waits for as long as the hotter one's strips have lasted" {
   expect next([(100, 99)], [(1000, 99)]) == "2136 searching"
 }
 
+test "a strip that was tested early doesn't bring the search forward" {
+  expect next([(2, 100)]) == "96 searching"
+  expect next([], [(2, 100)]) == "205 first_look"
+}
+
 test "a hotter oven's failure is approached from below, and then stepped over" {
   fails_at_1000 = [(900, 60), (1100, 40)]
   expect next([], fails_at_1000) == "1281 before_failure"
