@@ -61,3 +61,23 @@ test "a strip is never spent where a result already stands" (
   expect 0.0 < chosen.earliest <= chosen.hours <= chosen.latest
   expect not series.findings.any(finding => chosen.earliest <= finding.hours <= chosen.latest)
 }
+
+// Strips that have lost too little to say anything of when the material fails.
+type Sound = Int where 85 <= it <= 110
+
+fn hours_aimed_at(own: [(Age, Sound)], hot: [(Age, Sound)], strips_left: Int) -> F64 {
+  series = series_with(120, own.map(((age, left)) => (Int(age), Int(left))))
+  hotter = series_with(130, hot.map(((age, left)) => (Int(age), Int(left))))
+  aim(series, [hotter], strips_left)?.hours else panic("nothing has failed")
+}
+
+test "while every strip is sound, one more result never brings a pull forward" (
+  own: List<(Age, Sound)>,
+  hot: List<(Age, Sound)>,
+  another: (Age, Sound),
+  strips_left: u8,
+) {
+  without = hours_aimed_at(own, hot, strips_left)
+  expect hours_aimed_at(own + [another], hot, strips_left) >= without
+  expect hours_aimed_at(own, hot + [another], strips_left) >= without
+}
