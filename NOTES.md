@@ -49,7 +49,8 @@
   that tie disagree. A bracket of an hour or less is printed with two decimals.
 - Results that disagree widen the bracket, to the last pass before any failure and the first failure
   after every pass. No more strips are spent on such a bracket.
-- The hottest oven's first strip is pulled at 96 hours. Pull times take no account of working hours, and
+- The hottest oven's first strip is pulled at 96 hours. Until there's some sign of failure, no strip is
+  pulled before that, or its equivalent in a cooler oven. Pull times take no account of working hours, and
   may fall after the final test.
 - If measured failures come no later in cooler ovens, no line is fitted, and the lifetime is the
   shortest that the assumed activation energy gives.

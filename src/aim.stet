@@ -59,12 +59,16 @@ pub fn aim(series: Series, hotter: [Series], strips_left: Int) -> Aim? {
   }
 }
 
-fn first_pull(series: Series, hotter: [Series]) -> (F64, Reason) {
+// Until there's some sign of failure, no strip is spent sooner than this.
+fn first_look(series: Series, hotter: [Series]) -> F64 {
   hottest_c = hotter.map(other => other.aging_c).max() else series.aging_c
-  first_look =
-    first_look_hours * speed(series.material.activation_kj, F64(hottest_c), F64(series.aging_c))
-  expected = forecast(hotter, series.aging_c) else return (first_look, :first_look)
-  if expected.basis is :survival(_) { return (expected.hours, :first_look) }
+  first_look_hours * speed(series.material.activation_kj, F64(hottest_c), F64(series.aging_c))
+}
+
+fn first_pull(series: Series, hotter: [Series]) -> (F64, Reason) {
+  soonest = first_look(series, hotter)
+  expected = forecast(hotter, series.aging_c) else return (soonest, :first_look)
+  if expected.basis is :survival(_) { return (max(expected.hours, soonest), :first_look) }
 
   // This one has to pass, even if the forecast is much too long.
   (expected.hours * 0.6, :before_failure)
@@ -84,8 +88,13 @@ fn later_pull(series: Series, hotter: [Series], reached: F64, strips_left: Int) 
 
   // A guess that the strips have already outlasted is no use.
   expected = guesses.filter(hours => hours >= reached).min_by(hours => hours) else {
-    if strips_left <= 1 { return (4.0 * max(reached, survives), :last_strip) }
-    return (max(reached * if strips_left == 2 { 3.0 } else { 2.0 }, survives), :searching)
+    soonest = if guesses.is_empty() { first_look(series, hotter) } else { 0.0 }
+    if strips_left <= 1 {
+      return (max(4.0 * max(reached, survives), soonest), :last_strip)
+    }
+
+    further = reached * if strips_left == 2 { 3.0 } else { 2.0 }
+    return (max(further, max(survives, soonest)), :searching)
   }
 
   if strips_left <= 1 { return (expected * 1.75, :last_strip) }

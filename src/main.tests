@@ -268,7 +268,7 @@ test "the report leads with the strips to pull" with scenarios {
     _ = add("strip,material,aging_c\nC1,PP,110\n")
     expect run_command("study --now 2026-01-03T00:00 report").stdout == """
       Next, as of Sat 2026-01-03 00:00
-        now                   load C1 from the shelf  PP at 110 °C  aim for 53.3 h, first look
+        now                   load C1 from the shelf  PP at 110 °C  aim for 213 h, first look
         Mon 2026-01-05 00:00  pull P2 from oven A     PP at 120 °C  aim for 96.0 h, with the last strip
         Sat 2026-01-10 00:00  pull R1 from oven A     PP at 120 °C  final test
 
