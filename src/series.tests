@@ -110,3 +110,12 @@ test "nor are two whose only difference is time in a cold oven" {
   age_and_test(edit study, "failure", "A", 124, :strength(20))
   expect series_of(study, "PP", hour(200))[0].failure() == :unknown
 }
+
+test "a strip that only sat in a cold oven isn't the near side of a failure" {
+  var study = new_study()
+  add_log(edit study, "cold", 0, 1, 25.0)
+  add_log(edit study, "A", 0, 96, 120.0)
+  age_and_test(edit study, "unaged", "cold", 1, :strength(100))
+  age_and_test(edit study, "failure", "A", 96, :strength(20))
+  expect series_of(study, "PP", hour(96))[0].failure() is :before(_)
+}
