@@ -212,6 +212,15 @@ pub proof fn no_strip_contradicts_a_measured_failure(study: Study, series: Serie
   }
 }
 
+// Nor is the lab told so on the word of a strip that can't be told from an unaged one.
+pub proof fn a_measured_failure_follows_real_aging(study: Study, series: Series, now: Time) {
+  require is_real(study, series, now)
+
+  claim if series.failure() is :measured(passed, _) {
+    is_clearly_less(0.0, exposure(study, study.strips[passed.strip], now).hours)
+  }
+}
+
 // True if one strip passed after as much aging as another failed with.
 pub fn Series.is_scattered(self) -> Bool {
   failures = @failures()
