@@ -78,8 +78,8 @@ Proved:
   before that day. Its reservation can't change while it has moves on record. Which day a time falls
   on is only tested.
 - Each material and temperature is judged on all of its results that count and on no others, each with
-  its own strip's strength and exposure. A result counts if its strip has some exposure, and at most two
-  hours of its time lie past the end of a log. That the report warns of the others is only tested.
+  its own strip's strength and exposure. A result counts if its strip has over 0.01 h of exposure, and at
+  most two hours of its time lie past the end of a log. That the report warns of the others is only tested.
 - A failure time is measured just when those results have a pass and then a failure, with none
   contradicting them from outside, and the bracket is the narrowest such pair. Its ends are over 0.01 h
   and a millionth apart. That rounding stays below that is only tested.

@@ -10,6 +10,9 @@ import ./study { Study }
 // has probably lost power along with the oven, so none of that time is credited.
 pub const max_gap_seconds = 2 * 3600
 
+// Exposures that are this close can't be told apart.
+pub const tie_hours = 0.01
+
 // An amount of aging, as the hours that it takes at the strip's own aging temperature.
 pub type Hours = F64 where it >= 0.0
 
@@ -25,6 +28,9 @@ pub data Exposure {
   pending_hours: Hours,
   peak_c: Celsius?,
 }
+
+// Even a cold oven earns a little, but not enough to tell a strip from an unaged one.
+pub fn Exposure.is_aged(self) -> Bool { @hours > tie_hours }
 
 // Time at one temperature, in the oven that the strip's move with this index put it in.
 data Spell { move: Size, start: Seconds, end: Seconds, celsius: Celsius }

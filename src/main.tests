@@ -229,6 +229,15 @@ test "a minute is enough for a bracket, and its two ends never read the same" wi
   })
 }
 
+test "a minute in the oven is enough for a result, and doesn't read as none" with scenarios {
+  with_loaded_ovens(() => {
+    _ = add(log_csv(11))
+    _ = add("strip,time,oven\nP2,2026-01-01 00:01,out\n")
+    expect add("strip,time,strength\nP2,2026-01-02 09:00,30\n").stdout
+      .contains("unmeasured, intact at 0.02 h (P2, 100.0%)\n")
+  })
+}
+
 test "the lifetime says what it rests on" with scenarios {
   with_loaded_ovens(() => {
     expect add(log_csv(11)).stdout.contains("Provisional lifetime at 60 °C: no estimate yet\n")

@@ -117,7 +117,8 @@ fn failure_text(series: Series) -> Text {
 }
 
 fn finding_text(series: Series, finding: Finding, is_precise: Bool = false) -> Text {
-  "{hours(finding.hours, is_precise)} ({finding.strip}, {series.percent(finding).to_fixed(1)}%)"
+  amount = hours(finding.hours, is_precise or finding.hours < 0.1)
+  "{amount} ({finding.strip}, {series.percent(finding).to_fixed(1)}%)"
 }
 
 fn heading(name: Str, material: Material) -> Text {

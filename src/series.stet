@@ -1,6 +1,6 @@
 // A series is the strips of one material that are aged at one temperature. This module says what
 // their results show about when it fails.
-import ./exposure { Exposure, Hours, exposure, max_gap_seconds }
+import ./exposure { Exposure, Hours, exposure, max_gap_seconds, tie_hours }
 import ./lab_time { Time }
 import ./materials { Material, SetCelsius, Strength }
 import ./names { Name }
@@ -37,7 +37,7 @@ pub spec fn is_for(series: Series, strip: Strip) -> Bool {
 
 // A result counts if its strip was aged, and at most two hours of that are still to be logged.
 spec fn counts(earned: Exposure) -> Bool {
-  earned.hours > 0.0 and earned.pending_seconds <= 2 * 3600
+  is_clearly_less(0.0, earned.hours) and earned.pending_seconds <= 2 * 3600
 }
 
 // Each finding is a result that counts, from a strip of this series, with that strip's own strength
@@ -105,7 +105,7 @@ fn gather(study: Study, name: Name, aging_c: SetCelsius, now: Time) -> Series {
       earned = exposure(study, strip, now)
       if earned.pending_seconds > max_gap_seconds {
         series.awaiting_log.push(strip_name)
-      } else if earned.hours > 0.0 {
+      } else if earned.is_aged() {
         series.findings.push(Finding { strip: strip_name, hours: earned.hours, strength })
       }
     }
@@ -130,7 +130,7 @@ fn Series.failures(self) -> List<Finding> { @findings.filter(finding => @has_fai
 fn Finding.is_before(self, other: Finding) -> Bool {
   claim result == is_clearly_less(@hours, other.hours)
 
-  @hours + 0.01 < other.hours and @hours * 1.000001 < other.hours
+  @hours + tie_hours < other.hours and @hours * 1.000001 < other.hours
 }
 
 spec fn is_clearly_less(hours: F64, more: F64) -> Bool {

@@ -56,7 +56,7 @@ fn about_history(study: Study, strip: Strip, now: Time) -> List<Text> {
     "Oven {oven}'s log must reach the time that these left it, or their results won't count"
   })
 
-  if strip.test is not none and earned.hours == 0.0 and earned.pending_seconds <= max_gap_seconds {
+  if strip.test is not none and not earned.is_aged() and earned.pending_seconds <= max_gap_seconds {
     messages.push("These earned no exposure, so their results don't count")
   }
 
