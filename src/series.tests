@@ -119,3 +119,12 @@ test "a strip that only sat in a cold oven isn't the near side of a failure" {
   age_and_test(edit study, "failure", "A", 96, :strength(20))
   expect series_of(study, "PP", hour(96))[0].failure() is :before(_)
 }
+
+test "a pass isn't put before a failure just because its last hours aren't logged yet" {
+  var study = new_study()
+  add_log(edit study, "A", 0, 100, 120.0)
+  add_log(edit study, "B", 0, 101, 120.0)
+  age_and_test(edit study, "pass", "A", 102, :strength(55))
+  age_and_test(edit study, "failure", "B", 101, :strength(45))
+  expect series_of(study, "PP", hour(102))[0].failure() == :unknown
+}
