@@ -194,6 +194,7 @@ pub fn Series.failure(self) -> Failure {
 
 // The harm to rule out, in terms of the study itself: the lab is told that a failure is measured,
 // though one of its strips was still intact by the end of the bracket, or had failed by its start.
+// That includes an intact strip whose last hours are still to be logged.
 pub proof fn no_strip_contradicts_a_measured_failure(study: Study, series: Series, now: Time) {
   require is_real(study, series, now), is_complete(study, series, now)
 
@@ -202,10 +203,11 @@ pub proof fn no_strip_contradicts_a_measured_failure(study: Study, series: Serie
       if is_for(series, strip)
           and strip.test?.outcome is some(:strength(strength))
           and counts(exposure(study, strip, now)) {
+        earned = exposure(study, strip, now)
         if is_intact(study.materials[strip.purpose.material], strength) {
-          exposure(study, strip, now).hours < failed.hours
+          earned.hours < failed.hours and earned.hours + earned.pending_hours < failed.hours
         } else {
-          exposure(study, strip, now).hours > passed.hours
+          earned.hours > passed.hours
         }
       }
     }
