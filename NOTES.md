@@ -47,7 +47,8 @@
   reading by hand for the time of the removal. A result from a strip with 0.01 h of exposure or less,
   such as a day in a cold oven, never counts.
 - Exposures tie unless they're over 0.01 h (36 seconds) and a millionth apart, and a pass and a failure
-  that tie disagree. A bracket of an hour or less, or a result under 0.1 h, is printed with two decimals.
+  that tie disagree. For this, a pass is also given what its unlogged last hours would earn.
+  A bracket of an hour or less, or a result under 0.1 h, is printed with two decimals.
 - Results that disagree widen the bracket, to the last pass before any failure and the first failure
   after every pass. No more strips are spent on such a bracket.
 - The hottest oven's first strip is pulled at 96 hours. Until there's some sign of failure, no strip is

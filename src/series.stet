@@ -7,8 +7,8 @@ import ./names { Name }
 import ./strips { Strip }
 import ./study { Study }
 
-// A strip's measured strength, and the exposure that it had.
-pub data Finding { strip: Name, hours: Hours, strength: Strength }
+// A strip's measured strength, the exposure that it had, and what the next log may add to that.
+pub data Finding { strip: Name, hours: Hours, strength: Strength, pending_hours: Hours = 0.0 }
 
 pub data Series {
   name: Name,
@@ -50,6 +50,7 @@ pub spec fn is_real(study: Study, series: Series, now: Time) -> Bool {
       and test.outcome == :strength(finding.strength)
       and counts(exposure(study, strip, now))
       and finding.hours == exposure(study, strip, now).hours
+      and finding.pending_hours == exposure(study, strip, now).pending_hours
   }
 }
 
@@ -106,7 +107,12 @@ fn gather(study: Study, name: Name, aging_c: SetCelsius, now: Time) -> Series {
       if earned.pending_seconds > max_gap_seconds {
         series.awaiting_log.push(strip_name)
       } else if earned.is_aged() {
-        series.findings.push(Finding { strip: strip_name, hours: earned.hours, strength })
+        series.findings.push(Finding {
+          strip: strip_name,
+          hours: earned.hours,
+          strength,
+          pending_hours: earned.pending_hours,
+        })
       }
     }
   }
@@ -128,9 +134,15 @@ fn Series.failures(self) -> List<Finding> { @findings.filter(finding => @has_fai
 // Exposures tie unless they're over a hundredth of an hour and a millionth apart. Rounding depends
 // on how a strip's time is split up, but stays under a millionth for billions of readings.
 fn Finding.is_before(self, other: Finding) -> Bool {
-  claim result == is_clearly_less(@hours, other.hours)
+  claim result == is_clearly_before(self, other)
 
-  @hours + tie_hours < other.hours and @hours * 1.000001 < other.hours
+  most = @hours + @pending_hours
+  most + tie_hours < other.hours and most * 1.000001 < other.hours
+}
+
+// That stays so when the first one's log catches up.
+spec fn is_clearly_before(first: Finding, second: Finding) -> Bool {
+  first.hours < second.hours and is_clearly_less(first.hours + first.pending_hours, second.hours)
 }
 
 spec fn is_clearly_less(hours: F64, more: F64) -> Bool {
@@ -141,12 +153,12 @@ spec fn is_clearly_less(hours: F64, more: F64) -> Bool {
 spec fn brackets(series: Series, passed: Finding, failed: Finding) -> Bool {
   is_intact(series.material, passed.strength)
     and not is_intact(series.material, failed.strength)
-    and is_clearly_less(passed.hours, failed.hours)
+    and is_clearly_before(passed, failed)
     and every finding in series.findings {
       if is_intact(series.material, finding.strength) {
-        is_clearly_less(finding.hours, failed.hours)
+        is_clearly_before(finding, failed)
       } else {
-        is_clearly_less(passed.hours, finding.hours)
+        is_clearly_before(passed, finding)
       }
     }
 }

@@ -71,7 +71,8 @@ test "a result counts once its strip's aging has been logged" {
 
   series = series_of(study, "PP", hour(200))
   expect series.map(one => one.aging_c) == [130, 120]
-  expect series[1].findings == [Finding { strip: "good", hours: 100.0, strength: 80 }]
+  expect series[1].findings
+    == [Finding { strip: "good", hours: 100.0, strength: 80, pending_hours: 2.0 }]
   expect series[1].awaiting_log == ["late"]
 
   add_log(edit study, "A", 100, 200, 120.0)
