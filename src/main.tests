@@ -87,6 +87,13 @@ test "a file that can't be understood is refused" with scenarios {
   })
 }
 
+test "a value in a column with no name is refused, since it may be a reservation" with scenarios {
+  with_loaded_ovens(() => {
+    expect refusal("strip,material,aging_c,\nP3,PP,120,\nR2,PP,120,2026-06-01\n")
+      == "column 4 has a value but no name (call it note to have it ignored), on line 3"
+  })
+}
+
 test "a study that's missing or damaged is an error, and isn't written over" with scenarios {
   with_lab(() => {
     expect ovens("report")
