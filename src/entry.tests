@@ -160,6 +160,26 @@ test "a run's moves are added or withdrawn just when the history that's left cou
   }
 }
 
+// Each column has its heading and two values that it might hold.
+const sample_sheets = [
+  "material PP PE,unaged_strength 30 31,service_c 60 61,fails_at_percent 70 71,activation_kj 90 91",
+  "strip P1 P2,material PP PE,aging_c 120 121,final_test 2026-06-01 2026-06-02",
+  "strip P1 P2,time 2026-01-01T09:00 2026-01-01T10:00,oven A B",
+  "strip P1 P2,time 2026-01-01T09:00 2026-01-01T10:00,strength 28 29",
+  "oven A B,time 2026-01-01T09:00 2026-01-01T10:00,celsius 120 121",
+]
+
+test "under any heading but note, a cell is either read or refused" {
+  columns = each(sample_sheets).split(',').map(column => column.words().list())
+  at = each(0..columns.size)
+  var headings = columns.map(column => "{column[0]}"), cells = columns.map(column => "{column[1]}")
+  headings[at] = each("{headings[at]}", "", " ", "{headings[at]}s", "notes")
+
+  one = batch_of(["{headings.join(",")}\n{cells.join(",")}"]) catch _ { return }
+  cells[at] = columns[at][2]
+  expect batch_of(["{headings.join(",")}\n{cells.join(",")}"]) != one
+}
+
 test "a damaged file is read or refused" (position: u16, new_byte: u8?) {
   var bytes = copy "strip,time,strength,note\r\nP1,2026-01-02 09:00,28.5,\"a, b\"\r\n".bytes
   at = Int(position) % bytes.size
