@@ -39,8 +39,9 @@ is saved. It's 2 for a wrong command or a file that can't be used, and 3 if the 
 
 ## The files
 They're CSV in UTF-8, in any order, and their columns say what they are. Any may have a `note`
-column, which is ignored. Rows that the study already has are skipped, so a growing sheet can be added
-again. Times are Saudi time, as in `2027-01-08 09:30`, unless they're RFC 3339 with an offset.
+column, which is ignored, and a column with no name has to be empty. Rows that the study already has are
+skipped, so a growing sheet can be added again. Times are Saudi time, as in `2027-01-08 09:30`,
+unless they're RFC 3339 with an offset.
 
 | Rows | Columns | |
 |-|-|-|

@@ -83,7 +83,8 @@ table Kind  | required: Str                        | optional: Str {
   readings  | "oven,time,celsius"                  | ""
 }
 
-// An unknown column is refused, since it may be an optional one that's misspelled.
+// An unknown column is refused, since it may be an optional one that's misspelled. Spreadsheets
+// leave columns with no name, which have to be empty.
 fn Kind.fits(self, columns: [Text]) -> Bool {
   @required.split(',').all(name => columns.any(column => column == name))
     and columns.all(column => {
@@ -101,6 +102,8 @@ pub fn Batch.add_file(edit self, name: Str, text: Str) {
     reason = match e {
       csv.ParseError(problem) => "{problem}"
       csv.RecordError(problem) => "{problem}"
+      UnnamedValue(cell) => "column {cell.column} has a value but no name "
+        + "(call it note to have it ignored), on line {cell.line}"
       UnknownColumns(_) => {
         "its first line must name one of these sets of columns: "
           + Kind.all.map(kind => "{kind.required}").join(" | ")
@@ -113,6 +116,8 @@ pub fn Batch.add_file(edit self, name: Str, text: Str) {
 
 data UnknownColumns {}
 
+data UnnamedValue { column: Int, line: Size }
+
 fn Batch.add_rows(edit self, file: Size, text: Str) {
   var reader = csv.named_reader(text, csv.guess_separator(text))
   reader.rename_columns(name => name.trim().lower_ascii())
@@ -120,6 +125,12 @@ fn Batch.add_rows(edit self, file: Size, text: Str) {
   options = csv.RecordOptions { trim_cells: true, allow_missing: kind.optional.split(',').list() }
   while reader.next() {
     if reader.row.all(cell => cell.is_blank()) { continue }  // Spreadsheets leave such rows.
+    for at, name in reader.names {
+      if name == "" and not reader.row[at].is_blank() {
+        fail UnnamedValue { column: at + 1, line: reader.line }
+      }
+    }
+
     place = Place { file, line: reader.line }
     match kind {
       :materials => @materials.push(Placed { place, row: reader.decode<MaterialRow>(options) })
