@@ -67,6 +67,15 @@ test "a material is saved, and a later row revises it" with scenarios {
   })
 }
 
+test "a run can't give one material two sets of values" with scenarios {
+  with_loaded_ovens(() => {
+    expect refusal(materials_csv + "PP,31.5,60\n")
+      == "this run has another row for the material, with other values, on line 3"
+    expect add(materials_csv + "PP,30.0,60\n").stdout
+      .starts_with("Added 0 rows, and already had 2.")
+  })
+}
+
 test "a file is read as a spreadsheet writes it" with scenarios {
   with_lab(() => {
     sheet = "\u{feff}Service_C; Material;Note;unaged_strength\r\n60; PP ;lot 4;30\r\n;;;\r\n"
