@@ -1,7 +1,7 @@
 // Throws rows of every kind at a study, fair and unfair, and checks it after each.
 import json
 import ./exposure { exposure }
-import ./materials { Material, SetCelsius }
+import ./materials { Material, Percent, SetCelsius }
 import ./oven_log { Celsius }
 import ./report { report, strip_list }
 import ./samples { add_strip, hour, new_study }
@@ -22,6 +22,7 @@ type Place = a | b | out
 type Hour = Int where 0 <= it <= 30
 
 type Row =
+  | material(fails_at: Percent)
   | move(Specimen, Hour, Place)
   | result(Specimen, Hour, Outcome)
   | log(is_oven_a: Bool, first: Hour, last: Hour, Celsius)
@@ -30,6 +31,9 @@ type Row =
 
 fn sheets_of(row: Row) -> List<Text> {
   match row {
+    :material(fails_at) => [
+      "material,unaged_strength,service_c,fails_at_percent\nPE,30,60,{fails_at}",
+    ]
     :move(strip, at, place) => ["strip,time,oven\n{strip.name},{hour(at)},{place.name}"]
     :result(strip, at, outcome) => ["strip,time,strength\n{strip.name},{hour(at)},{outcome}"]
     :log(is_oven_a, first, last, celsius) => {
@@ -103,6 +107,30 @@ test "no rows can break the rules, the saved study or the report" (
   }
 
   expect json.decode_saved<Study>(json.encode(study)) == study
+}
+
+// Every specimen, on the shelf.
+fn unused_study() -> Study {
+  var study = new_study()
+  for strip in Specimen.all { add_strip(edit study, "{strip.name}", 120) }
+  study
+}
+
+fn with_sheets(study: Study, sheets: [Text]) -> Study? {
+  var next = copy study
+  _ = add(edit next, batch_of(sheets), hour(30)) catch _ { return none }
+  next
+}
+
+test "the order of a run's files changes nothing, and nor does a repeat" (rows: List<Row>) {
+  for size in 1..=min(rows.size, 5) {
+    sheets = rows[..size].flat_map(sheets_of)
+    added = with_sheets(unused_study(), sheets)
+    expect with_sheets(unused_study(), sheets.reversed()) == added
+
+    var again = added else continue
+    expect add(edit again, batch_of(sheets), hour(30)).changed == 0
+  }
 }
 
 // What a strip does in each of four hours: nothing, go into oven a, or come out.
