@@ -25,7 +25,8 @@
 
 ## Other rules
 - A row that's dated after the present is refused, and a run stops if its clock is behind the study.
-- A new row for a known material replaces its values. Any other row that differs from a saved one is
+- A new row for a known material replaces its values, and an optional one that it leaves out goes back to
+  its default. Two that differ in one run are refused. Any other row that differs from a saved one is
   refused, until that one is withdrawn.
 - Withdrawing says that a row was never true, and leaves no trace. A result goes before its strip's
   removal, a removal before its loading, moves before their strip, and strips before their material.

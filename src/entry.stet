@@ -19,7 +19,14 @@ fn Tally.count<T>(edit self, batch: Batch, rows: [Placed<T>], enter: fn(T) -> Bo
 // and mustn't be saved.
 pub fn add(edit study: Study, batch: Batch, now: Time) -> Tally {
   var tally = Tally {}
-  tally.count(batch, batch.materials, row => study.set_material(row.material, row.values()))
+
+  // A row replaces the saved values, but within a run no row comes later than another.
+  given = Map.of(batch.materials.reversed(), placed => (placed.row.material, placed.row.values()))
+  tally.count(batch, batch.materials, row => {
+    if given[row.material] != row.values() { fail Refusal.material_differs }
+    study.set_material(row.material, row.values())
+  })
+
   tally.count(batch, batch.strips, row => study.add_strip(row.strip, row.purpose()))
   tally.count(batch, loadings_first(batch.moves), row => {
     refuse_future(row.time, now)

@@ -2,6 +2,7 @@
 pub table Refusal  | message: Str {
   unknown_material | "the study has no such material"
   unknown_strip    | "the study has no such strip"
+  material_differs | "this run has another row for the material, with other values"
   strip_differs    | "the study already has this strip, with other values"
   move_differs     | "the strip already has another move at that time (a transfer is one row)"
   not_in_an_oven   | "the strip can't be removed, since it wasn't in an oven then"
