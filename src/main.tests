@@ -337,6 +337,16 @@ test "a mistyped result is withdrawn, and the right one added" with scenarios {
   })
 }
 
+test "a file that repeats a row can be withdrawn as it was added" with scenarios {
+  with_loaded_ovens(() => {
+    before = read_file("study")
+    twice = "strip,time,strength\nP1,2026-01-02 09:00,2.8\nP1,2026-01-02 09:00,2.8\n"
+    expect add(twice).stdout.starts_with("Added 1 row, and already had 1.\n")
+    expect withdraw(twice).stdout.starts_with("Withdrew 1 row.\n")
+    expect read_file("study") == before
+  })
+}
+
 test "only a row just like a saved one is withdrawn" with scenarios {
   with_loaded_ovens(() => {
     _ = add("material,unaged_strength,service_c\nPE,30,60\n")
