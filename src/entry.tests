@@ -133,6 +133,20 @@ test "the order of a run's files changes nothing, and nor does a repeat" (rows: 
   }
 }
 
+test "whatever a run adds, the same files withdraw" (rows: List<(Row, Bool)>) {
+  for size in 1..=min(rows.size, 5) {
+    sheets = rows[..size].flat_map(((row, is_repeated)) => {
+      if is_repeated { sheets_of(row) + sheets_of(row) } else { sheets_of(row) }
+    })
+
+    var study = unused_study()
+    tally = add(edit study, batch_of(sheets), hour(30)) catch _ { continue }
+    expect withdraw(edit study, batch_of(sheets)) == tally.changed
+    expect study.materials == unused_study().materials and study.strips == unused_study().strips
+    expect study.latest_time() is none
+  }
+}
+
 // What a strip does in each of four hours: nothing, go into oven a, or come out.
 const histories = 81
 
