@@ -76,24 +76,33 @@ fn refuse_future(time: Time, now: Time) {
 
 // Takes back rows that were added by mistake, and returns how many. It fails as `add` does.
 pub fn withdraw(edit study: Study, batch: Batch) -> Int {
-  withdraw_each(batch, batch.results, row => study.withdraw_test(row.strip, row.test()))
-  withdraw_each(batch, loadings_first(batch.moves).reversed(), row => {
+  results = withdraw_each(batch, batch.results, row => study.withdraw_test(row.strip, row.test()))
+  moves = withdraw_each(batch, loadings_first(batch.moves).reversed(), row => {
     study.withdraw_move(row.strip, row.move())
   })
 
-  withdraw_each(batch, batch.strips, row => study.withdraw_strip(row.strip, row.purpose()))
-  withdraw_each(batch, batch.materials, row => study.withdraw_material(row.material, row.values()))
-  withdraw_readings(edit study, batch)
-    + batch.results.size
-    + batch.moves.size
-    + batch.strips.size
-    + batch.materials.size
+  strips = withdraw_each(batch, batch.strips, row => study.withdraw_strip(row.strip, row.purpose()))
+  materials = withdraw_each(batch, batch.materials, row => {
+    study.withdraw_material(row.material, row.values())
+  })
+
+  results + moves + strips + materials + withdraw_readings(edit study, batch)
 }
 
-fn withdraw_each<T>(batch: Batch, rows: [Placed<T>], withdraw_row: fn(T) fails Refusal) {
+// A repeated row was added once, so it's withdrawn once. Returns how many were.
+fn withdraw_each<T: Key + Copy>(
+  batch: Batch,
+  rows: [Placed<T>],
+  withdraw_row: fn(T) fails Refusal,
+) -> Int {
+  var done = Set<T>()
   for placed in rows {
+    if done.has(placed.row) { continue }
     withdraw_row(placed.row) catch e { fail batch.bad_row(placed.place, e.message) }
+    done.add(placed.row)
   }
+
+  done.size
 }
 
 fn withdraw_readings(edit study: Study, batch: Batch) -> Int {
