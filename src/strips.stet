@@ -130,11 +130,17 @@ pub fn Strip.add_test(edit self, test: Test) -> Bool {
 
 // The lab withdraws a row that was entered by mistake, and the strip is then as if it never had it.
 pub fn Strip.withdraw_test(edit self, test: Test) {
+  claim @test == if old @test == test { none } else { old @test }
+
   if @test != test { fail Refusal.not_in_study }
   @test = none
 }
 
 pub fn Strip.withdraw_move(edit self, move: Move) {
+  // The strip loses no other move, and gains none.
+  claim every other in old @moves { other == move or @moves.has(other) }
+  claim every other in @moves { (old @moves).has(other) }
+
   at = @moves.find(move) else fail Refusal.not_in_study
   if @test is not none and at == @moves.size - 1 { fail Refusal.has_result }
   if move.oven is not none and @is_removal(at + 1) and not @is_in_oven_before(at) {

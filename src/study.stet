@@ -102,6 +102,13 @@ pub fn Study.withdraw_move(edit self, name: Name, move: Move) {
 }
 
 pub fn Study.withdraw_test(edit self, name: Name, test: Test) {
+  // No result is lost or replaced but the very one that's named.
+  claim every other, was in old @strips {
+    if was.test is not none and (other != name or was.test != test) {
+      @strips.get(other) is some(now) and now.test == was.test
+    }
+  }
+
   edit strip = @strips.get(name) else fail Refusal.unknown_strip
   strip.withdraw_test(test)
 }
