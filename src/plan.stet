@@ -86,6 +86,7 @@ data Candidate { name: Name, hours: F64, is_in_oven: Bool }
 fn candidates(study: Study, series: Series, now: Time) -> List<Candidate> {
   claim every candidate in result {
     study.strips.get(candidate.name) is some(strip)
+      and is_for(series, strip)
       and strip.test is none
       and strip.purpose.final_test is none
   }
@@ -140,6 +141,13 @@ fn pace(study: Study, strip: Strip) -> F64 {
 // The next step for a series. `hotter` is the material's series at higher temperatures.
 fn advise(study: Study, series: Series, hotter: [Series], now: Time) -> Advice {
   claim if result is :step(step) { is_allowed(study, step) }
+
+  // A series spends only its own strips, and never a reserved one, even once its day has come.
+  claim if result is :step(step) {
+    study.strips.get(step.strip) is some(strip)
+      and is_for(series, strip)
+      and strip.purpose.final_test is none
+  }
 
   if not series.awaiting_log.is_empty() { return :idle(:awaiting_log) }
   supply = candidates(study, series, now)
