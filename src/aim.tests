@@ -25,6 +25,10 @@ test "a strip that was tested early doesn't bring the search forward" {
   expect next([], [(2, 100)]) == "205 first_look"
 }
 
+test "but a hotter oven's early failure does, even once it's been outlasted" {
+  expect next([(50, 100)], [(18, 60), (22, 40)]) == "100 searching"
+}
+
 test "a hotter oven's failure is approached from below, and then stepped over" {
   fails_at_1000 = [(900, 60), (1100, 40)]
   expect next([], fails_at_1000) == "1281 before_failure"

@@ -268,6 +268,58 @@ test "the lifetime says what it rests on" with scenarios {
   })
 }
 
+// Adds a new strip that spent the first hours of the year in oven A, and returns the report.
+fn add_tested_strip(name: Str, aging_c: Int, hours: Int, strength: Int) -> Text {
+  _ = add("strip,material,aging_c\n{name},PP,{aging_c}\n")
+  _ = add("strip,time,oven\n{name},{hour(0)},A\n{name},{hour(hours)},out\n")
+  add("strip,time,strength\n{name},{hour(hours)},{strength}\n").stdout
+}
+
+test "the report says how much the results show, as they come in" with scenarios {
+  with_lab(() => {
+    _ = add(materials_csv)
+    _ = add(log_csv(11))
+    expect add_tested_strip("H1", 120, 100, 18).ends_with("""
+        120 °C: unmeasured, intact at 100 h (H1, 60.0%); about 125 h
+          Nothing to pull: there are no strips left to spend.
+        Provisional lifetime at 60 °C: roughly 3.5 years
+          From the loss of strength at 120 °C, and an assumed 100 kJ/mol.
+
+      """)
+
+    _ = add_tested_strip("H2", 120, 150, 12)
+    expect add_tested_strip("C1", 110, 100, 12).ends_with(
+      "That may be too long, since a strip at 110 °C failed sooner than it implies.\n\nCheck\n  Overheated, to 120.0 °C: C1\n"
+    )
+    expect add_tested_strip("C2", 110, 75, 18).contains(
+      "Fitted to 2 measured failure times, at 55 kJ/mol. Their brackets allow 310 h to 2.8 years.\n"
+    )
+  })
+}
+
+test "results that disagree aren't called measured" with scenarios {
+  with_lab(() => {
+    _ = add(materials_csv)
+    _ = add(log_csv(11))
+    _ = add_tested_strip("H1", 120, 100, 12)
+    expect add_tested_strip("H2", 120, 150, 30).contains("""
+        120 °C: unmeasured, the results disagree
+          A strip passed after as much aging as another failed with.
+
+      """)
+  })
+}
+
+test "a pull that's due later today isn't due now" with scenarios {
+  with_loaded_ovens(() => {
+    _ = add("strip,time,oven\nP2,2026-01-02 00:00,out\nP2,2026-01-02 09:00,A\n")
+    expect run_command("study --now 2026-01-05T08:59 report").stdout
+      .contains("Mon 2026-01-05 09:00  pull P2")
+    expect run_command("study --now 2026-01-05T09:00 report").stdout
+      .contains("now                   pull P2")
+  })
+}
+
 test "a strip is aged and judged by its own material's values, and among its own kind"
     with scenarios {
   with_loaded_ovens(() => {

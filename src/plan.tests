@@ -1,4 +1,5 @@
-import ./samples { add_log, add_reserved_strip, add_strip, hour, move, new_study, record }
+import ./materials { Material }
+import ./samples { add_log, add_reserved_strip, add_strip, hour, move, new_study, plastic, record }
 import ./series { series_of }
 
 // Oven A has been at 120 °C for this many hours, with these strips in it from the start.
@@ -30,6 +31,13 @@ test "a pull is timed as if the oven has stayed hot since its log ended" {
   expect next(study, 150) == "pull P1 at 150"
 }
 
+test "an oven with no log yet is taken to be at the aging temperature" {
+  var study = new_study()
+  add_strip(edit study, "P1", 120)
+  move(edit study, "P1", 0, "A")
+  expect next(study, 50) == "pull P1 at 96"
+}
+
 test "an outage puts a pull back" {
   var study = aging(["P1", "P2"], 10)
   add_log(edit study, "A", 11, 20, 25.0)
@@ -53,6 +61,9 @@ test "a strip that's moved to a hotter oven is pulled sooner" {
   add_log(edit study, "B", 0, 10, 140.0)
   move(edit study, "P1", 10, "B")
   expect next(study, 10) == "pull P1 at 29"  // 10 + 86 / 4.397
+
+  _ = study.set_material("PP", Material { ..plastic, activation_kj: 50 })
+  expect next(study, 10) == "pull P1 at 51"  // 10 + 86 / 2.097
 }
 
 test "a thermostat's swings don't move a pull" {
@@ -99,6 +110,10 @@ test "a reserved strip isn't spent even when there's no other" {
   expect next(study, each(100, 300)) == "no_strips"
   expect final_test_steps(study, hour(100)).map(describe) == ["pull R1 at 240"]
   expect final_test_steps(study, hour(300)).map(describe) == ["pull R1 at 300"]
+
+  var shelved = copy study
+  move(edit shelved, "R1", 100, none)
+  expect final_test_steps(shelved, hour(100)).map(describe) == ["test R1 at 240"]
 
   record(edit study, "R1", 300, :strength(40))
   expect final_test_steps(study, hour(300)).is_empty()
