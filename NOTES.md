@@ -1,14 +1,28 @@
 # Notes
 
 ## Open questions about the spec
+- **Is a gap in a log an outage?** It's taken as one, so it earns nothing, with a warning. If only the
+  logger stopped, that shortens the oven's failure time, and in a hot oven that *lengthens* the lifetime:
+  a 72-hour gap at 140 °C turned 32 years into 139. The lab can fill a gap with readings by hand. The
+  alternative is to hold such results back until it has said what happened.
+- **Should the report say when no straight line fits the failures?** It fits one regardless. Failures at
+  100, 1,000 and 1,000 hours, at 140, 125 and 110 °C, give 18 years with no warning. It warns only of an
+  unmeasured failure that came sooner than the lifetime implies.
+- **Is a wide bracket finished if results inside it disagree?** It's taken to be, even one from 96 to
+  2,000 hours, and the report says that no more strips are needed. The alternative is to spend spares on
+  either side of the disagreement.
+- **Should a result count while its strip has a stray removal?** Only an earlier version could save one.
+  The result counts, by the first removal and with a warning, so a bracket may rest on too short an
+  exposure. The alternative is to hold it back until the study is mended.
 - **When is the final test?** The spec doesn't say. Each reserved strip carries a date, and can't be
   tested before that day begins in Saudi time. If the lab means a number of hours aged, this changes.
+  A date that has already passed is accepted, so a mistyped year has the strip pulled at once.
 - **What is failure?** A strength at or below a percentage of the unaged strength, both given for
   each material.
 - **What does a minute earn when the oven is too cold or too hot?** It's weighted by the Arrhenius
-  law, with an activation energy that the lab assumes for the material. A minute that the oven's
-  log doesn't cover earns nothing, which can only shorten a failure time.
-- **Is the unaged strength a result on the near side of a failure?** No. It takes an aged strip.
+  law, with an activation energy that the lab assumes for the material.
+- **Is the unaged strength a result on the near side of a failure?** No. It takes an aged strip,
+  though a minute at the aging temperature is enough.
 - **Does the lab test several strips at each pull?** The supply is limited, so the plan spends one
   at a time. More are accepted, and each counts as a result of its own. The price is that with 10%
   scatter in strengths, about a third of the brackets miss the material's real failure time.
@@ -52,8 +66,8 @@
   A bracket of an hour or less, or a result under 0.1 h, is printed with two decimals.
 - Results that disagree widen the bracket, to the last pass before any failure and the first failure
   after every pass. No more strips are spent on such a bracket.
-- The hottest oven's first strip is pulled at 96 hours. Until there's some sign of failure, no strip is
-  pulled before that, or its equivalent in a cooler oven. Pull times take no account of working hours, and
+- The hottest oven's first strip is pulled at 96 hours. Until there's some sign of failure, no pull is
+  aimed before that, or its equivalent in a cooler oven. Pull times take no account of working hours, and
   may fall after the final test.
 - If measured failures come no later in cooler ovens, no line is fitted, and the lifetime is the
   shortest that the assumed activation energy gives.

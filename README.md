@@ -35,7 +35,8 @@ Check
 | `ovens STUDY strips` | Lists each strip's time in ovens, exposure and result |
 
 `--now` stands in for the clock. The exit code is 1 if a row or a header is refused, and then nothing
-is saved. It's 2 for a wrong command or a file that can't be used, and 3 if the output was lost.
+is saved. It's 2 for a wrong command or a file that can't be used, and 3 if the output was lost
+(141 for a closed pipe).
 
 ## The files
 They're CSV in UTF-8, in any order, and their columns say what they are. Any may have a `note`
@@ -60,15 +61,16 @@ too old to narrow the bracket, and the plan will ask for a fresh one.
   shelf, or in a gap of over two hours in a log, earns nothing.
 - **The plan** spends one strip at a time at each temperature. It aims short of the failure that the
   hotter ovens or the strips' own loss of strength suggest, then past it, and takes longer steps as
-  strips run out. It stops when the ends of the bracket are within 25% of each other.
+  strips run out. It stops when the ends of the bracket are within 25% of each other. Its dates
+  suppose that each oven goes on as it has been running, and that a cold one is mended at once.
 - **The lifetime** is an Arrhenius line through the measured failure times. Until there are two, it
   uses the assumed activation energy, and says so. The range beside it covers only the width of the
   brackets, and isn't a confidence interval.
 
 ## What's proved, and what's tested
 Proved:
-- A strip has at most one result, which stays unless you withdraw it. No strip is on record as being in
-  an oven after its test, and the plan never names a tested strip.
+- A strip has at most one result, which stays unless you withdraw that very row. No strip is on record as
+  being in an oven after its test, and the plan never names a tested strip.
 - No row that's added or withdrawn leaves a strip with a removal that doesn't follow a loading, unless
   the strip had one already. Earlier versions could save those, and the report warns of them. The
   warning, and that every possible history is accepted, are only tested.
@@ -77,23 +79,26 @@ Proved:
   itself is only tested, against a count of each minute.
 - A reserved strip has no result from before the day of its final test, and the plan has no step for it
   before that day. Its reservation can't change while it has moves on record. Which day a time falls
-  on is only tested.
+  on, and that the plan does have a step for the final test, are only tested.
+- The strip that's chosen for a material and temperature is one of their own, and isn't reserved.
 - Each material and temperature is judged on all of its results that count and on no others, each with
   its own strip's strength and exposure. A result counts if its strip has over 0.01 h of exposure, and at
   most two hours of its time lie past the end of a log. That the report warns of the others is only tested.
 - A failure time is measured just when those results have a pass and then a failure, with none
   contradicting them from outside, and the bracket is the narrowest such pair. Its ends are over 0.01 h
-  and a millionth apart. That rounding stays below that is only tested.
+  and a millionth apart, even when each pass is given what its unlogged last hours are expected to earn.
+  That expectation, and that rounding stays below the margin, are only tested.
 - A strip accepts its first result if it's out and, when reserved, its day has come. A strip or a log
   that accepts a move or a reading has it, and loses none that it had.
+  A strip that gives up a move keeps its others.
 - A run writes no file except by one update.
 
 These proofs stop at the study and the plan: reading rows from the files, and putting the plan into
 words, are only tested. Each time that a saved study is read, it's checked for moves and readings that
 are out of order, and for a result that comes before its strip's removal or reserved day.
 
-Also only tested: the warnings, the estimates, that adding a file again changes nothing, and saving all or
-nothing through crashes and runs at the same time.
+Also only tested: the warnings, the estimates, the dates of pulls, that adding a file again changes
+nothing, and saving all or nothing through crashes and runs at the same time.
 
 The choice of pulls is tested on 27 simulated materials, with six strips for each of three ovens. Scatter
 is the standard deviation of a strength, and those rows are for four fixed draws of each material.
@@ -104,6 +109,7 @@ is the standard deviation of a strength, and those rows are for four fixed draws
 | 5% | All | About 4 in 5 | Half within a factor of 1.15, and all within 2 |
 | 10% | All | About 2 in 3 | Half within a factor of 1.25, and all within 3 |
 
+Those aren't limits: in 540 other draws at 10%, five lifetimes were off by over a factor of 3, and one by 4.4.
 So with scatter, "measured" says where strips passed and failed, and the material's own failure time may
 be outside that. With up to 40% scatter, flawed and spoiled strips, the tests ask only that the plan ends,
 keeps the reserved strips, reports the brackets that the results give, and otherwise says that it lacks strips.

@@ -31,7 +31,8 @@ pub data Aim { hours: F64, earliest: F64, latest: F64, reason: Reason }
 pub fn aim(series: Series, hotter: [Series], strips_left: Int) -> Aim? {
   match series.failure() {
     :measured(passed, failed) => {
-      // Among results that disagree, one more can't narrow anything.
+      // Results that disagree are taken to straddle the failure, however wide that leaves the
+      // bracket.
       if failed.hours <= passed.hours * narrow_ratio or series.is_scattered() { return none }
       quarter = (failed.hours - passed.hours) / 4.0
       Aim {
