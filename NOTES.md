@@ -11,23 +11,8 @@
 - **Is a wide bracket finished if results inside it disagree?** It's taken to be, even one from 96 to
   2,000 hours, and the report says that no more strips are needed. The alternative is to spend spares on
   either side of the disagreement.
-- **Should a result count while its strip has a stray removal?** Only an earlier version could save one.
-  The result counts, by the first removal and with a warning, so a bracket may rest on too short an
-  exposure. The alternative is to hold it back until the study is mended.
-- **When is the final test?** The spec doesn't say. Each reserved strip carries a date, and can't be
-  tested before that day begins in Saudi time. If the lab means a number of hours aged, this changes.
-  A date that has already passed is accepted, so a mistyped year has the strip pulled at once.
-- **What is failure?** A strength at or below a percentage of the unaged strength, both given for
-  each material.
-- **What does a minute earn when the oven is too cold or too hot?** It's weighted by the Arrhenius
-  law, with an activation energy that the lab assumes for the material.
-- **Is the unaged strength a result on the near side of a failure?** No. It takes an aged strip,
-  though a minute at the aging temperature is enough.
-- **Does the lab test several strips at each pull?** The supply is limited, so the plan spends one
-  at a time. More are accepted, and each counts as a result of its own. The price is that with 10%
-  scatter in strengths, about a third of the brackets miss the material's real failure time.
-- **How far apart must the two sides of a measured failure be?** The spec counts exposure in minutes, so
-  a minute at the aging temperature is enough, and 36 seconds isn't. The lab may want much more.
+- **Should a final test that has already passed be accepted?** It is, so a mistyped year has the strip
+  pulled at once.
 
 ## Rules that must always hold
 1. A strip is tested at most once, and nobody is told to pull a strip that's already been tested.
@@ -48,8 +33,11 @@
 - A strip has one move at a time, and is tested only once it's out.
 - A run's moves are judged together. So time on the shelf that's entered late needs its removal and
   its reloading in one run, or else the reloading first.
-- A reserved strip may be moved or shelved early, with a warning if it's shelved. It can't be recorded
-  as spoiled until its day either. Its result then counts like any other.
+- A reserved strip can't be tested, or recorded as spoiled, before its day begins in Saudi time. It may be
+  moved or shelved early, with a warning if it's shelved. Its result counts like any other.
+- A strip has failed if its strength is at or below its material's percentage of the unaged strength.
+  The unaged strength isn't a result, so the near side of a failure takes an aged strip.
+- Several strips may be tested at one pull, and each counts as a result of its own.
 - Ovens aren't declared. Names are compared exactly, and no oven can be called `out`.
 - Temperatures are from -50 to 600 °C, which keeps out loggers' error codes. Aging and service
   temperatures are whole degrees. Strengths have at most four decimals.
@@ -75,4 +63,4 @@
   and strips that were overheated by that much or lost a minute or more to gaps. It warns of every strip whose
   strength doesn't count.
 - A study that an earlier version saved may break rule 6. It's still read, with a warning, so that it can
-  be mended. Until then, a removal with no loading before it is ignored.
+  be mended. Until then, a removal with no loading before it is ignored, and the strip's result counts.
