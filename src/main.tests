@@ -162,6 +162,31 @@ test "a reserved strip's result is refused until the final test" with scenarios 
   })
 }
 
+test "a reserved strip can't be first loaded after its final test, as with a mistyped year"
+    with scenarios {
+  with_lab(() => {
+    write_file("strips.csv", "strip,material,aging_c,final_test\nr,PP,140,2025-06-01\n")
+    write_file("moves.csv", "strip,time,oven\nr,2026-01-04 08:00,A\n")
+    expect ovens("add materials.csv strips.csv moves.csv") == CommandResult {
+      exit_code: 1,
+      stderr: "ovens: moves.csv: the strip's first loading can't be on a later day than its "
+        + "final test, on line 2. Nothing was saved.\n",
+    }
+
+    expect read_file("study") is none
+  })
+}
+
+test "it can be loaded on that day in Saudi time, and moved on later ones" with scenarios {
+  with_loaded_ovens(() => {
+    _ = add("strip,material,aging_c,final_test\nr,PP,140,2026-01-04\n")
+    expect refusal("strip,time,oven\nr,2026-01-04T21:00:00Z,A\n").contains("final test")
+    expect add("strip,time,oven\nr,2026-01-05 00:30,B\nr,2026-01-04 23:59,A\n").stdout
+      .contains("  now  pull r from oven B   PP at 140 °C  final test\n")
+    expect add("strip,time,oven\nr,2026-01-06 00:00,out\nr,2026-01-07 00:00,A\n").exit_code == 0
+  })
+}
+
 test "a saved study that was edited to break a rule isn't read" with scenarios {
   with_loaded_ovens(() => {
     _ = add("strip,time,oven\nR1,2026-01-09 08:00,out\n")
@@ -486,6 +511,23 @@ test "stray removals that an earlier version saved are reported, and can be mend
     mended = add("strip,time,oven\nP2,2026-01-01 00:00,A\n").stdout
     expect not mended.contains("Check")
     expect ovens("strips").stdout.count("100 h  tested") == 2
+  })
+}
+
+test "a mistyped year that an earlier version saved holds up no rows, and can be mended"
+    with scenarios {
+  with_loaded_ovens(() => {
+    saved = read_file("study") else panic("the study was saved")
+    write_file("study", saved.replace("2026-01-10", "2025-01-10"))
+    expect ovens("add moves.csv").stdout.starts_with("Added 0 rows, and already had 4.")
+    expect add(log_csv(2)).exit_code == 0
+
+    (loading, transfer) = ("R1,2026-01-01 00:00,A\n", "R1,2026-01-02 00:00,B\n")
+    expect add("strip,time,oven\n{transfer}").exit_code == 0
+    expect withdraw("strip,time,oven\n{loading}").exit_code == 0
+    expect withdraw("strip,time,oven\n{transfer}").exit_code == 0
+    expect withdraw("strip,material,aging_c,final_test\nR1,PP,120,2025-01-10\n").exit_code == 0
+    expect ovens("add strips.csv moves.csv").stdout.starts_with("Added 2 rows")
   })
 }
 
