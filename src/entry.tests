@@ -4,7 +4,7 @@ import ./exposure { exposure }
 import ./materials { Material, Percent, SetCelsius }
 import ./oven_log { Celsius }
 import ./report { report, strip_list }
-import ./samples { add_strip, hour, new_study }
+import ./samples { add_reserved_strip, add_strip, hour, new_study }
 import ./series { series_of }
 import ./strips { Outcome }
 import ./warnings { warnings }
@@ -198,6 +198,27 @@ test "a run's moves are added or withdrawn just when the history that's left cou
       expect withdrawn.strips["hot"].moves.size == had.size - given.size
     } else {
       expect withdraw(edit withdrawn, batch) fails _
+    }
+  }
+}
+
+test "a reservation keeps out just the runs that would begin a strip's aging after its day" (
+  runs: List<Set<(Hour, Place)>>,
+) {
+  day = each(-1, 0, 1)
+  var study = new_study(), had = Set<(Int, Place)>()
+  add_reserved_strip(edit study, "hot", 120, day * 24)
+  for run in runs {
+    given = Set.of(run.keys().first_items(2).map(((at, place)) => (Int(at), place)))
+    moves = had.union(given)
+    is_in_time = moves.is_empty() or moves.any(((at, _)) => at / 24 <= day)
+    var next = copy study
+    if could_happen(moves) and is_in_time {
+      _ = add(edit next, batch_of_moves(given), hour(30))
+      study = next
+      had = moves
+    } else {
+      expect add(edit next, batch_of_moves(given), hour(30)) fails _
     }
   }
 }

@@ -38,6 +38,21 @@ pub type Strip {
   claim every method {
     if leaves_only_ovens(old @moves) { leaves_only_ovens(@moves) }
   }
+  // A reserved strip is never given its first loading on a later day than its final test. Earlier
+  // versions saved strips that were, so this is about each change too.
+  claim every method {
+    if @purpose.final_test is some(day) {
+      every move in @moves {
+        (old @moves).has(move) or move.oven is none or is_loaded_in_time(@moves, move, day)
+      }
+    }
+  }
+
+// The loading is on that day at the latest, or isn't the strip's first.
+spec fn is_loaded_in_time(moves: [Move], loading: Move, day: time.Date) -> Bool {
+  loading.time.date() <= day
+    or any other in moves { other.oven is not none and other.time < loading.time }
+}
 
 // Each removal comes straight after a move into an oven.
 pub spec fn leaves_only_ovens(moves: [Move]) -> Bool {
