@@ -11,8 +11,6 @@
 - **Is a wide bracket finished if results inside it disagree?** It's taken to be, even one from 96 to
   2,000 hours, and the report says that no more strips are needed. The alternative is to spend spares on
   either side of the disagreement.
-- **Should a final test that has already passed be accepted?** It is, so a mistyped year has the strip
-  pulled at once.
 
 ## Rules that must always hold
 1. A strip is tested at most once, and nobody is told to pull a strip that's already been tested.
@@ -35,6 +33,8 @@
   its reloading in one run, or else the reloading first.
 - A reserved strip can't be tested, or recorded as spoiled, before its day begins in Saudi time. It may be
   moved or shelved early, with a warning if it's shelved. Its result counts like any other.
+- Only an add is refused for a first loading that's after the final test. A withdrawal may leave one, and a
+  study that has one is read as usual. To mend the date, withdraw the strip's rows and add them again.
 - A strip has failed if its strength is at or below its material's percentage of the unaged strength.
   The unaged strength isn't a result, so the near side of a failure takes an aged strip.
 - Several strips may be tested at one pull, and each counts as a result of its own.

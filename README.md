@@ -52,6 +52,9 @@ unless they're RFC 3339 with an offset.
 | Oven logs | `oven`, `time`, `celsius` | At least one reading every two hours |
 | Results | `strip`, `time`, `strength` | Write `spoiled` for a strip that was lost or gave no value |
 
+An add is refused if it gives a reserved strip its first loading on a later day than its final test, as a
+mistyped year can. No other wrong date is caught, so long as the rows could have happened.
+
 Keep a strip or two on the shelf for each temperature. Once one strip has failed, those beside it are
 too old to narrow the bracket, and the plan will ask for a fresh one.
 
@@ -80,6 +83,8 @@ Proved:
 - A reserved strip has no result from before the day of its final test, and the plan has no step for it
   before that day. Its reservation can't change while it has moves on record. Which day a time falls
   on, and that the plan does have a step for the final test, are only tested.
+- No move that's added is a reserved strip's first loading on a later day than its final test. That its
+  other moves are accepted is only tested.
 - The strip that's chosen for a material and temperature is one of their own, and isn't reserved.
 - Each material and temperature is judged on all of its results that count and on no others, each with
   its own strip's strength and exposure. A result counts if its strip has over 0.01 h of exposure, and at

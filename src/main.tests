@@ -182,7 +182,7 @@ test "it can be loaded on that day in Saudi time, and moved on later ones" with 
     _ = add("strip,material,aging_c,final_test\nr,PP,140,2026-01-04\n")
     expect refusal("strip,time,oven\nr,2026-01-04T21:00:00Z,A\n").contains("final test")
     expect add("strip,time,oven\nr,2026-01-05 00:30,B\nr,2026-01-04 23:59,A\n").stdout
-      .contains("  now  pull r from oven B   PP at 140 °C  final test\n")
+      .contains("  now                   pull r from oven B   PP at 140 °C  final test\n")
     expect add("strip,time,oven\nr,2026-01-06 00:00,out\nr,2026-01-07 00:00,A\n").exit_code == 0
   })
 }

@@ -9,6 +9,7 @@ pub table Refusal  | message: Str {
   removed_later    | "the strip already has a later removal, with no loading between the two"
   already_tested   | "the strip already has another result, and can only be tested once"
   reserved         | "the strip is reserved for the final test, and that day hadn't come"
+  loaded_too_late  | "the strip's first loading can't be on a later day than its final test"
   not_removed      | "a strip's last move must be a removal, no later than its test"
   reading_differs  | "the oven already has another temperature at that time"
   not_in_study     | "the study has no row just like this one"

@@ -116,6 +116,11 @@ pub fn Strip.add_move(edit self, move: Move) -> Bool {
   if move.oven is none and not @is_in_oven_before(at) { fail Refusal.not_in_an_oven }
   if move.oven is none and @is_removal(at) { fail Refusal.removed_later }
   if @test is not none and at == @moves.size { fail Refusal.not_removed }
+  is_first_loading = move.oven is not none and @moves[..at].all(other => other.oven is none)
+  if is_first_loading and @purpose.final_test is some(day) and move.time.date() > day {
+    fail Refusal.loaded_too_late
+  }
+
   @moves.insert(at, move)
   true
 }
