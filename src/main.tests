@@ -335,6 +335,117 @@ test "results that disagree aren't called measured" with scenarios {
   })
 }
 
+// A strip's name, aging temperature, hours in an oven and strength.
+type Aged = (Str, Int, Int, Int)
+
+// Writes the files of a study whose strips all went in at 08:00 on 2026-01-04, and were tested as
+// they came out. Each temperature has an oven of that name, which is logged every two hours.
+fn write_study(aged: [Aged]) {
+  start = 80
+  var strips = "strip,material,aging_c\n", moves = "strip,time,oven\n"
+  var results = "strip,time,strength\n", log = "oven,time,celsius\n"
+  for (strip, aging_c, hours, strength) in aged {
+    strips.add("{strip},M,{aging_c}\n")
+    moves.add("{strip},{hour(start)},{aging_c}\n{strip},{hour(start + hours)},out\n")
+    results.add("{strip},{hour(start + hours)},{strength}\n")
+    for at in 0..=hours + 1 by 2 { log.add("{aging_c},{hour(start + at)},{aging_c}\n") }
+  }
+
+  write_file("materials.csv", "material,unaged_strength,service_c\nM,40,60\n")
+  write_file("strips.csv", strips)
+  write_file("moves.csv", moves)
+  write_file("results.csv", results)
+  write_file("log.csv", log)
+}
+
+// Adds those files, and returns the report.
+fn add_study(now: Str) -> Text {
+  files = "materials.csv strips.csv moves.csv results.csv log.csv"
+  run = run_command("study --now {now} add {files}")
+  expect run.exit_code == 0
+  run.stdout.cut_text("\n\n").1 else panic("a blank line follows the count of rows")
+}
+
+// A pass, a failure, a pass and a failure, after these hours.
+fn write_disagreeing_study(hours: [Int; 4]) {
+  write_study([
+    ("a1", 140, hours[0], 35),
+    ("a2", 140, hours[1], 19),
+    ("a3", 140, hours[2], 21),
+    ("a4", 140, hours[3], 5),
+  ])
+}
+
+fn add_spare() {
+  _ = add("material,unaged_strength,service_c\nM,40,60\n")
+  _ = add("strip,material,aging_c\nx,M,140\n")
+}
+
+test "where results disagree, a spare narrows the stretch before them" with scenarios {
+  with_lab(() => {
+    add_spare()
+    write_disagreeing_study([10, 40, 50, 150])
+    expect add_study("2026-01-10T14:00") == """
+      Next, as of Sat 2026-01-10 14:00
+        now  load x from the shelf  M at 140 °C  aim for 25.0 h, to narrow the bracket
+
+      M (fails at 50% of 40)
+        140 °C: measured, between 10.0 h (a1, 87.5%) and 150 h (a4, 12.5%); about 47.2 h
+          A strip passed after as much aging as another failed with.
+        Provisional lifetime at 60 °C: 5.8 years
+          From the failure time at 140 °C, and an assumed 100 kJ/mol.
+
+      """
+  })
+}
+
+test "or the stretch after them, if that's wider" with scenarios {
+  with_lab(() => {
+    add_spare()
+    write_disagreeing_study([30, 40, 50, 140])
+    expect add_study("2026-01-10T04:00") == """
+      Next, as of Sat 2026-01-10 04:00
+        now  load x from the shelf  M at 140 °C  aim for 95.0 h, to narrow the bracket
+
+      M (fails at 50% of 40)
+        140 °C: measured, between 30.0 h (a1, 87.5%) and 140 h (a4, 12.5%); about 47.5 h
+          A strip passed after as much aging as another failed with.
+        Provisional lifetime at 60 °C: 5.9 years
+          From the failure time at 140 °C, and an assumed 100 kJ/mol.
+
+      """
+  })
+}
+
+test "such a bracket is finished once both stretches are narrow" with scenarios {
+  with_lab(() => {
+    add_spare()
+    write_disagreeing_study([34, 40, 50, 60])
+    expect add_study("2026-01-06T20:00") == """
+      As of Tue 2026-01-06 20:00, there are no strips to pull.
+
+      M (fails at 50% of 40)
+        140 °C: measured, between 34.0 h (a1, 87.5%) and 60.0 h (a4, 12.5%); about 45.1 h
+          A strip passed after as much aging as another failed with.
+          Nothing to pull: no more strips are needed.
+        Provisional lifetime at 60 °C: 5.6 years
+          From the failure time at 140 °C, and an assumed 100 kJ/mol.
+
+      """
+  })
+}
+
+test "until then, the report says why no strip will serve" with scenarios {
+  with_lab(() => {
+    write_disagreeing_study([10, 40, 50, 150])
+    expect add_study("2026-01-10T14:00").contains("pull: there are no strips left to spend.\n")
+
+    add_spare()
+    expect add("strip,time,oven\nx,2026-01-04 08:00,140\n").stdout
+      .contains("pull: the strips that are left have aged too much to help")
+  })
+}
+
 test "a pull that's due later today isn't due now" with scenarios {
   with_loaded_ovens(() => {
     _ = add("strip,time,oven\nP2,2026-01-02 00:00,out\nP2,2026-01-02 09:00,A\n")
