@@ -5,7 +5,7 @@
 // out.
 import ./arrhenius { speed }
 import ./forecast { forecast }
-import ./series { Series }
+import ./series { Series, is_pinned_down }
 
 // When the hottest oven's first strip is pulled, since nothing is known yet.
 const first_look_hours = 96.0
@@ -29,6 +29,8 @@ pub data Aim { hours: F64, earliest: F64, latest: F64, reason: Reason }
 // `hotter` is the material's series at higher temperatures, and `strips_left` counts this series'
 // untested strips that aren't reserved. Returns none if no more results are needed.
 pub fn aim(series: Series, hotter: [Series], strips_left: Int) -> Aim? {
+  claim (result is none) == is_pinned_down(series)
+
   match series.failure() {
     :measured(passed, failed) => {
       // Results that disagree are taken to straddle the failure, however wide that leaves the

@@ -4,7 +4,7 @@ import ./arrhenius { speed }
 import ./exposure { exposure }
 import ./lab_time { Seconds, Time }
 import ./names { Name }
-import ./series { Series, is_complete, is_for, is_real, series_of }
+import ./series { Series, is_complete, is_for, is_pinned_down, is_real, series_of }
 import ./strips { Strip }
 import ./study { Study }
 
@@ -46,6 +46,11 @@ pub fn plan(study: Study, now: Time) -> Plan {
   claim every step in result.steps { is_allowed(study, step) }
   claim every outlook in result.outlooks {
     is_real(study, outlook.series, now) and is_complete(study, outlook.series, now)
+  }
+
+  // The lab is never told to stop while a stretch of a bracket is still wide.
+  claim every outlook in result.outlooks {
+    if outlook.idle == :finished { is_pinned_down(outlook.series) }
   }
 
   // Every strip's series is reported.
@@ -148,6 +153,8 @@ fn advise(study: Study, series: Series, hotter: [Series], now: Time) -> Advice {
       and is_for(series, strip)
       and strip.purpose.final_test is none
   }
+
+  claim if result is :idle(:finished) { is_pinned_down(series) }
 
   if not series.awaiting_log.is_empty() { return :idle(:awaiting_log) }
   supply = candidates(study, series, now)

@@ -235,6 +235,19 @@ pub proof fn a_measured_failure_follows_real_aging(study: Study, series: Series,
   }
 }
 
+// The failure is measured, some strip had failed within 25% of the bracket's start, and some strip
+// was intact within 25% of its end. Unless the results disagree, those are the bracket's own ends.
+pub spec fn is_pinned_down(series: Series) -> Bool {
+  series.failure() is :measured(passed, failed)
+    and (series.is_scattered() or failed.hours <= passed.hours * 1.25)
+    and any failure in series.findings {
+      not is_intact(series.material, failure.strength) and failure.hours <= passed.hours * 1.25
+    }
+    and any pass in series.findings {
+      is_intact(series.material, pass.strength) and failed.hours <= pass.hours * 1.25
+    }
+}
+
 // True if one strip passed after as much aging as another failed with.
 pub fn Series.is_scattered(self) -> Bool {
   failures = @failures()
