@@ -8,9 +8,6 @@
 - **Should the report say when no straight line fits the failures?** It fits one regardless. Failures at
   100, 1,000 and 1,000 hours, at 140, 125 and 110 °C, give 18 years with no warning. It warns only of an
   unmeasured failure that came sooner than the lifetime implies.
-- **Is a wide bracket finished if results inside it disagree?** It's taken to be, even one from 96 to
-  2,000 hours, and the report says that no more strips are needed. The alternative is to spend spares on
-  either side of the disagreement.
 
 ## Rules that must always hold
 1. A strip is tested at most once, and nobody is told to pull a strip that's already been tested.
@@ -19,6 +16,8 @@
 4. No failure time is called measured until real results lie on both sides of it.
 5. A run saves all that it was given or none of it, and giving it the same file again changes nothing.
 6. A strip can be removed only from an oven, whatever order its moves are added or withdrawn in.
+7. No series is called finished while the ends of its bracket (or, if its results disagree, of either
+   stretch) are over 25% apart.
 
 ## Other rules
 - A row that's dated after the present is refused, and a run stops if its clock is behind the study.
@@ -53,7 +52,8 @@
   that tie disagree. For this, a pass is also given what its unlogged last hours would earn.
   A bracket of an hour or less, or a result under 0.1 h, is printed with two decimals.
 - Results that disagree widen the bracket, to the last pass before any failure and the first failure
-  after every pass. No more strips are spent on such a bracket.
+  after every pass. Of its two stretches, the plan narrows the one whose ends are in the greater
+  ratio, or the earlier on a tie. If no strip will serve for that one, it doesn't turn to the other.
 - The hottest oven's first strip is pulled at 96 hours. Until there's some sign of failure, no pull is
   aimed before that, or its equivalent in a cooler oven. Pull times take no account of working hours, and
   may fall after the final test.

@@ -64,8 +64,10 @@ too old to narrow the bracket, and the plan will ask for a fresh one.
   shelf, or in a gap of over two hours in a log, earns nothing.
 - **The plan** spends one strip at a time at each temperature. It aims short of the failure that the
   hotter ovens or the strips' own loss of strength suggest, then past it, and takes longer steps as
-  strips run out. It stops when the ends of the bracket are within 25% of each other. Its dates
-  suppose that each oven goes on as it has been running, and that a cold one is mended at once.
+  strips run out. It stops when the ends of the bracket are within 25% of each other. If results in
+  the bracket disagree, it does the same for two stretches: from the bracket's start to the earliest
+  failure, and from the latest pass to its end. Its dates suppose that each oven goes on as it has been
+  running, and that a cold one is mended at once.
 - **The lifetime** is an Arrhenius line through the measured failure times. Until there are two, it
   uses the assumed activation energy, and says so. The range beside it covers only the width of the
   brackets, and isn't a confidence interval.
@@ -93,6 +95,8 @@ Proved:
   contradicting them from outside, and the bracket is the narrowest such pair. Its ends are over 0.01 h
   and a millionth apart, even when each pass is given what its unlogged last hours are expected to earn.
   That expectation, and that rounding stays below the margin, are only tested.
+- The plan says that no more strips are needed only if the failure is measured, and the ends of its bracket
+  (or, if its results disagree, of both stretches) are within 25%. Which stretch it narrows is only tested.
 - A strip accepts its first result if it's out and, when reserved, its day has come. A strip or a log
   that accepts a move or a reading has it, and loses none that it had.
   A strip that gives up a move keeps its others.

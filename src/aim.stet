@@ -10,7 +10,7 @@ import ./series { Series, is_pinned_down }
 // When the hottest oven's first strip is pulled, since nothing is known yet.
 const first_look_hours = 96.0
 
-// A bracket whose ends are within this ratio isn't worth another strip, and nor is a smaller step.
+// A stretch whose ends are within this ratio isn't worth another strip, and nor is a smaller step.
 const narrow_ratio = 1.25
 
 pub table Reason | text: Str {
@@ -33,14 +33,19 @@ pub fn aim(series: Series, hotter: [Series], strips_left: Int) -> Aim? {
 
   match series.failure() {
     :measured(passed, failed) => {
-      // Results that disagree are taken to straddle the failure, however wide that leaves the
-      // bracket.
-      if failed.hours <= passed.hours * narrow_ratio or series.is_scattered() { return none }
-      quarter = (failed.hours - passed.hours) / 4.0
+      // Unless the results disagree, each of these stretches is the whole bracket.
+      first_failure = series.first_failure() else panic("one has failed")
+      last_pass = series.last_pass() else panic("one has passed")
+      Stretch { start, end } = try stretch_to_narrow(
+        Stretch { start: passed.hours, end: first_failure.hours },
+        Stretch { start: last_pass.hours, end: failed.hours },
+      )
+
+      quarter = (end - start) / 4.0
       Aim {
-        hours: passed.hours + 2.0 * quarter,
-        earliest: passed.hours + quarter,
-        latest: failed.hours - quarter,
+        hours: start + 2.0 * quarter,
+        earliest: start + quarter,
+        latest: end - quarter,
         reason: :narrowing,
       }
     }
@@ -60,6 +65,22 @@ pub fn aim(series: Series, hotter: [Series], strips_left: Int) -> Aim? {
       Aim { hours, earliest: hours * 0.9, latest: F64.infinity(), reason }
     }
   }
+}
+
+// The hours from a pass to a later failure.
+data Stretch { start: F64, end: F64 }
+
+fn Stretch.is_narrow(self) -> Bool { @end <= @start * narrow_ratio }
+fn Stretch.ratio(self) -> F64 { @end / @start }
+
+// The one whose ends are in the greater ratio, the earlier on a tie, or none if both are narrow.
+fn stretch_to_narrow(earlier: Stretch, later: Stretch) -> Stretch? {
+  if earlier.is_narrow() {
+    return if later.is_narrow() { none } else { later }
+  }
+
+  // Exposures are rounded, which mustn't break a tie.
+  if later.ratio() > earlier.ratio() * (1.0 + 1e-9) { later } else { earlier }
 }
 
 // Until there's some sign of failure, no strip is spent sooner than this.

@@ -48,7 +48,22 @@ test "after a failure, only younger strips are of use" {
   expect next([(300, 20)]) == "100 earlier"
   expect next([(100, 90), (300, 20)]) == "200 narrowing"
   expect next([(100, 55), (125, 45)]) == "done"
-  expect next([(100, 90), (190, 49), (200, 51), (300, 20)]) == "done"
+}
+
+test "where results disagree, the stretch whose ends are in the greater ratio is narrowed" {
+  expect next([(100, 90), (190, 49), (200, 51), (300, 20)]) == "145 narrowing"
+  expect next([(100, 90), (140, 49), (200, 51), (300, 20)]) == "250 narrowing"
+  expect next([(100, 90), (125, 49), (200, 51), (252, 20)]) == "226 narrowing"
+  expect next([(100, 90), (126, 49), (200, 51), (250, 20)]) == "113 narrowing"
+  expect next([(100, 90), (125, 49), (200, 51), (250, 20)]) == "done"
+  expect next([(100, 90), (200, 49), (200, 51), (250, 20)]) == "150 narrowing"
+}
+
+test "on a tie it's the earlier, however the exposures are rounded" {
+  var series = series_with(120, [(10, 90), (30, 49), (50, 51), (150, 20)])
+  scale = 1.0 + F64(each(0..60)) / 60.0
+  for edit finding in series.findings { finding.hours *= scale }
+  expect aim(series, [], 1) is some(chosen) and chosen.hours < 30.0 * scale
 }
 
 type Age = Int where 1 <= it <= 100_000

@@ -254,6 +254,26 @@ pub fn Series.is_scattered(self) -> Bool {
   @passes().any(pass => failures.any(failure => not pass.is_before(failure)))
 }
 
+pub fn Series.first_failure(self) -> Finding? {
+  claim if result is some(first) {
+    @findings.has(first) and not is_intact(@material, first.strength) and every other in @findings {
+      is_intact(@material, other.strength) or first.hours <= other.hours
+    }
+  }
+
+  @failures().min_by(failure => failure.hours)
+}
+
+pub fn Series.last_pass(self) -> Finding? {
+  claim if result is some(last) {
+    @findings.has(last) and is_intact(@material, last.strength) and every other in @findings {
+      not is_intact(@material, other.strength) or other.hours <= last.hours
+    }
+  }
+
+  @passes().max_by(pass => pass.hours)
+}
+
 pub fn Series.earliest(self) -> Finding? { @findings.min_by(finding => finding.hours) }
 pub fn Series.latest(self) -> Finding? { @findings.max_by(finding => finding.hours) }
 
@@ -268,8 +288,8 @@ pub fn Series.estimate(self) -> F64? {
   match @failure() {
     // With scatter, strength crosses the limit more than once. Without it, these two are the same.
     :measured(passed, failed) => {
-      first_failure = @failures().min_by(failure => failure.hours) else panic("one has failed")
-      last_pass = @passes().max_by(pass => pass.hours) else panic("one has passed")
+      first_failure = @first_failure() else panic("one has failed")
+      last_pass = @last_pass() else panic("one has passed")
       (@crossing(passed, first_failure) + @crossing(last_pass, failed)) / 2.0
     }
     :before(failed) => @crossing(@unaged(), failed)
