@@ -446,6 +446,34 @@ test "until then, the report says why no strip will serve" with scenarios {
   })
 }
 
+test "an early failure in the hottest oven doesn't say which way the lifetime is wrong"
+    with scenarios {
+  with_lab(() => {
+    write_study([
+      ("a1", 140, 2, 5),
+      ("b1", 125, 54, 22),
+      ("b2", 125, 66, 18),
+      ("c1", 110, 180, 22),
+      ("c2", 110, 220, 18),
+    ])
+    expect add_study("2026-01-13T12:00") == """
+      As of Tue 2026-01-13 12:00, there are no strips to pull.
+
+      M (fails at 50% of 40)
+        140 °C: unmeasured, already failed at 2.0 h (a1, 12.5%); about 1.1 h
+          Nothing to pull: there are no strips left to spend.
+        125 °C: measured, between 54.0 h (b1, 55.0%) and 66.0 h (b2, 45.0%); about 60.0 h
+          Nothing to pull: no more strips are needed.
+        110 °C: measured, between 180 h (c1, 55.0%) and 220 h (c2, 45.0%); about 200 h
+          Nothing to pull: no more strips are needed.
+        Provisional lifetime at 60 °C: 2.8 years
+          Fitted to 2 measured failure times, at 102 kJ/mol. Their brackets allow 1.1 years to 6.8 years.
+          That's in doubt, since a strip at 140 °C failed sooner than it implies.
+
+      """
+  })
+}
+
 test "a pull that's due later today isn't due now" with scenarios {
   with_loaded_ovens(() => {
     _ = add("strip,time,oven\nP2,2026-01-02 00:00,out\nP2,2026-01-02 09:00,A\n")
