@@ -59,6 +59,8 @@
   may fall after the final test.
 - If measured failures come no later in cooler ovens, no line is fitted, and the lifetime is the
   shortest that the assumed activation energy gives.
+- An unmeasured failure that came sooner than the measured ones imply gets a line under the lifetime. It says
+  "That may be too long" for a temperature below all of the measured ones, and otherwise "That's in doubt".
 - The report warns of a log that's over a day behind, an oven that's over 5 °C from what its strips need,
   and strips that were overheated by that much or lost a minute or more to gaps. It warns of every strip whose
   strength doesn't count.

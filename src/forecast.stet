@@ -17,7 +17,7 @@ pub data Forecast { hours: F64, basis: Basis }
 
 // The failure time at `celsius`. The sources are series of one material, at different temperatures.
 pub fn forecast(sources: [Series], celsius: SetCelsius) -> Forecast? {
-  measured = sources.filter(series => series.failure() is :measured(_, _))
+  measured = only_measured(sources)
   fit(measured, celsius)
     else shortest(measured, celsius, aging_c => :measured(aging_c))
     else shortest(sources, celsius, aging_c => :trend(aging_c))
@@ -35,6 +35,10 @@ pub fn contradictions(all_series: [Series]) -> List<SetCelsius> {
       none
     }
   })
+}
+
+pub fn only_measured(all_series: [Series]) -> List<Series> {
+  all_series.filter(series => series.failure() is :measured(_, _))
 }
 
 fn converted(series: Series, hours: F64, celsius: SetCelsius) -> F64 {

@@ -1,7 +1,7 @@
 // Puts the state of the study into words.
 import unicode
 import ./exposure { exposure }
-import ./forecast { contradictions, forecast }
+import ./forecast { contradictions, forecast, only_measured }
 import ./lab_time { Time }
 import ./materials { Material }
 import ./names { Name }
@@ -76,9 +76,10 @@ fn material_text(name: Name, material: Material, outlooks: [Outlook]) -> Text {
     "  Provisional lifetime at {material.service_c} °C: {lifetime_text(material, all_series)}\n"
   )
   for aging_c in contradictions(all_series) {
-    text.add(
-      "    That may be too long, since a strip at {aging_c} °C failed sooner than it implies.\n"
-    )
+    // An early failure in a hotter oven can steepen the line, which lengthens the lifetime.
+    is_below_all = only_measured(all_series).all(series => aging_c < series.aging_c)
+    doubt = if is_below_all { "That may be too long" } else { "That's in doubt" }
+    text.add("    {doubt}, since a strip at {aging_c} °C failed sooner than it implies.\n")
   }
 
   text
