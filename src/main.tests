@@ -474,6 +474,34 @@ test "an early failure in the hottest oven doesn't say which way the lifetime is
   })
 }
 
+test "failures that fit no straight line keep their lifetime, with a warning" with scenarios {
+  with_lab(() => {
+    write_study([
+      ("a1", 140, 9, 22),
+      ("a2", 140, 11, 18),
+      ("b1", 125, 90, 22),
+      ("b2", 125, 110, 18),
+      ("c1", 110, 90, 22),
+      ("c2", 110, 110, 18),
+    ])
+    expect add_study("2026-01-08T22:00") == """
+      As of Thu 2026-01-08 22:00, there are no strips to pull.
+
+      M (fails at 50% of 40)
+        140 °C: measured, between 9.0 h (a1, 55.0%) and 11.0 h (a2, 45.0%); about 10.0 h
+          Nothing to pull: no more strips are needed.
+        125 °C: measured, between 90.0 h (b1, 55.0%) and 110 h (b2, 45.0%); about 100 h
+          Nothing to pull: no more strips are needed.
+        110 °C: measured, between 90.0 h (c1, 55.0%) and 110 h (c2, 45.0%); about 100 h
+          Nothing to pull: no more strips are needed.
+        Provisional lifetime at 60 °C: 1.8 years
+          Fitted to 3 measured failure times, at 100 kJ/mol. Their brackets allow 1.1 years to 3.1 years.
+          That's in doubt, since the measured failures fit no straight line.
+
+      """
+  })
+}
+
 test "a pull that's due later today isn't due now" with scenarios {
   with_loaded_ovens(() => {
     _ = add("strip,time,oven\nP2,2026-01-02 00:00,out\nP2,2026-01-02 09:00,A\n")
