@@ -5,9 +5,6 @@
   logger stopped, that shortens the oven's failure time, and in a hot oven that *lengthens* the lifetime:
   a 72-hour gap at 140 °C turned 32 years into 139. The lab can fill a gap with readings by hand. The
   alternative is to hold such results back until it has said what happened.
-- **Should the report say when no straight line fits the failures?** It fits one regardless. Failures at
-  100, 1,000 and 1,000 hours, at 140, 125 and 110 °C, give 18 years with no warning. It warns only of an
-  unmeasured failure that came sooner than the lifetime implies.
 
 ## Rules that must always hold
 1. A strip is tested at most once, and nobody is told to pull a strip that's already been tested.

@@ -70,7 +70,9 @@ too old to narrow the bracket, and the plan will ask for a fresh one.
   running, and that a cold one is mended at once.
 - **The lifetime** is an Arrhenius line through the measured failure times. Until there are two, it
   uses the assumed activation energy, and says so. The range beside it covers only the width of the
-  brackets, and isn't a confidence interval.
+  brackets, and isn't a confidence interval. The report says that the lifetime is in doubt if the line
+  and a measured failure time differ by a factor of over 1.25, or if two or more are measured and no
+  line is fitted.
 
 ## What's proved, and what's tested
 Proved:

@@ -15,6 +15,9 @@ pub type Basis =
 
 pub data Forecast { hours: F64, basis: Basis }
 
+// A line that's further than this ratio from a measured failure time doesn't fit it.
+const misfit_ratio = 1.25
+
 // The failure time at `celsius`. The sources are series of one material, at different temperatures.
 pub fn forecast(sources: [Series], celsius: SetCelsius) -> Forecast? {
   measured = only_measured(sources)
@@ -34,6 +37,16 @@ pub fn contradictions(all_series: [Series]) -> List<SetCelsius> {
     } else {
       none
     }
+  })
+}
+
+// True if two or more failures are measured, and no line is fitted or it misses one of them.
+pub fn fits_no_line(all_series: [Series]) -> Bool {
+  measured = only_measured(all_series)
+  measured.size >= 2 and measured.any(series => {
+    line = fit(measured, series.aging_c) else return true
+    hours = series.estimate() else panic("a measured series has an estimate")
+    max(line.hours, hours) > misfit_ratio * min(line.hours, hours)
   })
 }
 

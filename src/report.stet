@@ -1,7 +1,7 @@
 // Puts the state of the study into words.
 import unicode
 import ./exposure { exposure }
-import ./forecast { contradictions, forecast, only_measured }
+import ./forecast { contradictions, fits_no_line, forecast, only_measured }
 import ./lab_time { Time }
 import ./materials { Material }
 import ./names { Name }
@@ -75,6 +75,10 @@ fn material_text(name: Name, material: Material, outlooks: [Outlook]) -> Text {
   text.add(
     "  Provisional lifetime at {material.service_c} °C: {lifetime_text(material, all_series)}\n"
   )
+  if fits_no_line(all_series) {
+    text.add("    That's in doubt, since the measured failures fit no straight line.\n")
+  }
+
   for aging_c in contradictions(all_series) {
     // An early failure in a hotter oven can steepen the line, which lengthens the lifetime.
     is_below_all = only_measured(all_series).all(series => aging_c < series.aging_c)
