@@ -502,6 +502,36 @@ test "failures that fit no straight line keep their lifetime, with a warning" wi
   })
 }
 
+test "a gap in a log earns nothing, but the report gives the other reading too" with scenarios {
+  with_lab(() => {
+    write_study([
+      ("a1", 140, 180, 22),
+      ("a2", 140, 220, 18),
+      ("b1", 125, 540, 22),
+      ("b2", 125, 660, 18),
+    ])
+    log = read_file("log.csv") else panic("it was just written")
+    kept = log.lines().filter(row => not ("140,2026-01-05 09" < row < "140,2026-01-08 08"))
+    write_file("log.csv", kept.join("\n"))
+    expect add_study("2026-01-31T20:00") == """
+      As of Sat 2026-01-31 20:00, there are no strips to pull.
+
+      M (fails at 50% of 40)
+        140 °C: measured, between 108 h (a1, 55.0%) and 148 h (a2, 45.0%); about 128 h
+          Nothing to pull: there are no strips left to spend.
+        125 °C: measured, between 540 h (b1, 55.0%) and 660 h (b2, 45.0%); about 600 h
+          Nothing to pull: no more strips are needed.
+        Provisional lifetime at 60 °C: 276 years
+          Fitted to 2 measured failure times, at 141 kJ/mol. Their brackets allow 64.6 years to 1,263 years.
+          If the ovens stayed hot through the gaps in their logs: 25.1 years.
+
+      Check
+        Gaps in the logs earned nothing for 72.0 h: a1, a2
+
+      """
+  })
+}
+
 test "a pull that's due later today isn't due now" with scenarios {
   with_loaded_ovens(() => {
     _ = add("strip,time,oven\nP2,2026-01-02 00:00,out\nP2,2026-01-02 09:00,A\n")
