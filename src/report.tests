@@ -1,5 +1,6 @@
-import ./materials { SetCelsius }
-import ./samples { plastic, series_with }
+import ./materials { FourPlaces, SetCelsius }
+import ./samples { add_log, add_strip, hour, move, new_study, plastic, record, series_with }
+import ./strips { Outcome }
 
 // A series that's measured as failing at just these hours.
 fn failing_at(aging_c: SetCelsius, hours: Int) -> Series {
@@ -98,4 +99,90 @@ test "with no line at all, that doubt comes before any other" {
     no_line,
     "    That's in doubt, since a strip at 140 °C failed sooner than it implies.",
   ]
+}
+
+type Hour = Int where 0 <= it <= 30
+type Left = Int where 0 <= it <= 100
+
+// A strip with no strength is still in its oven.
+data Specimen { oven: Int where 0 <= it <= 1, loaded: Hour, stay: Hour, strength: Left? }
+
+// The oven is at its strips' aging temperature before and after its gap, until its log ends.
+data Log { before: Hour, gap: Hour, after: Hour }
+
+type InTheGaps = unlogged | cold | hot
+
+fn report_with(gaps: InTheGaps, specimens: [Specimen], logs: [Log; 2]) -> Text {
+  // With so high an energy, a cold hour is lost in the rounding.
+  var study = new_study()
+  _ = study.set_material("PP", Material { ..plastic, service_c: 110, activation_kj: 300 })
+  for oven, log in logs {
+    celsius = F64(120 + 5 * oven)
+    (stopped, resumed) = (log.before, log.before + 3 + log.gap)
+    last = if gaps is :unlogged { stopped } else { resumed - 1 }
+    add_log(edit study, "{oven}", 0, stopped - 1, celsius)
+    add_log(edit study, "{oven}", stopped, last, if gaps is :hot { celsius } else { -50.0 })
+    add_log(edit study, "{oven}", resumed, resumed + 2 * log.after, celsius)
+  }
+
+  for at, specimen in specimens {
+    add_strip(edit study, "S{at}", 120 + 5 * specimen.oven)
+    move(edit study, "S{at}", specimen.loaded, "{specimen.oven}")
+    if specimen.strength is some(left) {
+      outcome = Outcome.strength(FourPlaces.units(left * 10_000))
+      record(edit study, "S{at}", specimen.loaded + 1 + specimen.stay, outcome)
+    }
+  }
+
+  "{report(study, hour(130)).cut_text("\nCheck\n").0}"
+}
+
+fn lifetime_in(text: Str) -> Text {
+  "{(text.cut_text("lifetime at 110 °C: ").1 else panic("it's given")).lines()[0]}"
+}
+
+test "gaps read as if the ovens were cold, but for one line with the lifetime if they were hot" (
+  specimens: List<Specimen>,
+  logs: [Log; 2],
+) {
+  cold = report_with(:cold, specimens, logs)
+  if_hot = lifetime_in(report_with(:hot, specimens, logs))
+  expect not cold.contains("If the ovens")
+  expect report_with(:unlogged, specimens, logs)
+    == if if_hot == lifetime_in(cold) {
+      cold
+    } else {
+      "{cold}    If the ovens stayed hot through the gaps in their logs: {if_hot}.\n"
+    }
+}
+
+test "a result that only a gap kept from counting counts in the second reading" {
+  var study = new_study()
+  add_log(edit study, "A", 100, 100, 25.0)
+  add_strip(edit study, "P1", 120)
+  move(edit study, "P1", 0, "A")
+
+  // The time before the log begins is a gap. The hour after it ends isn't.
+  (outcome, reading): (Outcome, Str) = each(
+    (Outcome.strength(100), "more than 2.8 years"),
+    (Outcome.strength(50), "roughly 2.8 years"),
+  )
+  record(edit study, "P1", 101, outcome)
+  expect report(study, hour(101)).contains(
+    "60 °C: no estimate yet\n    If the ovens stayed hot through the gaps in their logs: {reading}.\n"
+  )
+}
+
+test "the second reading may have no estimate, where the first has one" {
+  var study = new_study()
+  add_log(edit study, "A", 0, 50, 120.0)
+  add_log(edit study, "B", 30, 70, 120.0)
+  for (strip, oven) in [("failure", "A"), ("pass", "B")] {
+    add_strip(edit study, strip, 120)
+    move(edit study, strip, 0, oven)
+  }
+
+  record(edit study, "failure", 50, :strength(40))
+  record(edit study, "pass", 70, :strength(95))
+  expect report(study, hour(70)).contains("the gaps in their logs: no estimate yet.\n")
 }
