@@ -1,10 +1,7 @@
 # Notes
 
 ## Open questions about the spec
-- **Is a gap in a log an outage?** It's taken as one, so it earns nothing, with a warning. If only the
-  logger stopped, that shortens the oven's failure time, and in a hot oven that *lengthens* the lifetime:
-  a 72-hour gap at 140 °C turned 32 years into 139. The lab can fill a gap with readings by hand. The
-  alternative is to hold such results back until it has said what happened.
+None.
 
 ## Rules that must always hold
 1. A strip is tested at most once, and nobody is told to pull a strip that's already been tested.
@@ -15,6 +12,8 @@
 6. A strip can be removed only from an oven, whatever order its moves are added or withdrawn in.
 7. No series is called finished while the ends of its bracket (or, if its results disagree, of either
    stretch) are over 25% apart.
+8. The second reading of the gaps changes no strip's exposure, no bracket, no pull and no provisional
+   lifetime.
 
 ## Other rules
 - A row that's dated after the present is refused, and a run stops if its clock is behind the study.
@@ -58,6 +57,10 @@
   shortest that the assumed activation energy gives.
 - An unmeasured failure that came sooner than the measured ones imply gets a line under the lifetime. It says
   "That may be too long" for a temperature below all of the measured ones, and otherwise "That's in doubt".
+- Under the lifetime come what it rests on, any doubt about its line, any about early failures, and last the
+  second reading of the gaps, unless that reads the same as the lifetime.
+- Time in an oven before its log's first reading is a gap, and time past its last reading isn't. In the second
+  reading, a result counts even if all of its exposure was lost to gaps, but not while it waits for a log.
 - The report warns of a log that's over a day behind, an oven that's over 5 °C from what its strips need,
   and strips that were overheated by that much or lost a minute or more to gaps. It warns of every strip whose
   strength doesn't count.

@@ -73,6 +73,10 @@ too old to narrow the bracket, and the plan will ask for a fresh one.
   brackets, and isn't a confidence interval. The report says that the lifetime is in doubt if the line
   and a measured failure time differ by a factor of over 1.25, or if two or more are measured and no
   line is fitted.
+- **A gap in a log** may mean that the oven stopped, or only its logger, and in a hot oven it can multiply
+  the lifetime. So where it matters, the report also gives the lifetime with each hour that a strip lost to
+  gaps counted as an hour at its aging temperature. These are two readings, and the truth may be neither.
+  If you know what the oven did, fill the gap with readings by hand.
 
 ## What's proved, and what's tested
 Proved:
@@ -108,8 +112,10 @@ These proofs stop at the study and the plan: reading rows from the files, and pu
 words, are only tested. Each time that a saved study is read, it's checked for moves and readings that
 are out of order, and for a result that comes before its strip's removal or reserved day.
 
-Also only tested: the warnings, the estimates, the dates of pulls, that adding a file again changes
-nothing, and saving all or nothing through crashes and runs at the same time.
+Also only tested: the warnings, the estimates and the doubts about them, the dates of pulls, that adding a
+file again changes nothing, and saving all or nothing through crashes and runs at the same time. So is the
+second reading of the gaps, and that it changes no pull and no provisional lifetime. The proofs above keep
+it out of exposures and brackets.
 
 The choice of pulls is tested on 27 simulated materials, with six strips for each of three ovens. Scatter
 is the standard deviation of a strength, and those rows are for four fixed draws of each material.

@@ -32,6 +32,12 @@ pub data Exposure {
 // Even a cold oven earns a little, but not enough to tell a strip from an unaged one.
 pub fn Exposure.is_aged(self) -> Bool { @hours > tie_hours }
 
+// The other reading of the gaps: that only the logger stopped, and the oven stayed at the strip's
+// aging temperature.
+pub fn Exposure.if_gaps_were_hot(self) -> Exposure {
+  Exposure { ..self, hours: @hours + F64(@gap_seconds) / 3600.0, gap_seconds: 0 }
+}
+
 // Time at one temperature, in the oven that the strip's move with this index put it in.
 data Spell { move: Size, start: Seconds, end: Seconds, celsius: Celsius }
 

@@ -1,7 +1,7 @@
 // Puts the state of the study into words.
 import unicode
 import ./exposure { exposure }
-import ./forecast { contradictions, fits_no_line, forecast, only_measured }
+import ./forecast { Basis, Forecast, contradictions, fits_no_line, forecast, only_measured }
 import ./lab_time { Time }
 import ./materials { Material }
 import ./names { Name }
@@ -71,10 +71,13 @@ fn material_text(name: Name, material: Material, outlooks: [Outlook]) -> Text {
     if outlook.idle is some(why) { text.add("    Nothing to pull: {why.text}.\n") }
   }
 
-  all_series = outlooks.map(outlook => outlook.series)
-  text.add(
-    "  Provisional lifetime at {material.service_c} °C: {lifetime_text(material, all_series)}\n"
-  )
+  text + lifetime_text(material, outlooks.map(outlook => outlook.series))
+}
+
+fn lifetime_text(material: Material, all_series: [Series]) -> Text {
+  life = forecast(all_series, material.service_c)
+  var text = "  Provisional lifetime at {material.service_c} °C: {amount_text(life)}\n"
+  if life is some(known) { text.add("    {basis_text(material, known.basis)}\n") }
   if fits_no_line(all_series) {
     text.add("    That's in doubt, since the measured failures fit no straight line.\n")
   }
@@ -86,22 +89,33 @@ fn material_text(name: Name, material: Material, outlooks: [Outlook]) -> Text {
     text.add("    {doubt}, since a strip at {aging_c} °C failed sooner than it implies.\n")
   }
 
+  if_hot = forecast(all_series.map(series => series.if_gaps_were_hot()), material.service_c)
+  if amount_text(if_hot) != amount_text(life) {
+    text.add("    If the ovens stayed hot through the gaps in their logs: {amount_text(if_hot)}.\n")
+  }
+
   text
 }
 
-fn lifetime_text(material: Material, all_series: [Series]) -> Text {
-  life = forecast(all_series, material.service_c) else return "no estimate yet"
-  amount = long_time(life.hours)
+fn amount_text(life: Forecast?) -> Text {
+  known = life else return "no estimate yet"
+  amount = long_time(known.hours)
+  match known.basis {
+    :fit(_, _, _, _) | :measured(_) => amount
+    :trend(_) => "roughly {amount}"
+    :survival(_) => "more than {amount}"
+  }
+}
+
+fn basis_text(material: Material, basis: Basis) -> Text {
   assumed = "an assumed {material.activation_kj} kJ/mol"
-  match life.basis {
+  match basis {
     :fit(count, kj, low, high) =>
-      "{amount}\n    Fitted to {count} measured failure times, at {kj.to_fixed(0)} kJ/mol. "
+      "Fitted to {count} measured failure times, at {kj.to_fixed(0)} kJ/mol. "
         + "Their brackets allow {long_time(low)} to {long_time(high)}."
-    :measured(aging_c) => "{amount}\n    From the failure time at {aging_c} °C, and {assumed}."
-    :trend(aging_c) =>
-      "roughly {amount}\n    From the loss of strength at {aging_c} °C, and {assumed}."
-    :survival(aging_c) =>
-      "more than {amount}\n    From what's intact at {aging_c} °C, and {assumed}."
+    :measured(aging_c) => "From the failure time at {aging_c} °C, and {assumed}."
+    :trend(aging_c) => "From the loss of strength at {aging_c} °C, and {assumed}."
+    :survival(aging_c) => "From what's intact at {aging_c} °C, and {assumed}."
   }
 }
 

@@ -55,5 +55,5 @@ pub fn series_with(aging_c: SetCelsius, results: [(Int, Int)]) -> Series {
     Finding { strip: "S{hours}", hours: F64(hours), strength: FourPlaces.units(strength * 10_000) }
   })
 
-  Series { name: "PP", material: plastic, aging_c, findings }
+  Series { name: "PP", material: plastic, aging_c, findings, findings_if_hot: findings }
 }

@@ -15,6 +15,8 @@ pub data Series {
   material: Material,
   aging_c: SetCelsius,
   findings: List<Finding>,
+  // What those would be if the ovens stayed hot through the gaps in their logs.
+  findings_if_hot: List<Finding>,
   // Strips whose results don't count yet, since an oven's log stops short of their time in it.
   awaiting_log: List<Name> = [],
 }
@@ -100,25 +102,39 @@ fn gather(study: Study, name: Name, aging_c: SetCelsius, now: Time) -> Series {
   claim is_real(study, result, now)
   claim is_complete(study, result, now)
 
-  var series = Series { name, material: study.materials[name], aging_c, findings: [] }
+  var series = Series {
+    name,
+    material: study.materials[name],
+    aging_c,
+    findings: [],
+    findings_if_hot: [],
+  }
+
   for strip_name, strip in study.strips {
     if series.has(strip) and strip.test is some(test) and test.outcome is :strength(strength) {
       earned = exposure(study, strip, now)
       if earned.pending_seconds > max_gap_seconds {
         series.awaiting_log.push(strip_name)
-      } else if earned.is_aged() {
-        series.findings.push(Finding {
-          strip: strip_name,
-          hours: earned.hours,
-          strength,
-          pending_hours: earned.pending_hours,
-        })
+        continue
+      }
+
+      if finding_of(strip_name, strength, earned) is some(finding) { series.findings.push(finding) }
+      if finding_of(strip_name, strength, earned.if_gaps_were_hot()) is some(finding) {
+        series.findings_if_hot.push(finding)
       }
     }
   }
 
   series
 }
+
+fn finding_of(strip: Name, strength: Strength, earned: Exposure) -> Finding? {
+  if not earned.is_aged() { return none }
+  Finding { strip, hours: earned.hours, strength, pending_hours: earned.pending_hours }
+}
+
+// This is only for the report's second lifetime. Nothing is measured or planned by it.
+pub fn Series.if_gaps_were_hot(self) -> Series { Series { ..self, findings: @findings_if_hot } }
 
 spec fn is_intact(material: Material, strength: Strength) -> Bool {
   strength.units * 100 > material.unaged_strength.units * material.fails_at_percent
