@@ -7,13 +7,18 @@ None.
 1. A strip is tested at most once, and nobody is told to pull a strip that's already been tested.
 2. A strip earns exposure only for minutes that it spent in an oven, and no minute counts twice.
 3. A strip that's reserved for the final test is never spent early.
-4. No failure time is called measured until real results lie on both sides of it.
+4. No failure time is called measured until real results lie on both sides of it. In sets, that takes a
+   set that counts on each side.
 5. A run saves all that it was given or none of it, and giving it the same file again changes nothing.
 6. A strip can be removed only from an oven, whatever order its moves are added or withdrawn in.
 7. No series is called finished while the ends of its bracket (or, if its results disagree, of either
    stretch) are over 25% apart.
 8. The second reading of the gaps changes no strip's exposure, no bracket, no pull and no provisional
    lifetime.
+9. No result is in two sets.
+10. The plan never fills a set with a tested or reserved strip, names a strip twice, or starts a set with
+    too few to count.
+11. In sets, the order in which strips were listed changes no mean, bracket or lifetime.
 
 ## Other rules
 - A row that's dated after the present is refused, and a run stops if its clock is behind the study.
@@ -32,7 +37,12 @@ None.
   study that has one is read as usual. To mend the date, withdraw the strip's rows and add them again.
 - A strip has failed if its strength is at or below its material's percentage of the unaged strength.
   The unaged strength isn't a result, so the near side of a failure takes an aged strip.
-- Several strips may be tested at one pull, and each counts as a result of its own.
+- Several strips may be tested at one pull. With a `set_size` of 1, each counts as a result of its own.
+- A set may have more than `set_size` results. Its 5% is widened by a billionth, so that rounding keeps out
+  no result with just 5% more. In a tie, a set is given the mean of its strips' unlogged last hours.
+- A strip would join a set if its result would be in it, and push none of the others out. It may have a
+  little less exposure than they do. For this, strips and results are both given their unlogged last hours.
+  The plan takes as many as can join together, up to what the set lacks, and prefers those listed first.
 - Ovens aren't declared. Names are compared exactly, and no oven can be called `out`.
 - Temperatures are from -50 to 600 °C, which keeps out loggers' error codes. Aging and service
   temperatures are whole degrees. Strengths have at most four decimals.
@@ -63,6 +73,6 @@ None.
   reading, a result counts even if all of its exposure was lost to gaps, but not while it waits for a log.
 - The report warns of a log that's over a day behind, an oven that's over 5 °C from what its strips need,
   and strips that were overheated by that much or lost a minute or more to gaps. It warns of every strip whose
-  strength doesn't count.
+  strength doesn't count. A set with too few to count is only listed as such.
 - A study that an earlier version saved may break rule 6. It's still read, with a warning, so that it can
   be mended. Until then, a removal with no loading before it is ignored, and the strip's result counts.
