@@ -46,7 +46,7 @@ unless they're RFC 3339 with an offset.
 
 | Rows | Columns | |
 |-|-|-|
-| Materials | `material`, `unaged_strength`, `service_c` | Optional: `fails_at_percent` (50) and the assumed `activation_kj` per mole (100) |
+| Materials | `material`, `unaged_strength`, `service_c` | Optional: `fails_at_percent` (50), the assumed `activation_kj` per mole (100) and `set_size` (1) |
 | Strips | `strip`, `material`, `aging_c` | Optional: `final_test`, a date that reserves the strip until then |
 | Moves | `strip`, `time`, `oven` | A loading or a transfer. For a removal, the oven is `out` |
 | Oven logs | `oven`, `time`, `celsius` | At least one reading every two hours |

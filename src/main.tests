@@ -774,3 +774,36 @@ test "the same files change nothing when they're added again" with scenarios {
     expect read_file("study") == before
   })
 }
+
+fn sized_material(set_size: Str) -> Text {
+  "material,unaged_strength,service_c,set_size\nM,40,60,{set_size}\n"
+}
+
+test "a set size is replaced and withdrawn like a material's other values" with scenarios {
+  with_lab(() => {
+    expect add(sized_material("10")).stdout.contains("M (fails at 50% of 40, in sets of 10)\n")
+    expect add(sized_material("")).stdout.contains("M (fails at 50% of 40)\n")
+    expect add(sized_material("1")).stdout.starts_with("Added 0 rows")
+
+    _ = add(sized_material("3"))
+    expect ovens("report").stdout.contains("M (fails at 50% of 40, in sets of 3)\n")
+    expect withdraw(sized_material("2")).exit_code == 1
+    expect withdraw(sized_material("3")).stdout.starts_with("Withdrew 1 row.")
+  })
+}
+
+test "a set size is a whole number from 1 to 10" with scenarios {
+  with_lab(() => {
+    for size in ["0", "11", "-1", "2.5", "three"] {
+      expect refusal(sized_material(size)).starts_with("set_size: ")
+    }
+  })
+}
+
+test "a study that was saved before there were sets has a size of 1" with scenarios {
+  with_lab(() => {
+    write_file("study", study_with_stray_removals)
+    expect add("material,unaged_strength,service_c,set_size\nPP,30,60,1\n").stdout
+      .starts_with("Added 0 rows")
+  })
+}

@@ -14,6 +14,7 @@ pub type SetCelsius = Int where -50 <= it <= 600
 pub type UnagedStrength = Strength where it > 0, "must be above 0"
 pub type Percent = Int where 1 <= it <= 99
 pub type KjPerMol = Int where 10 <= it <= 500
+pub type SetSize = Int where 1 <= it <= 10
 
 pub data Material {
   unaged_strength: UnagedStrength,
@@ -21,6 +22,10 @@ pub data Material {
   service_c: SetCelsius,
   // The lab's assumption of how much heat speeds up aging. Results don't change it.
   activation_kj: KjPerMol,
+  // How many strips are tested together, and judged by their mean.
+  set_size: SetSize = 1,
 }
 
 pub Material is Json
+
+pub fn Material.is_in_sets(self) -> Bool { @set_size > 1 }

@@ -142,7 +142,8 @@ fn finding_text(series: Series, finding: Finding, is_precise: Bool = false) -> T
 
 fn heading(name: Str, material: Material) -> Text {
   unaged = material.unaged_strength.text().without_trailing_zeros()
-  "{name} (fails at {material.fails_at_percent}% of {unaged})\n"
+  sets = if material.is_in_sets() { ", in sets of {material.set_size}" } else { "" }
+  "{name} (fails at {material.fails_at_percent}% of {unaged}{sets})\n"
 }
 
 pub fn strip_list(study: Study, now: Time) -> Text {

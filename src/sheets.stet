@@ -2,7 +2,7 @@
 import csv
 import time
 import ./lab_time { Time }
-import ./materials { KjPerMol, Material, Percent, SetCelsius, Strength, UnagedStrength }
+import ./materials { KjPerMol, Material, Percent, SetCelsius, SetSize, Strength, UnagedStrength }
 import ./names { Name, means_out }
 import ./oven_log { Celsius, Reading }
 import ./strips { Move, Outcome, Purpose, Test }
@@ -13,6 +13,7 @@ pub data MaterialRow {
   service_c: SetCelsius,
   fails_at_percent: Percent?,
   activation_kj: KjPerMol?,
+  set_size: SetSize?,
 }
 
 MaterialRow is csv.Csv
@@ -23,6 +24,7 @@ pub fn MaterialRow.values(self) -> Material {
     fails_at_percent: @fails_at_percent else 50,
     service_c: @service_c,
     activation_kj: @activation_kj else 100,
+    set_size: @set_size else 1,
   }
 }
 
@@ -76,7 +78,7 @@ pub fn Batch.bad_row(self, place: Place, reason: Str) -> BadInput {
 }
 
 table Kind  | required: Str                        | optional: Str {
-  materials | "material,unaged_strength,service_c" | "fails_at_percent,activation_kj"
+  materials | "material,unaged_strength,service_c" | "fails_at_percent,activation_kj,set_size"
   strips    | "strip,material,aging_c"             | "final_test"
   moves     | "strip,time,oven"                    | ""
   results   | "strip,time,strength"                | ""
