@@ -6,7 +6,8 @@ import ./lab_time { Time }
 import ./materials { Material }
 import ./names { Name }
 import ./plan { Outlook, Plan, Step, plan }
-import ./series { Finding, Series }
+import ./series { Series }
+import ./sets { Finding }
 import ./strips { Strip }
 import ./study { Study }
 import ./warnings { Warnings, warnings }

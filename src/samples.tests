@@ -3,7 +3,8 @@ import ./lab_time { Time }
 import ./materials { FourPlaces, Material, SetCelsius }
 import ./names { Name }
 import ./oven_log { Celsius, Reading }
-import ./series { Finding, Series }
+import ./series { Series }
+import ./sets { Finding }
 import ./strips { Move, Outcome, Purpose, Test }
 import ./study { Study }
 

@@ -1,14 +1,12 @@
 // A series is the strips of one material that are aged at one temperature. This module says what
 // their results show about when it fails.
-import ./exposure { Exposure, Hours, exposure, max_gap_seconds, tie_hours }
+import ./exposure { Exposure, exposure, max_gap_seconds }
 import ./lab_time { Time }
 import ./materials { Material, SetCelsius, Strength }
 import ./names { Name }
+import ./sets { Finding, is_clearly_before, is_clearly_less }
 import ./strips { Strip }
 import ./study { Study }
-
-// A strip's measured strength, the exposure that it had, and what the next log may add to that.
-pub data Finding { strip: Name, hours: Hours, strength: Strength, pending_hours: Hours = 0.0 }
 
 pub data Series {
   name: Name,
@@ -146,24 +144,6 @@ fn Series.has_failed(self, finding: Finding) -> Bool {
 
 fn Series.passes(self) -> List<Finding> { @findings.filter(finding => not @has_failed(finding)) }
 fn Series.failures(self) -> List<Finding> { @findings.filter(finding => @has_failed(finding)) }
-
-// Exposures tie unless they're over a hundredth of an hour and a millionth apart. Rounding depends
-// on how a strip's time is split up, but stays under a millionth for billions of readings.
-fn Finding.is_before(self, other: Finding) -> Bool {
-  claim result == is_clearly_before(self, other)
-
-  most = @hours + @pending_hours
-  most + tie_hours < other.hours and most * 1.000001 < other.hours
-}
-
-// That stays so when the first one's log catches up.
-spec fn is_clearly_before(first: Finding, second: Finding) -> Bool {
-  first.hours < second.hours and is_clearly_less(first.hours + first.pending_hours, second.hours)
-}
-
-spec fn is_clearly_less(hours: F64, more: F64) -> Bool {
-  hours < more and hours + 0.01 < more and hours * 1.000001 < more
-}
 
 // A pass and then a failure, with no result outside them that says otherwise.
 spec fn brackets(series: Series, passed: Finding, failed: Finding) -> Bool {
