@@ -807,3 +807,74 @@ test "a study that was saved before there were sets has a size of 1" with scenar
       .starts_with("Added 0 rows")
   })
 }
+
+// Writes the study of the ticket for sets that has a disagreement, a doubt and a gap.
+fn write_study_in_pairs() {
+  write_study([
+    ("a", 140, 62, 25),
+    ("b", 140, 62, 23),
+    ("c", 140, 72, 21),
+    ("d", 140, 72, 17),
+    ("e", 140, 92, 23),
+    ("f", 140, 92, 19),
+    ("g", 140, 104, 15),
+    ("h", 140, 104, 17),
+    ("p", 130, 160, 26),
+    ("q", 130, 160, 22),
+    ("r", 130, 190, 19),
+    ("s", 130, 190, 17),
+    ("x", 120, 120, 21),
+    ("y", 120, 120, 15),
+  ])
+  write_file("materials.csv", sized_material("2"))
+  log = read_file("log.csv") else panic("it was just written")
+  kept = log.lines().filter(row => not ("140,2026-01-04 19" < row < "140,2026-01-05 06"))
+  write_file("log.csv", kept.join("\n"))
+}
+
+test "sets take the place of strips in brackets, disagreements, lifetimes and doubts"
+    with scenarios {
+  with_lab(() => {
+    write_study_in_pairs()
+    expect add_study("2026-01-15T04:00") == """
+      As of Thu 2026-01-15 04:00, there are no strips to pull.
+
+      M (fails at 50% of 40, in sets of 2)
+        140 °C: measured, between 50.0 h (mean of 2, 60.0%) and 92.0 h (mean of 2, 40.0%); about 70.2 h
+          Set at 50.0 h: 60.0% (a 62.5%, b 57.5%)
+          Set at 60.0 h: 47.5% (c 52.5%, d 42.5%)
+          Set at 80.0 h: 52.5% (e 57.5%, f 47.5%)
+          Set at 92.0 h: 40.0% (g 37.5%, h 42.5%)
+          A set passed after as much aging as another failed with.
+          Nothing to pull: no more strips are needed.
+        130 °C: measured, between 160 h (mean of 2, 60.0%) and 190 h (mean of 2, 45.0%); about 180 h
+          Set at 160 h: 60.0% (p 65.0%, q 55.0%)
+          Set at 190 h: 45.0% (r 47.5%, s 42.5%)
+          Nothing to pull: no more strips are needed.
+        120 °C: unmeasured, already failed at 120 h (mean of 2, 45.0%); about 109 h
+          Set at 120 h: 45.0% (x 52.5%, y 37.5%)
+          Nothing to pull: there are no strips left to spend.
+        Provisional lifetime at 60 °C: 72.8 years
+          Fitted to 2 measured failure times, at 130 kJ/mol. Their brackets allow 2.2 years to 2,339 years.
+          That may be too long, since a set at 120 °C failed sooner than it implies.
+          If the ovens stayed hot through the gaps in their logs: 18.5 years.
+
+      Check
+        Gaps in the logs earned nothing for 12.0 h: a, b, c, d, e, f and 2 more
+
+      """
+  })
+}
+
+test "a set with too few results is listed, but not judged" with scenarios {
+  with_lab(() => {
+    write_study([("d", 140, 200, 12), ("c", 140, 101, 21), ("a", 140, 99, 23)])
+    write_file("materials.csv", sized_material("4"))
+    expect add_study("2026-01-15T04:00").contains("""
+        140 °C: unmeasured, no set counts yet
+          Set at 100 h: too few to count (c 52.5%, a 57.5%)
+          Set at 200 h: too few to count (d 30.0%)
+
+      """)
+  })
+}

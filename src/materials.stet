@@ -29,3 +29,8 @@ pub data Material {
 pub Material is Json
 
 pub fn Material.is_in_sets(self) -> Bool { @set_size > 1 }
+
+// What the report calls the thing that passes or fails.
+pub fn Material.unit_name(self) -> Str {
+  if @is_in_sets() { "set" } else { "strip" }
+}

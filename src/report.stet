@@ -7,7 +7,7 @@ import ./materials { Material }
 import ./names { Name }
 import ./plan { Outlook, Plan, Step, plan }
 import ./series { Series }
-import ./sets { Finding }
+import ./sets { ResultSet }
 import ./strips { Strip }
 import ./study { Study }
 import ./warnings { Warnings, warnings }
@@ -65,8 +65,12 @@ fn material_text(name: Name, material: Material, outlooks: [Outlook]) -> Text {
   var text = heading(name, material)
   for outlook in outlooks {
     text.add("  {outlook.series.aging_c} °C: {failure_text(outlook.series)}\n")
+    if material.is_in_sets() {
+      for set in outlook.series.sets() { text.add("    {set_line(outlook.series, set)}\n") }
+    }
+
     if outlook.series.is_scattered() {
-      text.add("    A strip passed after as much aging as another failed with.\n")
+      text.add("    A {material.unit_name()} passed after as much aging as another failed with.\n")
     }
 
     if outlook.idle is some(why) { text.add("    Nothing to pull: {why.text}.\n") }
@@ -87,7 +91,8 @@ fn lifetime_text(material: Material, all_series: [Series]) -> Text {
     // An early failure in a hotter oven can steepen the line, which lengthens the lifetime.
     is_below_all = only_measured(all_series).all(series => aging_c < series.aging_c)
     doubt = if is_below_all { "That may be too long" } else { "That's in doubt" }
-    text.add("    {doubt}, since a strip at {aging_c} °C failed sooner than it implies.\n")
+    culprit = "a {material.unit_name()} at {aging_c} °C"
+    text.add("    {doubt}, since {culprit} failed sooner than it implies.\n")
   }
 
   if_hot = forecast(all_series.map(series => series.if_gaps_were_hot()), material.service_c)
@@ -132,14 +137,27 @@ fn failure_text(series: Series) -> Text {
     :after(passed) => "unmeasured, intact at {finding_text(series, passed)}{guess}"
     :before(failed) => "unmeasured, already failed at {finding_text(series, failed)}{guess}"
     :unknown if series.findings.is_empty() => "unmeasured, no results yet"
+    :unknown if series.counted_sets().is_empty() => "unmeasured, no set counts yet"
     :unknown => "unmeasured, the results disagree"
   }
 }
 
-fn finding_text(series: Series, finding: Finding, is_precise: Bool = false) -> Text {
-  amount = hours(finding.hours, is_precise or finding.hours < 0.1)
-  "{amount} ({finding.strip}, {series.percent(finding).to_fixed(1)}%)"
+fn finding_text(series: Series, set: ResultSet, is_precise: Bool = false) -> Text {
+  source: Text = if set.members is [only] { only.strip } else { "mean of {set.members.size}" }
+  "{set_hours(set, is_precise)} ({source}, {percent_text(series, set)})"
 }
+
+fn set_line(series: Series, set: ResultSet) -> Text {
+  mean: Text = if series.is_counted(set) { percent_text(series, set) } else { "too few to count" }
+  members = set.members.map(member => "{member.strip} {percent_text(series, ResultSet([member]))}")
+  "Set at {set_hours(set)}: {mean} ({members.join(", ")})"
+}
+
+fn set_hours(set: ResultSet, is_precise: Bool = false) -> Text {
+  hours(set.hours, is_precise or set.hours < 0.1)
+}
+
+fn percent_text(series: Series, set: ResultSet) -> Text { "{series.percent(set).to_fixed(1)}%" }
 
 fn heading(name: Str, material: Material) -> Text {
   unaged = material.unaged_strength.text().without_trailing_zeros()

@@ -1,4 +1,5 @@
-import ./materials { FourPlaces, SetCelsius }
+import random
+import ./materials { FourPlaces, SetCelsius, SetSize }
 import ./samples { add_log, add_strip, hour, move, new_study, plastic, record, series_with }
 import ./strips { Outcome }
 
@@ -112,10 +113,10 @@ data Log { before: Hour, gap: Hour, after: Hour }
 
 type InTheGaps = unlogged | cold | hot
 
-fn report_with(gaps: InTheGaps, specimens: [Specimen], logs: [Log; 2]) -> Text {
+fn report_with(gaps: InTheGaps, specimens: [Specimen], logs: [Log; 2], set_size: SetSize) -> Text {
   // With so high an energy, a cold hour is lost in the rounding.
   var study = new_study()
-  _ = study.set_material("PP", Material { ..plastic, service_c: 110, activation_kj: 300 })
+  _ = study.set_material("PP", Material { ..plastic, service_c: 110, activation_kj: 300, set_size })
   for oven, log in logs {
     celsius = F64(120 + 5 * oven)
     (stopped, resumed) = (log.before, log.before + 3 + log.gap)
@@ -145,10 +146,11 @@ test "gaps read as if the ovens were cold, but for one line with the lifetime if
   specimens: List<Specimen>,
   logs: [Log; 2],
 ) {
-  cold = report_with(:cold, specimens, logs)
-  if_hot = lifetime_in(report_with(:hot, specimens, logs))
+  set_size = each(1, 2, 3)
+  cold = report_with(:cold, specimens, logs, set_size)
+  if_hot = lifetime_in(report_with(:hot, specimens, logs, set_size))
   expect not cold.contains("If the ovens")
-  expect report_with(:unlogged, specimens, logs)
+  expect report_with(:unlogged, specimens, logs, set_size)
     == if if_hot == lifetime_in(cold) {
       cold
     } else {
@@ -185,4 +187,44 @@ test "the second reading may have no estimate, where the first has one" {
   record(edit study, "failure", 50, :strength(40))
   record(edit study, "pass", 70, :strength(95))
   expect report(study, hour(70)).contains("the gaps in their logs: no estimate yet.\n")
+}
+
+test "the second reading forms its sets afresh" {
+  var study = new_study()
+  _ = study.set_material("PP", Material { ..plastic, set_size: 2 })
+  add_log(edit study, "A", 0, 100, 120.0)
+  add_log(edit study, "B", 30, 100, 120.0)
+  for oven in ["A", "B"] {
+    add_strip(edit study, "in {oven}", 120)
+    move(edit study, "in {oven}", 0, oven)
+    record(edit study, "in {oven}", 100, :strength(50))
+  }
+
+  expect report(study, hour(100)).contains(
+    "no estimate yet\n    If the ovens stayed hot through the gaps in their logs: roughly 2.8 years."
+  )
+}
+
+// The lines that give brackets, means and the lifetime, without the sets' lists of strips.
+fn judgement(specimens: [Specimen], logs: [Log; 2], set_size: SetSize) -> List<Text> {
+  text = report_with(:unlogged, specimens, logs, set_size)
+  lines = (text.cut_text("PP (fails").1 else panic("it has a heading")).lines()
+  lines.map(line => "{line.cut_text(" (S").0}")
+}
+
+test "in sets, the order in which strips are listed changes no mean, bracket or lifetime" (
+  specimens: List<Specimen>,
+  logs: [Log; 2],
+  seed: Int,
+) {
+  // Each strip has a weaker twin, so that many sets count.
+  var listed = specimens + specimens.map(one => {
+    Specimen { ..one, strength: one.strength.map(left => left / 2) }
+  })
+
+  set_size = each(2, 3)
+  expected = judgement(listed, logs, set_size)
+  var rng = random.new(seed)
+  rng.shuffle(edit listed)
+  expect judgement(listed, logs, set_size) == expected
 }

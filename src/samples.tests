@@ -1,6 +1,6 @@
 // Short ways to write the values that tests need.
 import ./lab_time { Time }
-import ./materials { FourPlaces, Material, SetCelsius }
+import ./materials { FourPlaces, Material, SetCelsius, SetSize }
 import ./names { Name }
 import ./oven_log { Celsius, Reading }
 import ./series { Series }
@@ -48,6 +48,10 @@ pub fn move(edit study: Study, strip: Name, at: Int, oven: Name?) {
 // A reading each hour, including the first and the last.
 pub fn add_log(edit study: Study, oven: Name, first: Int, last: Int, celsius: Celsius) {
   _ = study.add_readings(oven, List.filled_by(last - first + 1, i => reading(first + i, celsius)))
+}
+
+pub fn in_sets(series: Series, set_size: SetSize) -> Series {
+  Series { ..series, material: Material { ..series.material, set_size } }
 }
 
 // Each result is the hours of exposure, and the strength.

@@ -4,7 +4,7 @@ import ./exposure { Exposure, exposure, max_gap_seconds }
 import ./lab_time { Time }
 import ./materials { Material, SetCelsius, Strength }
 import ./names { Name }
-import ./sets { Finding, is_clearly_before, is_clearly_less }
+import ./sets { Finding, ResultSet, is_clearly_before, is_clearly_less, is_enough, sets_of }
 import ./strips { Strip }
 import ./study { Study }
 
@@ -19,12 +19,12 @@ pub data Series {
   awaiting_log: List<Name> = [],
 }
 
-// Every result up to `passed` is a pass, and every one from `failed` on is a failure. So results
-// that tie or contradict each other widen the bracket.
+// Of the sets that count, every one up to `passed` is a pass, and every one from `failed` on is a
+// failure. So sets that tie or contradict each other widen the bracket.
 pub type Failure =
-  | measured(passed: Finding, failed: Finding)
-  | after(passed: Finding)
-  | before(failed: Finding)
+  | measured(passed: ResultSet, failed: ResultSet)
+  | after(passed: ResultSet)
+  | before(failed: ResultSet)
   | unknown
 
 pub fn Series.has(self, strip: Strip) -> Bool {
@@ -134,27 +134,46 @@ fn finding_of(strip: Name, strength: Strength, earned: Exposure) -> Finding? {
 // This is only for the report's second lifetime. Nothing is measured or planned by it.
 pub fn Series.if_gaps_were_hot(self) -> Series { Series { ..self, findings: @findings_if_hot } }
 
-spec fn is_intact(material: Material, strength: Strength) -> Bool {
+pub fn Series.sets(self) -> List<ResultSet> { sets_of(@findings, @material.set_size) }
+
+pub fn Series.is_counted(self, set: ResultSet) -> Bool {
+  is_enough(set.members.size, @material.set_size)
+}
+
+// The series is judged by these alone.
+pub fn Series.counted_sets(self) -> List<ResultSet> { @sets().filter(set => @is_counted(set)) }
+
+spec fn is_strong(material: Material, strength: Strength) -> Bool {
   strength.units * 100 > material.unaged_strength.units * material.fails_at_percent
 }
 
-fn Series.has_failed(self, finding: Finding) -> Bool {
-  finding.strength * 100 <= @material.unaged_strength * @material.fails_at_percent
+// The set's mean strength is above the limit.
+spec fn is_intact(material: Material, set: ResultSet) -> Bool {
+  set.members.sum(member => member.strength.units) * 100
+    > material.unaged_strength.units * material.fails_at_percent * set.members.size
 }
 
-fn Series.passes(self) -> List<Finding> { @findings.filter(finding => not @has_failed(finding)) }
-fn Series.failures(self) -> List<Finding> { @findings.filter(finding => @has_failed(finding)) }
+// How far the set's strengths are above the limit in all, in hundredths of their smallest unit.
+fn Series.margin(self, set: ResultSet) -> i128 {
+  limit = i128(@material.unaged_strength.units * @material.fails_at_percent)
+  set.total_units() * 100 - limit * set.members.size
+}
 
-// A pass and then a failure, with no result outside them that says otherwise.
-spec fn brackets(series: Series, passed: Finding, failed: Finding) -> Bool {
-  is_intact(series.material, passed.strength)
-    and not is_intact(series.material, failed.strength)
+fn Series.has_failed(self, set: ResultSet) -> Bool { @margin(set) <= 0 }
+
+fn Series.passes(self) -> List<ResultSet> { @counted_sets().filter(set => not @has_failed(set)) }
+fn Series.failures(self) -> List<ResultSet> { @counted_sets().filter(set => @has_failed(set)) }
+
+// A pass and then a failure, with no set outside them that says otherwise.
+spec fn brackets(series: Series, passed: ResultSet, failed: ResultSet) -> Bool {
+  is_intact(series.material, passed)
+    and not is_intact(series.material, failed)
     and is_clearly_before(passed, failed)
-    and every finding in series.findings {
-      if is_intact(series.material, finding.strength) {
-        is_clearly_before(finding, failed)
+    and every set in series.counted_sets() {
+      if is_intact(series.material, set) {
+        is_clearly_before(set, failed)
       } else {
-        is_clearly_before(passed, finding)
+        is_clearly_before(passed, set)
       }
     }
 }
@@ -162,12 +181,12 @@ spec fn brackets(series: Series, passed: Finding, failed: Finding) -> Bool {
 pub fn Series.failure(self) -> Failure {
   // A failure time is called measured only if real results lie on both sides of it.
   claim if result is :measured(passed, failed) {
-    @findings.has(passed) and @findings.has(failed) and brackets(self, passed, failed)
+    @counted_sets().has(passed) and @counted_sets().has(failed) and brackets(self, passed, failed)
   }
 
   // It's measured whenever there's such a pair, and no other is narrower.
-  claim every pass in @findings {
-    every failure in @findings {
+  claim every pass in @counted_sets() {
+    every failure in @counted_sets() {
       if brackets(self, pass, failure) {
         result is :measured(passed, failed)
           and pass.hours <= passed.hours
@@ -186,8 +205,8 @@ pub fn Series.failure(self) -> Failure {
     first_failure is some(first) and first.hours <= failure.hours
   }
 
-  prove every pass in @findings {
-    every failure in @findings {
+  prove every pass in @counted_sets() {
+    every failure in @counted_sets() {
       if brackets(self, pass, failure) { early_passes.has(pass) and late_failures.has(failure) }
     }
   }
@@ -202,17 +221,19 @@ pub fn Series.failure(self) -> Failure {
 
 // The harm to rule out, in terms of the study itself: the lab is told that a failure is measured,
 // though one of its strips was still intact by the end of the bracket, or had failed by its start.
-// That includes an intact strip whose last hours are still to be logged.
+// That includes an intact strip whose last hours are still to be logged. In sets, a strip may be
+// outvoted, so this is for a size of 1.
 pub proof fn no_strip_contradicts_a_measured_failure(study: Study, series: Series, now: Time) {
   require is_real(study, series, now), is_complete(study, series, now)
+  require series.material.set_size == 1
 
   claim if series.failure() is :measured(passed, failed) {
-    passed.strip != failed.strip and every _, strip in study.strips {
+    passed.members[0].strip != failed.members[0].strip and every _, strip in study.strips {
       if is_for(series, strip)
           and strip.test?.outcome is some(:strength(strength))
           and counts(exposure(study, strip, now)) {
         earned = exposure(study, strip, now)
-        if is_intact(study.materials[strip.purpose.material], strength) {
+        if is_strong(study.materials[strip.purpose.material], strength) {
           earned.hours < failed.hours and earned.hours + earned.pending_hours < failed.hours
         } else {
           earned.hours > passed.hours
@@ -227,55 +248,59 @@ pub proof fn a_measured_failure_follows_real_aging(study: Study, series: Series,
   require is_real(study, series, now)
 
   claim if series.failure() is :measured(passed, _) {
-    is_clearly_less(0.0, exposure(study, study.strips[passed.strip], now).hours)
+    every member in passed.members {
+      is_clearly_less(0.0, exposure(study, study.strips[member.strip], now).hours)
+    }
   }
 }
 
-// The failure is measured, some strip had failed within 25% of the bracket's start, and some strip
+// The failure is measured, some set had failed within 25% of the bracket's start, and some set
 // was intact within 25% of its end. Unless the results disagree, those are the bracket's own ends.
 pub spec fn is_pinned_down(series: Series) -> Bool {
   series.failure() is :measured(passed, failed)
     and (series.is_scattered() or failed.hours <= passed.hours * 1.25)
-    and any failure in series.findings {
-      not is_intact(series.material, failure.strength) and failure.hours <= passed.hours * 1.25
+    and any failure in series.counted_sets() {
+      not is_intact(series.material, failure) and failure.hours <= passed.hours * 1.25
     }
-    and any pass in series.findings {
-      is_intact(series.material, pass.strength) and failed.hours <= pass.hours * 1.25
+    and any pass in series.counted_sets() {
+      is_intact(series.material, pass) and failed.hours <= pass.hours * 1.25
     }
 }
 
-// True if one strip passed after as much aging as another failed with.
+// True if one set passed after as much aging as another failed with.
 pub fn Series.is_scattered(self) -> Bool {
   failures = @failures()
   @passes().any(pass => failures.any(failure => not pass.is_before(failure)))
 }
 
-pub fn Series.first_failure(self) -> Finding? {
+pub fn Series.first_failure(self) -> ResultSet? {
   claim if result is some(first) {
-    @findings.has(first) and not is_intact(@material, first.strength) and every other in @findings {
-      is_intact(@material, other.strength) or first.hours <= other.hours
-    }
+    @counted_sets().has(first)
+      and not is_intact(@material, first)
+      and every other in @counted_sets() {
+        is_intact(@material, other) or first.hours <= other.hours
+      }
   }
 
   @failures().min_by(failure => failure.hours)
 }
 
-pub fn Series.last_pass(self) -> Finding? {
+pub fn Series.last_pass(self) -> ResultSet? {
   claim if result is some(last) {
-    @findings.has(last) and is_intact(@material, last.strength) and every other in @findings {
-      not is_intact(@material, other.strength) or other.hours <= last.hours
+    @counted_sets().has(last) and is_intact(@material, last) and every other in @counted_sets() {
+      not is_intact(@material, other) or other.hours <= last.hours
     }
   }
 
   @passes().max_by(pass => pass.hours)
 }
 
-pub fn Series.earliest(self) -> Finding? { @findings.min_by(finding => finding.hours) }
-pub fn Series.latest(self) -> Finding? { @findings.max_by(finding => finding.hours) }
+pub fn Series.earliest(self) -> ResultSet? { @counted_sets().min_by(set => set.hours) }
+pub fn Series.latest(self) -> ResultSet? { @counted_sets().max_by(set => set.hours) }
 
 // The share of the unaged strength that's left.
-pub fn Series.percent(self, finding: Finding) -> F64 {
-  100.0 * F64(finding.strength.units) / F64(@material.unaged_strength.units)
+pub fn Series.percent(self, set: ResultSet) -> F64 {
+  100.0 * set.mean_units() / F64(@material.unaged_strength.units)
 }
 
 // The best guess at the failure time from this series' own results. It's within the bracket if
@@ -299,16 +324,17 @@ pub fn Series.estimate(self) -> F64? {
   }
 }
 
-fn Series.unaged(self) -> Finding {
-  Finding { strip: "unaged", hours: 0.0, strength: @material.unaged_strength }
+fn Series.unaged(self) -> ResultSet {
+  ResultSet([Finding { strip: "unaged", hours: 0.0, strength: @material.unaged_strength }])
 }
 
-// Where the line through a stronger result and a weaker one meets the limit.
-fn Series.crossing(self, stronger: Finding, weaker: Finding) -> F64 {
-  require stronger.strength > weaker.strength
+// Where the line through a stronger set and a weaker one meets the limit.
+fn Series.crossing(self, stronger: ResultSet, weaker: ResultSet) -> F64 {
+  require @margin(stronger) * weaker.members.size > @margin(weaker) * stronger.members.size
 
-  limit = F64(@material.unaged_strength.units * @material.fails_at_percent) / 100.0
-  share =
-    (F64(stronger.strength.units) - limit) / F64(stronger.strength.units - weaker.strength.units)
+  // The two mean margins are put over one denominator, so that they stay exact.
+  high = @margin(stronger) * weaker.members.size
+  low = @margin(weaker) * stronger.members.size
+  share = F64(high) / F64(high - low)
   stronger.hours + share * (weaker.hours - stronger.hours)
 }

@@ -1,11 +1,12 @@
 import random
+import ./materials { SetSize }
 import ./samples {
-  add_log, add_strip, hour, move, new_study, plastic, reading, record, series_with,
+  add_log, add_strip, hour, in_sets, move, new_study, plastic, reading, record, series_with,
 }
 import ./strips { Move, Outcome }
 
-fn summary(results: [(Int, Int)]) -> Text {
-  series = series_with(120, results)
+fn summary(results: [(Int, Int)], set_size: SetSize = 1) -> Text {
+  series = in_sets(series_with(120, results), set_size)
   bounds = match series.failure() {
     :measured(passed, failed) => "{passed.hours} to {failed.hours}"
     :after(passed) => "after {passed.hours}"
@@ -128,4 +129,45 @@ test "a pass isn't put before a failure just because its last hours aren't logge
   age_and_test(edit study, "pass", "A", 102, :strength(55))
   age_and_test(edit study, "failure", "B", 101, :strength(45))
   expect series_of(study, "PP", hour(102))[0].failure() == :unknown
+}
+
+test "a set is judged by its mean, and only if it has enough results" {
+  at_100: List<(Int, Int)> = [(99, 75), (100, 45), (101, 60)]
+  expect summary(at_100 + [(200, 55), (200, 25)], 3) == "100 to 200, about 150"
+  expect summary(at_100 + [(200, 55), (200, 25)], 4) == "after 100, about 125"
+  expect summary(at_100 + [(50, 0), (200, 0)], 3) == "after 100, about 125"
+  expect summary(at_100, 6) == "unknown"
+
+  // Strips that were pulled together aren't the two sides of a failure.
+  expect summary([(100, 60), (104, 30)], 2) == "before 102, about 93"
+}
+
+test "a mean that's above the limit by less than a strength can show is a pass" {
+  var series = in_sets(series_with(120, [(100, 50), (100, 50), (100, 50), (200, 50), (200, 50)]), 3)
+  expect series.failure() is :before(_)
+
+  series.findings[0].strength = 50.0001
+  expect series.failure() is :measured(_, _) and series.estimate() == 200.0
+}
+
+test "thousands of the greatest strengths can be in one set" {
+  var series = in_sets(series_with(120, List.filled(10_000, (100, 1_000_000_000))), 10)
+  series.material.unaged_strength = 1_000_000_000
+  expect series.failure() is :after(set) and series.percent(set) == 100.0
+}
+
+test "in sets, the failure is measured if the earliest set that counts passes and the latest fails" (
+  results: List<(Age, Left)>,
+) {
+  set_size = each(2, 3, 4)
+
+  // These ages are all over 5% apart, so each has a set of its own.
+  var passes = List<Bool>()
+  for _, set in results.sorted().group_by(((age, _)) => age) {
+    if set.size > set_size / 2 { passes.push(set.sum(((_, left)) => left) > 50 * set.size) }
+  }
+
+  series = in_sets(series_with(120, results.map(((age, left)) => (Int(age), Int(left)))), set_size)
+  expect (series.failure() is :measured(_, _))
+    == (passes.first() == true and passes.last() == false)
 }

@@ -38,7 +38,7 @@ pub fn ResultSet.mean_units(self) -> F64 { F64(@total_units()) / F64(@members.si
 
 // Exposures tie unless they're over a hundredth of an hour and a millionth apart. Rounding depends
 // on how a strip's time is split up, but stays under a millionth for billions of readings.
-pub fn Finding.is_before(self, other: Finding) -> Bool {
+pub fn ResultSet.is_before(self, other: ResultSet) -> Bool {
   claim result == is_clearly_before(self, other)
 
   most = @hours + @pending_hours
@@ -46,7 +46,7 @@ pub fn Finding.is_before(self, other: Finding) -> Bool {
 }
 
 // That stays so when the first one's log catches up.
-pub spec fn is_clearly_before(first: Finding, second: Finding) -> Bool {
+pub spec fn is_clearly_before(first: ResultSet, second: ResultSet) -> Bool {
   first.hours < second.hours and is_clearly_less(first.hours + first.pending_hours, second.hours)
 }
 
