@@ -1,4 +1,4 @@
-// Chooses how much exposure a series' next strip should have when it's tested.
+// Chooses how much exposure a series' next set of strips should have when it's tested.
 //
 // The strips in an oven only get older, so once one has failed, it's too late to look earlier with
 // them. The plan therefore comes at the failure from below, and takes longer steps as strips run
@@ -19,6 +19,7 @@ pub table Reason | text: Str {
   before_failure | "short of the expected failure"
   after_failure  | "past the expected failure"
   last_strip     | "with the last strip"
+  last_set       | "with the last set"
   earlier        | "before the first failure"
   narrowing      | "to narrow the bracket"
 }
@@ -26,9 +27,9 @@ pub table Reason | text: Str {
 // A strip with any exposure from `earliest` to `latest` is near enough to `hours` to be tested.
 pub data Aim { hours: F64, earliest: F64, latest: F64, reason: Reason }
 
-// `hotter` is the material's series at higher temperatures, and `strips_left` counts this series'
-// untested strips that aren't reserved. Returns none if no more results are needed.
-pub fn aim(series: Series, hotter: [Series], strips_left: Int) -> Aim? {
+// `hotter` is the material's series at higher temperatures, and `sets_left` counts the sets that
+// this series' untested, unreserved strips would make. Returns none if no more results are needed.
+pub fn aim(series: Series, hotter: [Series], sets_left: Int) -> Aim? {
   claim (result is none) == is_pinned_down(series)
 
   match series.failure() {
@@ -59,7 +60,7 @@ pub fn aim(series: Series, hotter: [Series], strips_left: Int) -> Aim? {
       (hours, reason) = if reached == 0.0 {
         first_pull(series, hotter)
       } else {
-        later_pull(series, hotter, reached, strips_left)
+        later_pull(series, hotter, reached, sets_left)
       }
 
       Aim { hours, earliest: hours * 0.9, latest: F64.infinity(), reason }
@@ -98,8 +99,9 @@ fn first_pull(series: Series, hotter: [Series]) -> (F64, Reason) {
   (expected.hours * 0.6, :before_failure)
 }
 
-// `reached` is the most exposure that a tested strip has had.
-fn later_pull(series: Series, hotter: [Series], reached: F64, strips_left: Int) -> (F64, Reason) {
+// `reached` is the most exposure that a set that counts has had.
+fn later_pull(series: Series, hotter: [Series], reached: F64, sets_left: Int) -> (F64, Reason) {
+  last: Reason = if series.material.is_in_sets() { :last_set } else { :last_strip }
   var guesses = List<F64>(), survives = 0.0
   if series.estimate() is some(hours) { guesses.push(hours) }
   if forecast(hotter, series.aging_c) is some(expected) {
@@ -113,16 +115,14 @@ fn later_pull(series: Series, hotter: [Series], reached: F64, strips_left: Int) 
   // A guess that the strips have already outlasted is no use.
   expected = guesses.filter(hours => hours >= reached).min_by(hours => hours) else {
     soonest = if guesses.is_empty() { first_look(series, hotter) } else { 0.0 }
-    if strips_left <= 1 {
-      return (max(4.0 * max(reached, survives), soonest), :last_strip)
-    }
+    if sets_left <= 1 { return (max(4.0 * max(reached, survives), soonest), last) }
 
-    further = reached * if strips_left == 2 { 3.0 } else { 2.0 }
+    further = reached * if sets_left == 2 { 3.0 } else { 2.0 }
     return (max(further, max(survives, soonest)), :searching)
   }
 
-  if strips_left <= 1 { return (expected * 1.75, :last_strip) }
-  if strips_left > 2 and expected * 0.9 >= reached * narrow_ratio {
+  if sets_left <= 1 { return (expected * 1.75, last) }
+  if sets_left > 2 and expected * 0.9 >= reached * narrow_ratio {
     return (expected * 0.9, :before_failure)
   }
 

@@ -1,17 +1,17 @@
 import ./samples { series_with }
 
 // The aim at 120 °C, given its own results and those at 130 °C, where aging is 2.136 times as fast.
-fn next(own: [(Int, Int)], at_130: [(Int, Int)]? = none, strips_left: Int = 5) -> Text {
+fn next(own: [(Int, Int)], at_130: [(Int, Int)]? = none, sets_left: Int = 5) -> Text {
   hotter: List<Series> = if at_130 is some(results) { [series_with(130, results)] } else { [] }
-  chosen = aim(series_with(120, own), hotter, strips_left) else return "done"
+  chosen = aim(series_with(120, own), hotter, sets_left) else return "done"
   "{chosen.hours.round()} {chosen.reason.name}"
 }
 
 test "with nothing to go on, the steps grow as the strips run out" {
   expect next([]) == "96 first_look"
   expect next([(100, 99)]) == "200 searching"
-  expect next([(100, 99)], strips_left: 2) == "300 searching"
-  expect next([(100, 99)], strips_left: 1) == "400 last_strip"
+  expect next([(100, 99)], sets_left: 2) == "300 searching"
+  expect next([(100, 99)], sets_left: 1) == "400 last_strip"
 }
 
 test "a cooler oven waits for as long as the hotter one's strips have lasted" {
@@ -72,11 +72,11 @@ type Left = Int where 0 <= it <= 110
 test "a strip is never spent where a result already stands" (
   own: List<(Age, Left)>,
   hot: List<(Age, Left)>,
-  strips_left: u8,
+  sets_left: u8,
 ) {
   series = series_with(120, own.map(((age, left)) => (Int(age), Int(left))))
   hotter = series_with(130, hot.map(((age, left)) => (Int(age), Int(left))))
-  chosen = aim(series, [hotter], strips_left) else return
+  chosen = aim(series, [hotter], sets_left) else return
   expect 0.0 < chosen.earliest <= chosen.hours <= chosen.latest
   expect not series.findings.any(finding => chosen.earliest <= finding.hours <= chosen.latest)
 }
@@ -84,19 +84,19 @@ test "a strip is never spent where a result already stands" (
 // Strips that have lost too little to say anything of when the material fails.
 type Sound = Int where 85 <= it <= 110
 
-fn hours_aimed_at(own: [(Age, Sound)], hot: [(Age, Sound)], strips_left: Int) -> F64 {
+fn hours_aimed_at(own: [(Age, Sound)], hot: [(Age, Sound)], sets_left: Int) -> F64 {
   series = series_with(120, own.map(((age, left)) => (Int(age), Int(left))))
   hotter = series_with(130, hot.map(((age, left)) => (Int(age), Int(left))))
-  aim(series, [hotter], strips_left)?.hours else panic("nothing has failed")
+  aim(series, [hotter], sets_left)?.hours else panic("nothing has failed")
 }
 
 test "while every strip is sound, one more result never brings a pull forward" (
   own: List<(Age, Sound)>,
   hot: List<(Age, Sound)>,
   another: (Age, Sound),
-  strips_left: u8,
+  sets_left: u8,
 ) {
-  without = hours_aimed_at(own, hot, strips_left)
-  expect hours_aimed_at(own + [another], hot, strips_left) >= without
-  expect hours_aimed_at(own, hot + [another], strips_left) >= without
+  without = hours_aimed_at(own, hot, sets_left)
+  expect hours_aimed_at(own + [another], hot, sets_left) >= without
+  expect hours_aimed_at(own, hot + [another], sets_left) >= without
 }

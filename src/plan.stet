@@ -3,8 +3,10 @@ import ./aim { Aim, Reason, aim }
 import ./arrhenius { speed }
 import ./exposure { exposure }
 import ./lab_time { Seconds, Time }
+import ./materials { SetSize }
 import ./names { Name }
 import ./series { Series, is_complete, is_for, is_pinned_down, is_real, series_of }
+import ./sets { is_enough, set_ratio, sets_in }
 import ./strips { Strip }
 import ./study { Study }
 
@@ -19,15 +21,21 @@ pub type Action = load | pull | test
 pub data Step { strip: Name, action: Action, time: Time, goal: Goal }
 
 // Why a series has no next step.
-pub table Idle | text: Str {
-  finished     | "no more strips are needed"
-  awaiting_log | "a result is waiting for an oven's log"
-  no_strips    | "there are no strips left to spend"
-  too_old      | "the strips that are left have aged too much to help, so add a fresh one"
-  too_far      | "it's too cool to fail in any time that can be planned for"
+pub type Idle = finished | awaiting_log | no_strips | too_old | too_few(lacking: Int) | too_far
+
+pub fn Idle.text(self) -> Text {
+  match self {
+    :finished => "no more strips are needed"
+    :awaiting_log => "a result is waiting for an oven's log"
+    :no_strips => "there are no strips left to spend"
+    :too_old => "the strips that are left have aged too much to help, so add a fresh one"
+    :too_few(lacking) => "too few strips will serve, so add {lacking} more"
+    :too_far => "it's too cool to fail in any time that can be planned for"
+  }
 }
 
-type Advice = step(Step) | idle(Idle)
+// The steps are for one set, in the order that the study lists its strips.
+type Advice = steps(List<Step>) | idle(Idle)
 
 // The step's strip hasn't been tested, and if it's reserved, the step waits for the final test.
 spec fn is_allowed(study: Study, step: Step) -> Bool {
@@ -72,8 +80,8 @@ pub fn plan(study: Study, now: Time) -> Plan {
       invariant every i in 0..at { identical(outlooks[earlier.size + i].series, all_series[i]) }
 
       match advise(study, series, all_series[..at], now) {
-        :step(step) => {
-          steps.push(step)
+        :steps(more) => {
+          steps.append(more)
           outlooks.push(Outlook { series, idle: none })
         }
         :idle(why) => outlooks.push(Outlook { series, idle: why })
@@ -87,6 +95,8 @@ pub fn plan(study: Study, now: Time) -> Plan {
 
 // A strip that the plan may spend, and the exposure that it probably has by now.
 data Candidate { name: Name, hours: F64, is_in_oven: Bool }
+
+fn Candidate.is_ready(self, target: Aim) -> Bool { not @is_in_oven and @hours >= target.earliest }
 
 fn candidates(study: Study, series: Series, now: Time) -> List<Candidate> {
   claim every candidate in result {
@@ -114,13 +124,23 @@ fn candidates(study: Study, series: Series, now: Time) -> List<Candidate> {
 
 // A strip that's out and ready comes first, and then one that's aging. So a spare on the shelf is
 // kept until the strips in the oven are too old.
-fn choose(candidates: [Candidate], target: Aim) -> Candidate? {
-  claim if result is some(chosen) { candidates.has(chosen) }
+fn choose(supply: [Candidate], target: Aim, set_size: SetSize) -> List<Candidate> {
+  claim every chosen in result { supply.has(chosen) }
 
-  try candidates.filter(candidate => candidate.hours <= target.latest).min_by(candidate => {
-    rank = if candidate.is_in_oven { 1 } else if candidate.hours >= target.earliest { 0 } else { 2 }
+  ranked = supply.filter(candidate => candidate.hours <= target.latest).sorted_by(candidate => {
+    rank = if candidate.is_ready(target) { 0 } else if candidate.is_in_oven { 1 } else { 2 }
     (rank, (candidate.hours - target.hours).abs())
   })
+
+  supply.filter(candidate => ranked.first_items(set_size).has(candidate))
+}
+
+// A set's strips have to end up together, and none of them can be made younger.
+fn shared_aim(target: Aim, chosen: [Candidate]) -> Aim {
+  oldest = chosen.max_by(candidate => candidate.hours) else panic("a set has strips")
+  are_all_ready = chosen.all(candidate => candidate.is_ready(target))
+  hours = if are_all_ready { oldest.hours } else { max(target.hours, oldest.hours) }
+  Aim { ..target, hours, earliest: hours / set_ratio }
 }
 
 // The exposure that the strip is expected to earn in each hour from now on. An oven that's too cold
@@ -143,40 +163,49 @@ fn pace(study: Study, strip: Strip) -> F64 {
   }
 }
 
-// The next step for a series. `hotter` is the material's series at higher temperatures.
+// The next steps for a series. `hotter` is the material's series at higher temperatures.
 fn advise(study: Study, series: Series, hotter: [Series], now: Time) -> Advice {
-  claim if result is :step(step) { is_allowed(study, step) }
+  claim if result is :steps(steps) {
+    every step in steps { is_allowed(study, step) }
+  }
 
   // A series spends only its own strips, and never a reserved one, even once its day has come.
-  claim if result is :step(step) {
-    study.strips.get(step.strip) is some(strip)
-      and is_for(series, strip)
-      and strip.purpose.final_test is none
+  claim if result is :steps(steps) {
+    every step in steps {
+      study.strips.get(step.strip) is some(strip)
+        and is_for(series, strip)
+        and strip.purpose.final_test is none
+    }
   }
 
   claim if result is :idle(:finished) { is_pinned_down(series) }
 
   if not series.awaiting_log.is_empty() { return :idle(:awaiting_log) }
+  set_size = series.material.set_size
   supply = candidates(study, series, now)
-  target = aim(series, hotter, supply.size) else return :idle(:finished)
-  if supply.is_empty() { return :idle(:no_strips) }
-  chosen = choose(supply, target) else return :idle(:too_old)
-  wait_hours = max(target.hours - chosen.hours, 0.0) / pace(study, study.strips[chosen.name])
-  due = hours_after(now, wait_hours) else return :idle(:too_far)
+  var target = aim(series, hotter, sets_in(supply.size, set_size)) else return :idle(:finished)
+  chosen = choose(supply, target, set_size)
+  if not is_enough(chosen.size, set_size) {
+    if series.material.is_in_sets() { return :idle(:too_few(set_size - chosen.size)) }
+    return :idle(if supply.is_empty() { :no_strips } else { :too_old })
+  }
 
+  if series.material.is_in_sets() { target = shared_aim(target, chosen) }
+  var steps = List<Step>()
+  for candidate in chosen {
+    steps.push(step_towards(study, candidate, target, now) else return :idle(:too_far))
+  }
+
+  :steps(steps)
+}
+
+// Returns none if the strip wouldn't reach the aim by the end of the calendar.
+fn step_towards(study: Study, candidate: Candidate, target: Aim, now: Time) -> Step? {
+  Candidate { name: strip, hours, is_in_oven } = candidate
+  due = try hours_after(now, max(target.hours - hours, 0.0) / pace(study, study.strips[strip]))
   goal = Goal.exposure(target.hours, target.reason)
-  :step(
-    if chosen.is_in_oven {
-      Step { strip: chosen.name, action: :pull, time: due, goal }
-    } else {
-      Step {
-        strip: chosen.name,
-        action: if chosen.hours >= target.earliest { :test } else { :load },
-        time: now,
-        goal,
-      }
-    }
-  )
+  if is_in_oven { return Step { strip, action: :pull, time: due, goal } }
+  Step { strip, action: if candidate.is_ready(target) { :test } else { :load }, time: now, goal }
 }
 
 // To the nearest minute. Returns none if that's past the end of the calendar.

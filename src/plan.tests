@@ -1,4 +1,4 @@
-import ./materials { Material }
+import ./materials { Material, SetSize, Strength }
 import ./samples { add_log, add_reserved_strip, add_strip, hour, move, new_study, plastic, record }
 import ./series { series_of }
 
@@ -20,8 +20,8 @@ fn describe(step: Step) -> Text {
 
 fn next(study: Study, at: Int) -> Text {
   match advise(study, series_of(study, "PP", hour(at))[0], [], hour(at)) {
-    :step(step) => describe(step)
-    :idle(why) => "{why.name}"
+    :steps(steps) => steps.map(describe).join(", ")
+    :idle(why) => "{why}"
   }
 }
 
@@ -174,4 +174,78 @@ test "a strip that's pulled when the plan says has the exposure that it aimed fo
   add_log(edit study, "A", loaded, loaded + 200, F64(heat))
   at_pull = exposure(study, study.strips["P1"], step.time).hours
   expect step.goal == :exposure(96.0, :first_look) and (at_pull - 96.0).abs() < 0.1
+}
+
+// Where a strip is, and the hours that it has had. One that's tested has a strength too.
+type Place = aging(Int) | out(Int) | tested(Int, Strength)
+
+const present = 1000
+
+// A study at that hour, whose strips are called a, b, c and so on.
+fn in_sets_of(set_size: SetSize, places: [Place]) -> Study {
+  var study = aging([], present)
+  _ = study.set_material("PP", Material { ..plastic, set_size })
+  for at, place in places {
+    strip = "{Char(u8('a' + at))}"
+    add_strip(edit study, strip, 120)
+    match place {
+      :aging(hours) => move(edit study, strip, present - hours, "A")
+      :out(hours) => if hours > 0 {
+        move(edit study, strip, 0, "A")
+        move(edit study, strip, hours, none)
+      }
+      :tested(hours, strength) => {
+        move(edit study, strip, 0, "A")
+        record(edit study, strip, hours, :strength(strength))
+      }
+    }
+  }
+
+  study
+}
+
+// The aim, and then each step, with the hours until a pull.
+fn next_set(set_size: SetSize, places: [Place]) -> Text { plan_text(in_sets_of(set_size, places)) }
+
+fn plan_text(study: Study) -> Text {
+  Plan { steps, outlooks } = plan(study, hour(present))
+  if outlooks[0].idle is some(why) { return "{why}" }
+  :exposure(hours, reason) = steps[0].goal else panic("nothing is reserved until now")
+  lines = steps.filter(step => step.goal == steps[0].goal).map(step => {
+    wait = (step.time.seconds - hour(present).seconds) / 3600
+    "{step.action.name} {step.strip}" + if step.action is :pull { " in {wait}" } else { "" }
+  })
+
+  "{hours.round()} {reason.name}: {lines.join(", ")}"
+}
+
+test "a set takes strips that are ready, then those that are aging, then those to be loaded" {
+  expect next_set(3, [:out(0), :aging(10), :aging(50), :out(95), :aging(50), :aging(50)])
+    == "96 first_look: test d, pull c in 46, pull e in 46"
+  expect next_set(3, [:out(0), :out(0), :aging(96), :out(20)])
+    == "96 first_look: load a, pull c in 0, load d"
+}
+
+test "a set is planned short if it will still count, and otherwise not at all" {
+  expect next_set(3, [:aging(0), :aging(0)]) == "96 first_look: pull a in 96, pull b in 96"
+  expect next_set(4, [:aging(0), :aging(0)]) == "too_few(2)"
+  expect next_set(2, [:tested(50, 90), :tested(50, 90)]) == "too_few(2)"
+  expect next_set(2, [:tested(90, 10), :tested(90, 10), :aging(90), :out(0)]) == "too_few(1)"
+}
+
+test "the aim rises to the oldest strip, and falls to it only if all are ready" {
+  expect next_set(2, [:aging(90), :aging(120)]) == "120 first_look: pull b in 0, pull a in 30"
+  expect next_set(2, [:out(87), :out(90)]) == "90 first_look: test a, test b"
+  expect next_set(2, [:out(87), :aging(90)]) == "96 first_look: load a, pull b in 6"
+  expect next_set(2, [:out(86), :out(90)]) == "96 first_look: load a, load b"
+}
+
+test "a strip that's out is tested if the aim is at most 5% above it" {
+  expect next_set(3, [:out(99), :out(100), :out(105)]) == "105 first_look: load a, test b, test c"
+}
+
+test "the supply is counted in sets that would count" {
+  (strips, expected) = each((4, "400 last_set"), (5, "300 searching"), (8, "200 searching"))
+  tested = List.filled(3, Place.tested(100, 99))
+  expect next_set(3, tested + List.filled(strips, Place.aging(100))).starts_with(expected)
 }

@@ -73,7 +73,7 @@ fn material_text(name: Name, material: Material, outlooks: [Outlook]) -> Text {
       text.add("    A {material.unit_name()} passed after as much aging as another failed with.\n")
     }
 
-    if outlook.idle is some(why) { text.add("    Nothing to pull: {why.text}.\n") }
+    if outlook.idle is some(why) { text.add("    Nothing to pull: {why.text()}.\n") }
   }
 
   text + lifetime_text(material, outlooks.map(outlook => outlook.series))

@@ -57,6 +57,11 @@ pub spec fn is_clearly_less(hours: F64, more: F64) -> Bool {
 // Whether a set of this many results counts.
 pub fn is_enough(results: Size, set_size: SetSize) -> Bool { results * 2 > set_size }
 
+// How many sets that count can be made of this many strips.
+pub fn sets_in(strips: Size, set_size: SetSize) -> Int {
+  strips / set_size + if is_enough(strips % set_size, set_size) { 1 } else { 0 }
+}
+
 // Whether a set that starts at this exposure extends as far as `hours`.
 pub fn reaches(start: F64, hours: F64) -> Bool { hours <= start * set_ratio }
 

@@ -29,6 +29,9 @@ test "a set counts if it has over half of its size" {
   expect is_enough(fewest[size - 1], size) and not is_enough(fewest[size - 1] - 1, size)
 }
 
+expect List.filled_by(8, strips => sets_in(strips, 3)) == [0, 0, 1, 1, 1, 2, 2, 2]
+expect sets_in(7, 1) == 7 and sets_in(6, 4) == 1
+
 test "a set's means aren't rounded" {
   set = ResultSet([
     Finding { strip: "a", hours: 100.0, strength: 0.0001, pending_hours: 1.5 },
