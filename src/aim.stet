@@ -22,6 +22,7 @@ pub table Reason | text: Str {
   last_set       | "with the last set"
   earlier        | "before the first failure"
   narrowing      | "to narrow the bracket"
+  completing     | "to complete the set"
 }
 
 // A strip with any exposure from `earliest` to `latest` is near enough to `hours` to be tested.

@@ -1010,3 +1010,39 @@ test "a set's aim follows its oldest strip, and the last set is called so" with 
       """
   })
 }
+
+test "a set is completed from the shelf, and counts though one strip is spoiled" with scenarios {
+  with_lab(() => {
+    _ = load_first_set()
+    expect add_at(100, [
+      "strip,time,oven a,@96,out b,@96,out c,@100,out",
+      "strip,time,strength a,@100,32",
+      steady_log("A", 140, 100),
+    ]) == """
+      Next, as of Thu 2026-01-08 12:00
+        now                   test b from the shelf  M at 140 °C  aim for 96.0 h, to complete the set
+        now                   test c from the shelf  M at 140 °C  aim for 96.0 h, to complete the set
+        Sun 2026-03-01 00:00  pull r from oven A     M at 140 °C  final test
+
+      M (fails at 50% of 40, in sets of 3)
+        140 °C: unmeasured, no set counts yet
+          Set at 96.0 h: too few to count (a 80.0%)
+        Provisional lifetime at 60 °C: no estimate yet
+
+      """
+
+    results = "strip,time,strength b,@102,spoiled c,@102,30"
+    expect add_at(102, [results, steady_log("A", 140, 102)]) == """
+      Next, as of Thu 2026-01-08 14:00
+        Sun 2026-03-01 00:00  pull r from oven A  M at 140 °C  final test
+
+      M (fails at 50% of 40, in sets of 3)
+        140 °C: unmeasured, intact at 96.0 h (mean of 2, 77.5%); about 213 h
+          Set at 96.0 h: 77.5% (a 80.0%, c 75.0%)
+          Nothing to pull: too few strips will serve, so add 2 more.
+        Provisional lifetime at 60 °C: roughly 26.4 years
+          From the loss of strength at 140 °C, and an assumed 100 kJ/mol.
+
+      """
+  })
+}

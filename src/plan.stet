@@ -1,12 +1,12 @@
 // Decides which strips to pull next, and when.
 import ./aim { Aim, Reason, aim }
 import ./arrhenius { speed }
-import ./exposure { exposure }
+import ./exposure { exposure, tie_hours }
 import ./lab_time { Seconds, Time }
 import ./materials { SetSize }
 import ./names { Name }
 import ./series { Series, is_complete, is_for, is_pinned_down, is_real, series_of }
-import ./sets { is_enough, set_ratio, sets_in }
+import ./sets { ResultSet, is_enough, reaches, set_ratio, sets_in }
 import ./strips { Strip }
 import ./study { Study }
 
@@ -143,6 +143,57 @@ fn shared_aim(target: Aim, chosen: [Candidate]) -> Aim {
   Aim { ..target, hours, earliest: hours / set_ratio }
 }
 
+// Tests the strips that would join the earliest set that's short and can be added to.
+fn complete_a_set(series: Series, supply: [Candidate], now: Time) -> List<Step>? {
+  var free = supply.filter(candidate => not candidate.is_in_oven and candidate.hours > tie_hours)
+  for set in series.sets() {
+    (least, most) = span_once_logged(set)
+    lacking = series.material.set_size - set.members.size
+    if lacking > 0 {
+      chosen = joiners(free, least, most, lacking)
+      goal = Goal.exposure(set.hours, :completing)
+      if not chosen.is_empty() {
+        return chosen.map(candidate => Step {
+          strip: candidate.name,
+          action: :test,
+          time: now,
+          goal,
+        })
+      }
+    }
+
+    // A strip that this set reaches can't be in a later one, even if this one is full.
+    free.retain(candidate => not reaches(least, candidate.hours))
+  }
+
+  none
+}
+
+// The least and the most exposure in the set, counted as a candidate's is.
+fn span_once_logged(set: ResultSet) -> (F64, F64) {
+  rising = set.members.map(member => member.hours + member.pending_hours).sorted_by(hours => hours)
+  (rising[0], rising[rising.size - 1])
+}
+
+// The most strips, up to `lacking`, that can all join results of `least` to `most` hours. A younger
+// strip would become the set's start, and then has to reach all the others.
+fn joiners(free: [Candidate], least: F64, most: F64, lacking: Size) -> List<Candidate> {
+  var best = List<Candidate>()
+  starts =
+    free.map(candidate => candidate.hours).filter(hours => hours < least and reaches(hours, most))
+  for start in starts + [least] {
+    reached = free.filter(candidate => start <= candidate.hours and reaches(start, candidate.hours))
+    group = reached.first_items(lacking)
+
+    // Of two groups of one size, the better has the first strip that only one of them has.
+    is_listed_first =
+      free.first_where(one => group.has(one) != best.has(one)) is some(first) and group.has(first)
+    if group.size > best.size or (group.size == best.size and is_listed_first) { best = copy group }
+  }
+
+  best
+}
+
 // The exposure that the strip is expected to earn in each hour from now on. An oven that's too cold
 // is supposed to be mended at once, since a pull can be put back but aging can't be undone.
 fn pace(study: Study, strip: Strip) -> F64 {
@@ -183,6 +234,8 @@ fn advise(study: Study, series: Series, hotter: [Series], now: Time) -> Advice {
   if not series.awaiting_log.is_empty() { return :idle(:awaiting_log) }
   set_size = series.material.set_size
   supply = candidates(study, series, now)
+  if complete_a_set(series, supply, now) is some(steps) { return :steps(steps) }
+
   var target = aim(series, hotter, sets_in(supply.size, set_size)) else return :idle(:finished)
   chosen = choose(supply, target, set_size)
   if not is_enough(chosen.size, set_size) {

@@ -1,6 +1,7 @@
-import ./materials { Material, SetSize, Strength }
+import ./materials { FourPlaces, Material, SetSize, Strength }
 import ./samples { add_log, add_reserved_strip, add_strip, hour, move, new_study, plastic, record }
 import ./series { series_of }
+import ./strips { Move, Test }
 
 // Oven A has been at 120 °C for this many hours, with these strips in it from the start.
 fn aging(strips: [Str], hours: Int) -> Study {
@@ -248,4 +249,130 @@ test "the supply is counted in sets that would count" {
   (strips, expected) = each((4, "400 last_set"), (5, "300 searching"), (8, "200 searching"))
   tested = List.filled(3, Place.tested(100, 99))
   expect next_set(3, tested + List.filled(strips, Place.aging(100))).starts_with(expected)
+}
+
+test "a short set is completed first, from the strips that are out, up to what it lacks" {
+  expect next_set(3, [:aging(100), :out(104), :tested(100, 90), :out(98), :out(100)])
+    == "100 completing: test b, test e"
+  expect next_set(3, [:out(98), :out(100), :tested(100, 90), :tested(102, 90)])
+    == "101 completing: test a"
+  expect next_set(5, [:tested(100, 90), :out(105), :out(106)]) == "100 completing: test b"
+}
+
+test "it's the earliest set that can be added to, even in a finished series" {
+  finished: List<Place> = [:tested(120, 40), :tested(120, 40), :tested(100, 60), :tested(100, 60)]
+  expect next_set(3, finished + [:out(110), :aging(100)]) == "finished"
+  expect next_set(3, finished + [:out(120), :out(100)]) == "100 completing: test f"
+  expect next_set(3, finished + [:out(120), :tested(50, 90)]) == "120 completing: test e"
+}
+
+test "a strip wouldn't join a set that it would split, or if an earlier set would take it" {
+  expect next_set(3, [:tested(100, 60), :tested(105, 60), :out(99)]) == "too_few(2)"
+  expect next_set(2, [:tested(100, 60), :tested(100, 60), :tested(106, 60), :out(105)])
+    == "too_few(1)"
+}
+
+test "strips that would each join a set aren't tested together unless they all would" {
+  expect next_set(3, [:tested(100, 90), :out(96), :out(104)]) == "100 completing: test b"
+  expect next_set(3, [:tested(100, 90), :out(104), :out(96)]) == "100 completing: test b"
+  expect next_set(3, [:tested(100, 90), :out(96), :out(104), :out(104)])
+    == "100 completing: test c, test d"
+}
+
+test "a reserved strip doesn't complete a set, but its result can start one" {
+  var study = in_sets_of(2, [:tested(100, 90), :out(200)])
+  add_reserved_strip(edit study, "R", 120, 0)
+  move(edit study, "R", 0, "A")
+  var shelved = copy study
+  move(edit shelved, "R", 100, none)
+  expect next(shelved, present) == "too_few(1)"
+
+  record(edit study, "R", 200, :strength(60))
+  expect next(study, present) == "test b at 1000"
+}
+
+test "a log that's behind neither keeps a strip out of its set nor lets an older one in" {
+  var study = aging(["P1", "P2", "P3"], 18)
+  _ = study.set_material("PP", Material { ..plastic, set_size: 3 })
+  record(edit study, "P1", 20, :strength(90))
+  move(edit study, "P2", 20, none)
+  move(edit study, "P3", 30, none)
+  expect next(study, 30) == "test P2 at 30"
+
+  _ = study.add_test("P3", Test { time: hour(30), outcome: :strength(90) })
+  expect next(study, 30) == "awaiting_log"
+}
+
+// With so few ages, strips are often within 5% of each other.
+type Age = Int where 85 <= it <= 130
+type Left = Int where 30 <= it <= 100
+type Drawn = aging(Age) | out(Age) | tested(Age, Left) | fresh
+
+fn place_of(drawn: Drawn) -> Place {
+  match drawn {
+    :aging(hours) => :aging(hours)
+    :out(hours) => :out(hours)
+    :tested(hours, left) => :tested(hours, FourPlaces.units(left * 10_000))
+    :fresh => :out(0)
+  }
+}
+
+fn members_of(study: Study, now: Time) -> List<List<Name>> {
+  series_of(study, "PP", now)[0].sets().map(set => set.members.map(member => member.strip))
+}
+
+// Does as the steps say, and returns the strips of each set that then has any of their strips.
+fn sets_after(take study: Study, steps: [Step]) -> List<List<Name>> {
+  add_log(edit study, "A", present, 2 * present, 120.0)
+  for step in steps {
+    :exposure(aim_hours, _) = step.goal else panic("none is reserved")
+    var time = step.time
+    if step.action is :load {
+      had = exposure(study, study.strips[step.strip], time).hours
+      move(edit study, step.strip, present, "A")
+      time = hours_after(time, aim_hours - had) else panic("it's soon")
+    }
+
+    if step.action is not :test { _ = study.add_move(step.strip, Move { time, oven: none }) }
+    _ = study.add_test(step.strip, Test { time, outcome: :strength(70) })
+  }
+
+  members_of(study, hour(2 * present)).filter(set => steps.any(step => set.has(step.strip)))
+}
+
+test "the strips that the plan names end up in one set, which counts or was already there" (
+  first: Drawn,
+  others: List<Drawn>,
+) {
+  set_time_limit(120s)
+  set_size = each(2, 3, 5)
+  study = in_sets_of(set_size, ([first] + others.first_items(20)).map(place_of))
+  before = members_of(study, hour(present))
+  steps = plan(study, hour(present)).steps
+  is_completing = steps.any(step => step.goal is :exposure(_, :completing))
+  if not steps.is_empty() {
+    [set] = sets_after(study, steps) else panic("the strips were split")
+    expect Set.of(steps.map(step => step.strip)).size == steps.size <= set_size
+    if is_completing {
+      expect set.size <= set_size
+      expect before.has(set.filter(strip => not steps.any(step => step.strip == strip)))
+    } else {
+      expect steps.size * 2 > set_size
+    }
+  }
+
+  // Otherwise, no strip on the shelf would have joined a short set.
+  for name, strip in study.strips {
+    if not is_completing and strip.test is none and strip.oven() is none and strip.moves.size > 0 {
+      step = Step {
+        strip: name,
+        action: :test,
+        time: hour(present),
+        goal: :exposure(0.0, :earlier),
+      }
+
+      rest = sets_after(study, [step])[0].filter(other => other != name)
+      expect rest.size >= set_size or not before.has(rest)
+    }
+  }
 }
