@@ -2,9 +2,9 @@
 // knows.
 import random
 import ./forecast { forecast }
-import ./materials { FourPlaces, SetCelsius }
-import ./plan { Plan, plan }
-import ./samples { add_log, add_reserved_strip, add_strip, hour, move, new_study, record }
+import ./materials { FourPlaces, Material, SetCelsius, SetSize }
+import ./plan { Plan, Step, plan }
+import ./samples { add_log, add_reserved_strip, add_strip, hour, move, new_study, plastic, record }
 import ./series { Series }
 import ./strips { Outcome }
 import ./study { Study }
@@ -70,16 +70,22 @@ data Ending { plan: Plan, notebook: Map<Text, Note> }
 
 fn Ending.all_series(self) -> List<Series> { @plan.outlooks.map(outlook => outlook.series) }
 
-// Each oven starts with five strips, and has a sixth on the shelf. If there's a final test, at that
-// hour, it also has a reserved one.
-fn follow_the_plan(truth: Truth, noise: Noise = Noise {}, final_test: Int? = none) -> Ending {
+// Each oven starts with five sets of strips, and has a sixth on the shelf. If there's a final test,
+// at that hour, it also has a reserved one.
+fn follow_the_plan(
+  truth: Truth,
+  noise: Noise = Noise {},
+  final_test: Int? = none,
+  set_size: SetSize = 1,
+) -> Ending {
   var study = new_study(), loaded_at = Map<Text, Int>(), now = 0
   var rng = random.new(noise.seed), notebook = Map<Text, Note>()
+  _ = study.set_material("PP", Material { ..plastic, set_size })
   for celsius in temperatures {
-    for number in 1..=6 {
+    for number in 1..=6 * set_size {
       strip = "{celsius}-{number}"
       add_strip(edit study, strip, celsius)
-      if number <= 5 {
+      if number <= 5 * set_size {
         move(edit study, strip, 0, "{celsius}")
         loaded_at[strip] = 0
       }
@@ -103,15 +109,25 @@ fn follow_the_plan(truth: Truth, noise: Noise = Noise {}, final_test: Int? = non
       next = if outage.0 < due < outage.1 { outage.1 } else { due }
       log_ovens(edit study, now, next)
       now = next
-    } else if step.action is :load {
-      move(edit study, step.strip, now, "{celsius}")
-      loaded_at[step.strip] = now
-    } else {
-      expect not notebook.has(step.strip)
-      hours = hot_hours(loaded_at[step.strip], now)
-      outcome = noise.outcome(edit rng, truth.percent_left(celsius, hours))
-      notebook[step.strip] = Note { celsius, tested_at: now, hours, outcome }
-      record(edit study, step.strip, now, outcome)
+      continue
+    }
+
+    // It does all that's due for this set before it asks again.
+    for Step { strip, action, time, goal } in current.steps {
+      if goal != step.goal or time > hour(now) or study.strips[strip].purpose.aging_c != celsius {
+        continue
+      }
+
+      if action is :load {
+        move(edit study, strip, now, "{celsius}")
+        loaded_at[strip] = now
+      } else {
+        expect not notebook.has(strip)
+        hours = hot_hours(loaded_at[strip], now)
+        outcome = noise.outcome(edit rng, truth.percent_left(celsius, hours))
+        notebook[strip] = Note { celsius, tested_at: now, hours, outcome }
+        record(edit study, strip, now, outcome)
+      }
     }
   }
 }
@@ -213,6 +229,67 @@ test "however bad the results, the plan ends, and says no more than the lab's no
       is_all_spent = notebook.count((_, note) => note.celsius == celsius) == 7
       expect outlook.idle == if is_all_spent { :no_strips } else { :too_old }
       expect is_all_spent or not failures.is_empty()
+    }
+  }
+}
+
+test "with no scatter, six sets find just what six strips do" {
+  set_time_limit(120s)
+  truth = each(truths())
+  in_threes = follow_the_plan(truth, set_size: 3)
+  singly = follow_the_plan(truth)
+  expect in_threes.notebook.size == 3 * singly.notebook.size
+  expect forecast(in_threes.all_series(), 60) == forecast(singly.all_series(), 60)
+}
+
+test "with heavy scatter, sets of three come nearer the real lifetime than single strips" {
+  set_time_limit(120s)
+  var life_errors = List<F64>(), holding = 0
+  for at, truth in truths() {
+    for repeat in 1..=4 {
+      noise = Noise { seed: at * 4 + repeat, scatter: Scatter.heavy.share }
+      all_series = follow_the_plan(truth, noise, set_size: 3).all_series()
+      for series in all_series {
+        :measured(passed, failed) =
+          series.failure() else panic("{series.aging_c} °C wasn't measured")
+        if passed.hours < truth.failure_hours(series.aging_c) <= failed.hours { holding += 1 }
+      }
+
+      life = forecast(all_series, 60) else panic("there are results")
+      life_errors.push(factor(life.hours, truth.failure_hours(60)))
+    }
+  }
+
+  // Single strips manage 216, 3 and 1.25, in the table above.
+  expect holding >= 243
+  expect life_errors.all(error => error <= 2.0)
+  expect life_errors.count(error => error <= 1.15) * 2 >= life_errors.size
+}
+
+test "however bad the results, a plan in sets ends, and each end of a bracket is a real set" (
+  seed: Int,
+  scatter: Percent,
+  mishaps: Percent,
+  shape: Shape,
+) {
+  set_time_limit(120s)
+  noise = Noise { seed, scatter: F64(scatter) / 100.0, mishaps: F64(mishaps) / 100.0 }
+  final_test = 15 * 24
+  Ending { plan: last_plan, notebook } =
+    follow_the_plan(Truth { hours_at_140: 60.0, kj: 75.0, shape }, noise, final_test, 3)
+
+  for outlook in last_plan.outlooks {
+    expect notebook["{outlook.series.aging_c}-reserved"].tested_at == final_test
+    expect outlook.idle is some(:finished | :too_few(2 | 3))
+    if outlook.series.failure() is :measured(passed, failed) {
+      for (set, is_pass) in [(passed, true), (failed, false)] {
+        strengths = set.members.map(member => {
+          :strength(left) = notebook[member.strip].outcome else panic("it wasn't spoiled")
+          left.units
+        })
+
+        expect strengths.size >= 2 and (strengths.sum() > 500_000 * strengths.size) == is_pass
+      }
     }
   }
 }
