@@ -5,7 +5,7 @@
 // out.
 import ./arrhenius { speed }
 import ./forecast { forecast }
-import ./series { Series, is_pinned_down }
+import ./series { Series, is_pinned_down, pinned_by_nearest_sets }
 
 // When the hottest oven's first strip is pulled, since nothing is known yet.
 const first_look_hours = 96.0
@@ -38,6 +38,12 @@ pub fn aim(series: Series, hotter: [Series], sets_left: Int) -> Aim? {
       // Unless the results disagree, each of these stretches is the whole bracket.
       first_failure = series.first_failure() else panic("one has failed")
       last_pass = series.last_pass() else panic("one has passed")
+      prove is_pinned_down(series)
+          == (first_failure.hours <= passed.hours * 1.25
+            and failed.hours <= last_pass.hours * 1.25) by {
+        pinned_by_nearest_sets(series, passed, failed, first_failure, last_pass)
+      }
+
       Stretch { start, end } = try stretch_to_narrow(
         Stretch { start: passed.hours, end: first_failure.hours },
         Stretch { start: last_pass.hours, end: failed.hours },

@@ -44,6 +44,10 @@ spec fn is_allowed(study: Study, step: Step) -> Bool {
     and if strip.purpose.final_test is some(day) { step.time.date() >= day }
 }
 
+spec fn is_completing(step: Step) -> Bool { step.goal is :exposure(_, :completing) }
+
+spec fn are_distinct(strips: [Candidate]) -> Bool { strips.all_distinct(strip => strip.name) }
+
 pub data Outlook { series: Series, idle: Idle? }
 
 // The steps are in order of time. There's an outlook for each series, hottest first in its
@@ -52,6 +56,7 @@ pub data Plan { steps: List<Step>, outlooks: List<Outlook> }
 
 pub fn plan(study: Study, now: Time) -> Plan {
   claim every step in result.steps { is_allowed(study, step) }
+  claim result.steps.all_distinct(step => step.strip)
   claim every outlook in result.outlooks {
     is_real(study, outlook.series, now) and is_complete(study, outlook.series, now)
   }
@@ -72,12 +77,25 @@ pub fn plan(study: Study, now: Time) -> Plan {
       _rest.has(strip.purpose.material) or any outlook in outlooks { is_for(outlook.series, strip) }
     }
 
+    invariant steps.all_distinct(step => step.strip)
+    invariant every step in steps {
+      study.strips.get(step.strip) is some(strip)
+        and (strip.purpose.final_test is not none or not _rest.has(strip.purpose.material))
+    }
+
     all_series = series_of(study, material, now)
     spec earlier = outlooks
+    spec earlier_steps = steps
     for at, series in all_series {
       invariant outlooks.size == earlier.size + at
       invariant every i in 0..earlier.size { identical(outlooks[i], earlier[i]) }
       invariant every i in 0..at { identical(outlooks[earlier.size + i].series, all_series[i]) }
+      invariant steps.all_distinct(step => step.strip)
+      invariant every step in steps {
+        earlier_steps.any(other => other.strip == step.strip) or any i in 0..at {
+          study.strips.get(step.strip) is some(strip) and is_for(all_series[i], strip)
+        }
+      }
 
       match advise(study, series, all_series[..at], now) {
         :steps(more) => {
@@ -89,7 +107,9 @@ pub fn plan(study: Study, now: Time) -> Plan {
     }
   }
 
+  spec unsorted = steps
   steps.sort_by(step => step.time.seconds)
+  proof permutation_distinct(steps, unsorted, step => step.strip)
   Plan { steps, outlooks }
 }
 
@@ -105,6 +125,8 @@ fn candidates(study: Study, series: Series, now: Time) -> List<Candidate> {
       and strip.test is none
       and strip.purpose.final_test is none
   }
+
+  claim are_distinct(result)
 
   var found = List<Candidate>()
   for name, strip in study.strips {
@@ -126,6 +148,7 @@ fn candidates(study: Study, series: Series, now: Time) -> List<Candidate> {
 // kept until the strips in the oven are too old.
 fn choose(supply: [Candidate], target: Aim, set_size: SetSize) -> List<Candidate> {
   claim every chosen in result { supply.has(chosen) }
+  claim if are_distinct(supply) { are_distinct(result) }
 
   ranked = supply.filter(candidate => candidate.hours <= target.latest).sorted_by(candidate => {
     rank = if candidate.is_ready(target) { 0 } else if candidate.is_in_oven { 1 } else { 2 }
@@ -145,6 +168,14 @@ fn shared_aim(target: Aim, chosen: [Candidate]) -> Aim {
 
 // Tests the strips that would join the earliest set that's short and can be added to.
 fn complete_a_set(series: Series, supply: [Candidate], now: Time) -> List<Step>? {
+  claim if result is some(steps) {
+    every step in steps {
+      is_completing(step) and any one in supply { one.name == step.strip }
+    }
+  }
+
+  claim if result is some(steps) and are_distinct(supply) { steps.all_distinct(step => step.strip) }
+
   var free = supply.filter(candidate => not candidate.is_in_oven and candidate.hours > tie_hours)
   for set in series.sets() {
     (least, most) = span_once_logged(set)
@@ -178,6 +209,9 @@ fn span_once_logged(set: ResultSet) -> (F64, F64) {
 // The most strips, up to `lacking`, that can all join results of `least` to `most` hours. A younger
 // strip would become the set's start, and then has to reach all the others.
 fn joiners(free: [Candidate], least: F64, most: F64, lacking: Size) -> List<Candidate> {
+  claim every joiner in result { free.has(joiner) }
+  claim if are_distinct(free) { are_distinct(result) }
+
   var best = List<Candidate>()
   starts =
     free.map(candidate => candidate.hours).filter(hours => hours < least and reaches(hours, most))
@@ -229,6 +263,12 @@ fn advise(study: Study, series: Series, hotter: [Series], now: Time) -> Advice {
     }
   }
 
+  // No strip is named twice, and no set is started with too few to count.
+  claim if result is :steps(steps) {
+    steps.all_distinct(step => step.strip)
+      and (steps.size * 2 > series.material.set_size or every step in steps { is_completing(step) })
+  }
+
   claim if result is :idle(:finished) { is_pinned_down(series) }
 
   if not series.awaiting_log.is_empty() { return :idle(:awaiting_log) }
@@ -270,6 +310,8 @@ fn hours_after(start: Time, hours: F64) -> Time? {
 // A step for each reserved strip that has been loaded and is still to be tested.
 fn final_test_steps(study: Study, now: Time) -> List<Step> {
   claim every step in result { is_allowed(study, step) }
+  claim every step in result { study.strips[step.strip].purpose.final_test is not none }
+  claim result.all_distinct(step => step.strip)
 
   var steps = List<Step>()
   for name, strip in study.strips {

@@ -1,10 +1,15 @@
 // A series is the strips of one material that are aged at one temperature. This module says what
 // their results show about when it fails.
+part proofs/series
+
 import ./exposure { Exposure, exposure, max_gap_seconds }
 import ./lab_time { Time }
 import ./materials { Material, SetCelsius, Strength }
 import ./names { Name }
-import ./sets { Finding, ResultSet, is_clearly_before, is_clearly_less, is_enough, sets_of }
+import ./sets {
+  Finding, ResultSet, is_clearly_before, is_all_before, is_clearly_less, is_enough, names_each_once,
+  sets_of,
+}
 import ./strips { Strip }
 import ./study { Study }
 
@@ -41,17 +46,19 @@ spec fn counts(earned: Exposure) -> Bool {
 }
 
 // Each finding is a result that counts, from a strip of this series, with that strip's own strength
-// and exposure. It's judged by the study's own limit.
+// and exposure. No strip has two. It's judged by the study's own limit and set size.
 pub spec fn is_real(study: Study, series: Series, now: Time) -> Bool {
-  study.materials.get(series.name) == series.material and every finding in series.findings {
-    study.strips.get(finding.strip) is some(strip)
-      and is_for(series, strip)
-      and strip.test is some(test)
-      and test.outcome == :strength(finding.strength)
-      and counts(exposure(study, strip, now))
-      and finding.hours == exposure(study, strip, now).hours
-      and finding.pending_hours == exposure(study, strip, now).pending_hours
-  }
+  study.materials.get(series.name) == series.material
+    and names_each_once(series.findings)
+    and every finding in series.findings {
+      study.strips.get(finding.strip) is some(strip)
+        and is_for(series, strip)
+        and strip.test is some(test)
+        and test.outcome == :strength(finding.strength)
+        and counts(exposure(study, strip, now))
+        and finding.hours == exposure(study, strip, now).hours
+        and finding.pending_hours == exposure(study, strip, now).pending_hours
+    }
 }
 
 // No result that counts is left out.
@@ -77,16 +84,23 @@ pub fn series_of(study: Study, name: Name, now: Time) -> List<Series> {
     }
   }
 
+  claim every series in result { series.name == name }
+  claim result.all_distinct(series => series.aging_c)
+
   var temperatures = List<SetCelsius>()
   for _, strip in study.strips {
     invariant every key, done in study.strips {
       _rest.has(key) or done.purpose.material != name or temperatures.has(done.purpose.aging_c)
     }
 
+    invariant temperatures.all_distinct(aging_c => aging_c)
+
     if strip.purpose.material == name { temperatures.push_unique(strip.purpose.aging_c) }
   }
 
+  proof permutation_distinct(temperatures.sorted(), temperatures, aging_c => aging_c)
   hottest_first = temperatures.sorted().reversed()
+  prove hottest_first.all_distinct(aging_c => aging_c)
   all_series = hottest_first.map(aging_c => gather(study, name, aging_c, now))
   prove every at, aging_c in hottest_first {
     all_series[at].name == name and all_series[at].aging_c == aging_c
@@ -109,6 +123,9 @@ fn gather(study: Study, name: Name, aging_c: SetCelsius, now: Time) -> Series {
   }
 
   for strip_name, strip in study.strips {
+    invariant names_each_once(series.findings)
+    invariant every finding in series.findings { not _rest.has(finding.strip) }
+
     if series.has(strip) and strip.test is some(test) and test.outcome is :strength(strength) {
       earned = exposure(study, strip, now)
       if earned.pending_seconds > max_gap_seconds {
@@ -140,8 +157,22 @@ pub fn Series.is_counted(self, set: ResultSet) -> Bool {
   is_enough(set.members.size, @material.set_size)
 }
 
+spec fn is_among(set: ResultSet, sets: [ResultSet]) -> Bool {
+  any one in sets { identical(one, set) }
+}
+
 // The series is judged by these alone.
-pub fn Series.counted_sets(self) -> List<ResultSet> { @sets().filter(set => @is_counted(set)) }
+pub fn Series.counted_sets(self) -> List<ResultSet> {
+  claim every set in result {
+    is_among(set, @sets()) and set.members.size * 2 > @material.set_size
+  }
+
+  claim every set in @sets() {
+    if set.members.size * 2 > @material.set_size { is_among(set, result) }
+  }
+
+  @sets().filter(set => @is_counted(set))
+}
 
 spec fn is_strong(material: Material, strength: Strength) -> Bool {
   strength.units * 100 > material.unaged_strength.units * material.fails_at_percent
@@ -149,6 +180,7 @@ spec fn is_strong(material: Material, strength: Strength) -> Bool {
 
 // The set's mean strength is above the limit.
 spec fn is_intact(material: Material, set: ResultSet) -> Bool {
+  opaque
   set.members.sum(member => member.strength.units) * 100
     > material.unaged_strength.units * material.fails_at_percent * set.members.size
 }
@@ -159,10 +191,31 @@ fn Series.margin(self, set: ResultSet) -> i128 {
   set.total_units() * 100 - limit * set.members.size
 }
 
-fn Series.has_failed(self, set: ResultSet) -> Bool { @margin(set) <= 0 }
+fn Series.has_failed(self, set: ResultSet) -> Bool {
+  claim never panics
+  claim result == not is_intact(@material, set)
 
-fn Series.passes(self) -> List<ResultSet> { @counted_sets().filter(set => not @has_failed(set)) }
-fn Series.failures(self) -> List<ResultSet> { @counted_sets().filter(set => @has_failed(set)) }
+  @margin(set) <= 0
+}
+
+fn Series.passes(self) -> List<ResultSet> {
+  claim every set in result { is_among(set, @counted_sets()) and is_intact(@material, set) }
+  claim every set in @counted_sets() {
+    if is_intact(@material, set) { is_among(set, result) }
+  }
+
+  @counted_sets().filter(set => not @has_failed(set))
+}
+
+fn Series.failures(self) -> List<ResultSet> {
+  claim every set in result {
+    is_among(set, @counted_sets()) and not is_intact(@material, set)
+  }
+
+  claim every set in @counted_sets() { is_intact(@material, set) or is_among(set, result) }
+
+  @counted_sets().filter(set => @has_failed(set))
+}
 
 // A pass and then a failure, with no set outside them that says otherwise.
 spec fn brackets(series: Series, passed: ResultSet, failed: ResultSet) -> Bool {
@@ -181,7 +234,9 @@ spec fn brackets(series: Series, passed: ResultSet, failed: ResultSet) -> Bool {
 pub fn Series.failure(self) -> Failure {
   // A failure time is called measured only if real results lie on both sides of it.
   claim if result is :measured(passed, failed) {
-    @counted_sets().has(passed) and @counted_sets().has(failed) and brackets(self, passed, failed)
+    is_among(passed, @counted_sets())
+      and is_among(failed, @counted_sets())
+      and brackets(self, passed, failed)
   }
 
   // It's measured whenever there's such a pair, and no other is narrower.
@@ -207,7 +262,9 @@ pub fn Series.failure(self) -> Failure {
 
   prove every pass in @counted_sets() {
     every failure in @counted_sets() {
-      if brackets(self, pass, failure) { early_passes.has(pass) and late_failures.has(failure) }
+      if brackets(self, pass, failure) {
+        is_among(pass, early_passes) and is_among(failure, late_failures)
+      }
     }
   }
 
@@ -241,6 +298,45 @@ pub proof fn no_strip_contradicts_a_measured_failure(study: Study, series: Serie
       }
     }
   }
+
+  if series.failure() is :measured(passed, failed) {
+    no_finding_contradicts(series, passed, failed)
+    a_counted_set_is_real(series, passed)
+    a_counted_set_is_real(series, failed)
+    some_strip_agrees_with_its_set(series.material, passed)
+    some_strip_agrees_with_its_set(series.material, failed)
+    prove series.findings.has(passed.members[0]) and series.findings.has(failed.members[0])
+  }
+}
+
+// The set has real results from over half of `set_size` different strips.
+spec fn is_a_real_set(series: Series, set: ResultSet) -> Bool {
+  names_each_once(set.members)
+    and set.members.size * 2 > series.material.set_size
+    and every member in set.members { series.findings.has(member) }
+}
+
+// Whatever the size, the lab isn't told so on the word of too few strips, or of means alone: a
+// strip of the first set was intact, and one of the second had failed, after more aging than any of
+// the first.
+pub proof fn a_measured_failure_lies_between_real_sets(study: Study, series: Series, now: Time) {
+  require is_real(study, series, now)
+
+  claim if series.failure() is :measured(passed, failed) {
+    is_a_real_set(series, passed)
+      and is_a_real_set(series, failed)
+      and is_all_before(passed, failed)
+      and passed.members.any(member => is_strong(series.material, member.strength))
+      and failed.members.any(member => not is_strong(series.material, member.strength))
+  }
+
+  if series.failure() is :measured(passed, failed) {
+    a_counted_set_is_real(series, passed)
+    a_counted_set_is_real(series, failed)
+    sets_keep_their_order(series, passed, failed)
+    some_strip_agrees_with_its_set(series.material, passed)
+    some_strip_agrees_with_its_set(series.material, failed)
+  }
 }
 
 // Nor is the lab told so on the word of a strip that can't be told from an unaged one.
@@ -252,6 +348,8 @@ pub proof fn a_measured_failure_follows_real_aging(study: Study, series: Series,
       is_clearly_less(0.0, exposure(study, study.strips[member.strip], now).hours)
     }
   }
+
+  if series.failure() is :measured(passed, _) { a_counted_set_is_real(series, passed) }
 }
 
 // The failure is measured, some set had failed within 25% of the bracket's start, and some set
@@ -275,7 +373,7 @@ pub fn Series.is_scattered(self) -> Bool {
 
 pub fn Series.first_failure(self) -> ResultSet? {
   claim if result is some(first) {
-    @counted_sets().has(first)
+    is_among(first, @counted_sets())
       and not is_intact(@material, first)
       and every other in @counted_sets() {
         is_intact(@material, other) or first.hours <= other.hours
@@ -287,9 +385,11 @@ pub fn Series.first_failure(self) -> ResultSet? {
 
 pub fn Series.last_pass(self) -> ResultSet? {
   claim if result is some(last) {
-    @counted_sets().has(last) and is_intact(@material, last) and every other in @counted_sets() {
-      not is_intact(@material, other) or other.hours <= last.hours
-    }
+    is_among(last, @counted_sets())
+      and is_intact(@material, last)
+      and every other in @counted_sets() {
+        not is_intact(@material, other) or other.hours <= last.hours
+      }
   }
 
   @passes().max_by(pass => pass.hours)
