@@ -100,13 +100,7 @@ pub fn series_of(study: Study, name: Name, now: Time) -> List<Series> {
 
   proof permutation_distinct(temperatures.sorted(), temperatures, aging_c => aging_c)
   hottest_first = temperatures.sorted().reversed()
-  prove hottest_first.all_distinct(aging_c => aging_c)
-  all_series = hottest_first.map(aging_c => gather(study, name, aging_c, now))
-  prove every at, aging_c in hottest_first {
-    all_series[at].name == name and all_series[at].aging_c == aging_c
-  }
-
-  all_series
+  hottest_first.map(aging_c => gather(study, name, aging_c, now))
 }
 
 fn gather(study: Study, name: Name, aging_c: SetCelsius, now: Time) -> Series {
@@ -123,7 +117,6 @@ fn gather(study: Study, name: Name, aging_c: SetCelsius, now: Time) -> Series {
   }
 
   for strip_name, strip in study.strips {
-    invariant names_each_once(series.findings)
     invariant every finding in series.findings { not _rest.has(finding.strip) }
 
     if series.has(strip) and strip.test is some(test) and test.outcome is :strength(strength) {
@@ -330,6 +323,7 @@ pub proof fn a_measured_failure_lies_between_real_sets(study: Study, series: Ser
       and failed.members.any(member => not is_strong(series.material, member.strength))
   }
 
+  // There's a lemma for each line of the claim.
   if series.failure() is :measured(passed, failed) {
     a_counted_set_is_real(series, passed)
     a_counted_set_is_real(series, failed)

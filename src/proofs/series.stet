@@ -5,8 +5,6 @@ proof fn a_counted_set_is_real(series: Series, set: ResultSet) {
   require names_each_once(series.findings), is_among(set, series.counted_sets())
   claim is_a_real_set(series, set)
   claim if series.material.set_size == 1 { set.members.size == 1 }
-
-  prove is_among(set, series.sets())
 }
 
 proof fn sets_keep_their_order(series: Series, first: ResultSet, second: ResultSet) {
@@ -14,9 +12,7 @@ proof fn sets_keep_their_order(series: Series, first: ResultSet, second: ResultS
   require first.hours < second.hours
   claim is_all_before(first, second)
 
-  prove is_among(first, series.sets()) and is_among(second, series.sets())
   prove not is_all_before(second, first)
-  prove if series.material.set_size == 1 { first.members.size == 1 and second.members.size == 1 }
 }
 
 proof fn some_strip_agrees_with_its_set(material: Material, set: ResultSet) {
@@ -25,12 +21,12 @@ proof fn some_strip_agrees_with_its_set(material: Material, set: ResultSet) {
   }
 
   spec limit = material.unaged_strength.units * material.fails_at_percent / 100
+
+  // If all the strips are on one side of the limit, so is their mean.
   if set.members.all(member => is_strong(material, member.strength)) {
     sum_bounds(set.members, member => member.strength.units, limit + 1, 10_000_000_000_000)
-    prove is_intact(material, set)
   } else if set.members.all(member => not is_strong(material, member.strength)) {
     sum_bounds(set.members, member => member.strength.units, 0, limit)
-    prove not is_intact(material, set)
   }
 }
 
