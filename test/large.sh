@@ -43,6 +43,13 @@ test "$(grep -c 'Fitted to 4 measured failure times' report)" = 10
 ovens strips > strips
 test "$(grep -c '8,760 h  in oven' strips)" = 500
 
+# In sets of three, each of those results is alone in its set, and every series gets a first pull.
+sed '1s/$/,set_size/; 2,$s/$/,3/' materials.csv > sets.csv
+ovens add sets.csv > in_sets
+test "$(grep -c 'too few to count' in_sets)" = 500
+test "$(grep -c 'first look' in_sets)" = 150
+ovens add materials.csv | tail -n +3 | diff - report
+
 ovens add log.csv > again
 grep -q '^Added 0 rows' again
 
