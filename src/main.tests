@@ -805,6 +805,7 @@ test "a study that was saved before there were sets has a size of 1" with scenar
     write_file("study", study_with_stray_removals)
     expect add("material,unaged_strength,service_c,set_size\nPP,30,60,1\n").stdout
       .starts_with("Added 0 rows")
+    expect read_file("study") is some(saved) and not saved.contains("set_size")
   })
 }
 

@@ -26,7 +26,8 @@ pub data Material {
   set_size: SetSize = 1,
 }
 
-pub Material is Json
+// A size of 1 isn't written, so earlier versions can still read a study that has no sets.
+pub Material is Json { omits_defaults = true }
 
 pub fn Material.is_in_sets(self) -> Bool { @set_size > 1 }
 
