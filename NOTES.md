@@ -1,7 +1,11 @@
 # Notes
 
 ## Open questions about the spec
-None.
+1. Should a short set also wait for strips that are still in an oven? The ticket completes a set only from
+   strips that are out, and the plan is made afresh on each run. So if a set's strips come due at different
+   times, and the first results are added before the rest are pulled, the plan may aim the rest elsewhere,
+   or say that too few will serve. That can leave a set with too few to count. It's built as the ticket
+   says, and README.md advises adding a set's results only once all of its strips are out.
 
 ## Rules that must always hold
 1. A strip is tested at most once, and nobody is told to pull a strip that's already been tested.

@@ -58,11 +58,36 @@ mistyped year can. No other wrong date is caught, so long as the rows could have
 Keep a strip or two on the shelf for each temperature. Once one strip has failed, those beside it are
 too old to narrow the bracket, and the plan will ask for a fresh one.
 
+## Sets
+One strip can mislead, so a material may have a `set_size` from 1 to 10. With 3, its strips are pulled in
+threes and judged by their mean:
+
+    M (fails at 50% of 40, in sets of 3)
+      140 °C: unmeasured, intact at 100 h (mean of 3, 52.5%); about 105 h
+        Set at 100 h: 52.5% (a 57.5%, b 47.5%, c 52.5%)
+        Set at 200 h: too few to count (d 30.0%)
+
+- **You don't name the sets.** At each temperature, the result with the least exposure starts one, which takes
+  every result with at most 5% more. The next one left starts another. A set's exposure and strength are
+  its strips' means, and reserved strips' results are included. So a new size applies to old results too.
+- **A set counts if it has over half of `set_size` results,** so in threes, one spoiled strip doesn't waste
+  a pull. In twos it does. Only sets that count go into brackets, aims, lifetimes and doubts.
+- **A short set is completed first,** if untested, unreserved strips that are out would join it.
+- **Otherwise the plan chooses a whole set,** or as much of one as will still count, and gives its strips one
+  aim. That rises to the oldest strip's exposure if need be. A strip that's out is tested if the aim is at most 5%
+  above its exposure, and otherwise loaded. If too few strips will serve, the plan says how many to add.
+- **Add a set's results once all of its strips are out,** and keep the early ones on the shelf until then.
+  New results change the plan, and it doesn't hold a place for a strip that's still in an oven.
+
+**How many strips to prepare:** six sets for each material and temperature, and any for the final test. In
+threes that's 18. Load five sets together, and keep the sixth on the shelf for narrowing the bracket. A final
+test counts only as part of a set, so reserve `set_size` strips for the same day, and load them together.
+
 ## How it works
 - **Exposure** is in hours at the strip's own aging temperature. Logged time in an oven is weighted by
   the Arrhenius law, so a cold oven earns almost nothing and a hotter one earns more. Time on the
   shelf, or in a gap of over two hours in a log, earns nothing.
-- **The plan** spends one strip at a time at each temperature. It aims short of the failure that the
+- **The plan** spends one strip, or one set, at a time at each temperature. It aims short of the failure that the
   hotter ovens or the strips' own loss of strength suggest, then past it, and takes longer steps as
   strips run out. It stops when the ends of the bracket are within 25% of each other. If results in
   the bracket disagree, it does the same for two stretches: from the bracket's start to the earliest
@@ -93,14 +118,23 @@ Proved:
   on, and that the plan does have a step for the final test, are only tested.
 - No move that's added is a reserved strip's first loading on a later day than its final test. That its
   other moves are accepted is only tested.
-- The strip that's chosen for a material and temperature is one of their own, and isn't reserved.
-- Each material and temperature is judged on all of its results that count and on no others, each with
+- The strips that are chosen for a material and temperature are their own, and aren't reserved. The plan
+  names no strip twice. Unless it says that it's completing a set, it chooses over half of `set_size` strips
+  or none. That those end up in one set, and which strips complete a set, are only tested.
+- Each material and temperature makes its sets from all of its results that count and no others, each with
   its own strip's strength and exposure. A result counts if its strip has over 0.01 h of exposure, and at
   most two hours of its time lie past the end of a log. That the report warns of the others is only tested.
-- A failure time is measured just when those results have a pass and then a failure, with none
+- Each of those results is in just one set. With a size of 1 it's alone, and otherwise a set has just the
+  results from its first one's exposure to 5% more, give or take a billionth. A set counts just when it has
+  over half of `set_size` results, and passes just when their exact mean strength is above the limit.
+  Its exposure lies among theirs. That it's their mean is only tested, as is that the order in which strips
+  were listed changes no mean, bracket or lifetime.
+- A failure time is measured just when the sets that count have a pass and then a failure, with none
   contradicting them from outside, and the bracket is the narrowest such pair. Its ends are over 0.01 h
   and a millionth apart, even when each pass is given what its unlogged last hours are expected to earn.
   That expectation, and that rounding stays below the margin, are only tested.
+- Some strip at a bracket's start was itself intact, and some strip at its end had failed after more
+  exposure. With a size of 1, no strip outside the bracket contradicts it. In sets, one may be outvoted.
 - The plan says that no more strips are needed only if the failure is measured, and the ends of its bracket
   (or, if its results disagree, of both stretches) are within 25%. Which stretch it narrows is only tested.
 - A strip accepts its first result if it's out and, when reserved, its day has come. A strip or a log
@@ -126,10 +160,14 @@ is the standard deviation of a strength, and those rows are for four fixed draws
 | 5% | All | About 4 in 5 | Half within a factor of 1.15, and all within 2 |
 | 10% | All | About 2 in 3 | Half within a factor of 1.25, and all within 3 |
 
-Those aren't limits: in 540 other draws at 10%, five lifetimes were off by over a factor of 3, and one by 4.4.
+In sets of three, with 18 strips an oven and 10% scatter, all failures were measured, about 3 in 4 brackets
+held the real time, and half of the lifetimes were within a factor of 1.15, and all within 2.
+
+Those aren't limits: for single strips, in 540 other draws at 10%, five lifetimes were off by over a factor of 3, and one by 4.4.
 So with scatter, "measured" says where strips passed and failed, and the material's own failure time may
 be outside that. With up to 40% scatter, flawed and spoiled strips, the tests ask only that the plan ends,
 keeps the reserved strips, reports the brackets that the results give, and otherwise says that it lacks strips.
+In sets, they ask the same, but of a bracket only that its ends are sets that really passed and failed.
 
 With 1,000 strips and a year of five ovens' logs, a run takes about 3 seconds if the readings are five
 minutes apart, and 17 seconds and 500 MB if they're one minute apart.
