@@ -1,11 +1,9 @@
 # Notes
 
 ## Open questions about the spec
-1. Should a short set also wait for strips that are still in an oven? The ticket completes a set only from
-   strips that are out, and the plan is made afresh on each run. So if a set's strips come due at different
-   times, and the first results are added before the rest are pulled, the plan may aim the rest elsewhere,
-   or say that too few will serve. That can leave a set with too few to count. It's built as the ticket
-   says, and README.md advises adding a set's results only once all of its strips are out.
+1. May `--working-hours` move a final test to the day before its date? By the ticket's words, one that's due
+   on a Friday would go back to Thursday's closing, which is the nearest working minute. That would spend a
+   reserved strip early, against rule 3, and its result would be refused. So it goes to the next opening.
 
 ## Rules that must always hold
 1. A strip is tested at most once, and nobody is told to pull a strip that's already been tested.
@@ -23,6 +21,8 @@
 10. The plan never fills a set with a tested or reserved strip, names a strip twice, or starts a set with
     too few to count.
 11. In sets, the order in which strips were listed changes no mean, bracket or lifetime.
+12. With `--working-hours`, no line is planned outside working hours or in the past.
+13. That option changes no choice of strips, no aim and nothing below the "Next" lines, and isn't saved.
 
 ## Other rules
 - A row that's dated after the present is refused, and a run stops if its clock is behind the study.
@@ -65,8 +65,14 @@
   after every pass. Of its two stretches, the plan narrows the one whose ends are in the greater
   ratio, or the earlier on a tie. If no strip will serve for that one, it doesn't turn to the other.
 - The hottest oven's first strip is pulled at 96 hours. Until there's some sign of failure, no pull is
-  aimed before that, or its equivalent in a cooler oven. Pull times take no account of working hours, and
-  may fall after the final test.
+  aimed before that, or its equivalent in a cooler oven. Pulls may fall after the final test.
+- A short set is completed only from strips that are out. It doesn't wait for those in an oven.
+- `--working-hours` is written just as in `Sun-Thu 08:00-16:00`: with those capitals, one space, and two digits
+  for each hour. A wrong value is refused even by `strips`.
+- For working hours, seconds are dropped, so 16:00:59 is within hours that close at 16:00, and isn't past.
+  A pull's set is the strips that the plan chose with it, so a final test takes no ordinary pull along.
+  The 5% that a pull may fall short by is widened by a billionth, as a set's is.
+- A line that's due at the very end of the year 9999 may move to an opening in the year 10000.
 - If measured failures come no later in cooler ovens, no line is fitted, and the lifetime is the
   shortest that the assumed activation energy gives.
 - An unmeasured failure that came sooner than the measured ones imply gets a line under the lifetime. It says
