@@ -39,10 +39,24 @@ fn Time.from_wall_clock(reading: Moment) -> Time? {
 
 pub fn Time.date(self) -> time.Date { time.date(Moment.from_seconds(@seconds)) }
 
-pub fn Time.to_minute(self) -> Text {
-  minutes = @seconds / 60
-  "{@date()} {(minutes / 60 % 24).zero_pad(2)}:{(minutes % 60).zero_pad(2)}"
+pub fn Time.to_minute(self) -> Text { "{@date()} {clock_text(@minute())}" }
+
+// The minute that a time is printed as, counted from the start of 1970.
+pub fn Time.minute(self) -> Int { @seconds / 60 }
+
+pub const minutes_a_day = 24 * 60
+
+pub fn clock_text(minute: Int) -> Text {
+  "{(minute / 60 % 24).zero_pad(2)}:{(minute % 60).zero_pad(2)}"
 }
+
+pub const weekdays = ["Mon", "Tue", "Wed", "Thu", "Fri", "Sat", "Sun"]
+
+// A position in `weekdays`.
+pub type Weekday = Int where 0 <= it <= 6
+
+// Days are counted from 1970-01-01, which was a Thursday.
+pub fn weekday_of(day: Int) -> Weekday { (day + 3).floor_mod(7) }
 
 test "a time is the lab's unless it has an offset" {
   written =
@@ -55,4 +69,8 @@ expect Time.read(each("1969-12-31 23:59", "9999-12-31T23:00:00Z")) is none
 
 test "a time reads back as it was written" (moment: Time) {
   expect Time.read(moment.text()) == moment
+}
+
+test "the days of the week are the calendar's" (moment: Time) {
+  expect weekday_of(moment.minute() / minutes_a_day) == moment.date().weekday() - 1
 }

@@ -2,7 +2,7 @@
 import unicode
 import ./exposure { exposure }
 import ./forecast { Basis, Forecast, contradictions, fits_no_line, forecast, only_measured }
-import ./lab_time { Time }
+import ./lab_time { Time, weekdays }
 import ./materials { Material }
 import ./names { Name }
 import ./plan { Outlook, Plan, Step, plan }
@@ -207,8 +207,6 @@ fn long_time(amount: F64) -> Text {
 
 expect [12.34, 8000.0, 100_000.0, 1e7, F64.infinity()].map(long_time)
   == ["12.3 h", "8,000 h", "11.4 years", "1,141 years", "10,000+ years"]
-
-const weekdays = ["Mon", "Tue", "Wed", "Thu", "Fri", "Sat", "Sun"]
 
 fn with_weekday(time: Time) -> Text { "{weekdays[time.date().weekday() - 1]} {time.to_minute()}" }
 
