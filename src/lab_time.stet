@@ -58,6 +58,19 @@ pub type Weekday = Int where 0 <= it <= 6
 // Days are counted from 1970-01-01, which was a Thursday.
 pub fn weekday_of(day: Int) -> Weekday { (day + 3).floor_mod(7) }
 
+// The lab's next opening can be up to a week past the end of the calendar.
+pub fn with_weekday(minute: Int) -> Text {
+  last_day = time.Date { year: 9999, month: 12, day: 31 }.day_number()
+  day = minute / minutes_a_day
+  date = if day <= last_day {
+    "{time.Date.from_day_number(day)}"
+  } else {
+    "10000-01-{(day - last_day).zero_pad(2)}"
+  }
+
+  "{weekdays[weekday_of(day)]} {date} {clock_text(minute)}"
+}
+
 test "a time is the lab's unless it has an offset" {
   written =
     each("2027-01-08 09:30", "2027-01-08 9:30", "2027-01-08T09:30:00", "2027-01-08T06:30:00Z")

@@ -8,6 +8,7 @@ import ./lab_time { Time }
 import ./report
 import ./sheets { BadInput, Batch }
 import ./study { Study }
+import ./working_hours { WorkingHours, all_hours }
 
 // A run changes no file but by one update, which saves all or nothing.
 claim never uses files except [files.read, io.update]
@@ -17,6 +18,7 @@ claim before io.update(_, _, _, _) { io.update never called }
 data Options {
   study: cli.File,
   now: Time?,  // use this time, such as "2027-01-08 09:30", in place of the clock's
+  working_hours: WorkingHours = all_hours,  // plan within these, such as "Sun-Thu 08:00-16:00"
   command: Command,
 }
 
@@ -28,7 +30,12 @@ type Command =
 
 type Files = List<cli.File> where it.size > 0
 
-Options is cli.Cli { study as "STUDY", now as "--now TIME", command as "COMMAND" }
+Options is cli.Cli {
+  study as "STUDY",
+  now as "--now TIME",
+  working_hours as "--working-hours HOURS",
+  command as "COMMAND"
+}
 
 data DamagedStudy { reason: Text }
 
@@ -60,7 +67,7 @@ fn apply(edit study: Study, change: Change, now: Time) -> Text {
 }
 
 // Every change is saved here, in one piece, while other runs wait their turn.
-fn save_and_report(path: Path, change: Change, now: Time) -> Text {
+fn save_and_report(path: Path, change: Change, now: Time, hours: WorkingHours) -> Text {
   var study = Study.new(), summary = ""
   io.update(path, contents => {
     study = if contents is some(saved) { decode(saved, now) } else { Study.new() }
@@ -68,16 +75,17 @@ fn save_and_report(path: Path, change: Change, now: Time) -> Text {
     json.encode(study).into_bytes()
   })
 
-  "{summary}\n\n{report.report(study, now)}"
+  "{summary}\n\n{report.report(study, now, hours)}"
 }
 
 fn run(options: Options) -> Text {
   path = options.study.path()
   now = options.now else Time.at(Clock.now()) else panic("the clock is between 1970 and 9999")
+  hours = options.working_hours
   match options.command {
-    :add(files) => save_and_report(path, :add(read_batch(files)), now)
-    :withdraw(files) => save_and_report(path, :withdraw(read_batch(files)), now)
-    :report => report.report(decode(io.read(path), now), now)
+    :add(files) => save_and_report(path, :add(read_batch(files)), now, hours)
+    :withdraw(files) => save_and_report(path, :withdraw(read_batch(files)), now, hours)
+    :report => report.report(decode(io.read(path), now), now, hours)
     :strips => report.strip_list(decode(io.read(path), now), now)
   }
 }

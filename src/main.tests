@@ -882,7 +882,7 @@ test "a set with too few results is listed, but not judged" with scenarios {
 
 // Adds these sheets at this many hours after 08:00 on 2026-01-04, and returns the report. In a
 // sheet, a space ends a row, and a time is also given as such hours, after an @.
-fn add_at(hours: Int, sheets: [Str]) -> Text {
+fn add_at(hours: Int, sheets: [Str], options: Str = "") -> Text {
   var files = ""
   for at, sheet in sheets {
     cells = sheet.split(' ').map(row => row.split(',').map(with_time).join(","))
@@ -890,7 +890,7 @@ fn add_at(hours: Int, sheets: [Str]) -> Text {
     files.add(" {at}.csv")
   }
 
-  run = run_command("study --now {"{hour(80 + hours)}".replace(" ", "T")} add{files}")
+  run = run_command("study --now {"{hour(80 + hours)}".replace(" ", "T")} {options} add{files}")
   expect run.exit_code == 0
   run.stdout.cut_text("\n\n").1 else panic("a blank line follows the count of rows")
 }
@@ -1045,5 +1045,127 @@ test "a set is completed from the shelf, and counts though one strip is spoiled"
           From the loss of strength at 140 °C, and an assumed 100 kJ/mol.
 
       """
+  })
+}
+
+const office = "--working-hours 'Sun-Thu 08:00-16:00'"
+
+fn load_three_ovens(options: Str) -> Text {
+  add_at(
+    0,
+    [
+      sized_material("1"),
+      "strip,material,aging_c,final_test a,M,140, b,M,125, c,M,120, r,M,120,2026-03-01",
+      "strip,time,oven a,@0,A b,@0,B c,@0,C r,@0,C",
+      "oven,time,celsius A,@0,140 B,@0,125 C,@0,120",
+    ],
+    options,
+  )
+}
+
+const three_ovens_below = """
+
+  M (fails at 50% of 40)
+    140 °C: unmeasured, no results yet
+    125 °C: unmeasured, no results yet
+    120 °C: unmeasured, no results yet
+    Provisional lifetime at 60 °C: no estimate yet
+
+  """
+
+test "lines move into the working hours that this run was given" with scenarios {
+  with_lab(() => {
+    expect load_three_ovens(office)
+      == """
+        Next, as of Sun 2026-01-04 08:00
+          Thu 2026-01-08 08:00  pull a from oven A  M at 140 °C  aim for 96.0 h, first look
+          Thu 2026-01-15 16:00  pull b from oven B  M at 125 °C  aim for 287 h, first look (due Fri 2026-01-16 07:28)
+          Wed 2026-01-21 16:00  pull c from oven C  M at 120 °C  aim for 422 h, first look (due Wed 2026-01-21 22:06)
+          Sun 2026-03-01 08:00  pull r from oven C  M at 120 °C  final test (due Sun 2026-03-01 00:00)
+
+        """
+        + three_ovens_below
+
+    expect run_command("study --now 2026-01-04T08:00 report").stdout
+      == """
+        Next, as of Sun 2026-01-04 08:00
+          Thu 2026-01-08 08:00  pull a from oven A  M at 140 °C  aim for 96.0 h, first look
+          Fri 2026-01-16 07:28  pull b from oven B  M at 125 °C  aim for 287 h, first look
+          Wed 2026-01-21 22:06  pull c from oven C  M at 120 °C  aim for 422 h, first look
+          Sun 2026-03-01 00:00  pull r from oven C  M at 120 °C  final test
+
+        """
+        + three_ovens_below
+
+    other_hours = "--working-hours 'Mon-Fri 07:00-15:30'"
+    expect run_command("study --now 2026-01-04T08:00 {other_hours} report").stdout
+      == """
+        Next, as of Sun 2026-01-04 08:00
+          Thu 2026-01-08 08:00  pull a from oven A  M at 140 °C  aim for 96.0 h, first look
+          Fri 2026-01-16 07:28  pull b from oven B  M at 125 °C  aim for 287 h, first look
+          Wed 2026-01-21 15:30  pull c from oven C  M at 120 °C  aim for 422 h, first look (due Wed 2026-01-21 22:06)
+          Mon 2026-03-02 07:00  pull r from oven C  M at 120 °C  final test (due Sun 2026-03-01 00:00)
+
+        """
+        + three_ovens_below
+  })
+}
+
+test "a pull moves to now at closing time, and a minute later everything waits" with scenarios {
+  with_lab(() => {
+    below = three_ovens_below.replace("125", "130")
+    expect add_at(
+      104,
+      [
+        sized_material("1"),
+        "strip,material,aging_c a,M,140 b,M,130 c,M,120",
+        "strip,time,oven a,@10,A",
+        steady_log("A", 140, 104),
+      ],
+      office,
+    )
+      == """
+        Next, as of Thu 2026-01-08 16:00
+          now  load b from the shelf  M at 130 °C  aim for 198 h, first look
+          now  load c from the shelf  M at 120 °C  aim for 422 h, first look
+          now  pull a from oven A     M at 140 °C  aim for 96.0 h, first look (due Thu 2026-01-08 18:00)
+
+        """
+        + below
+
+    write_file("log.csv", "oven,time,celsius\nA,2026-01-08 16:01,140\n")
+    expect run_command("study --now 2026-01-08T16:01 {office} add log.csv").stdout
+      == """
+        Added 1 row, and already had 0.
+
+        Next, as of Thu 2026-01-08 16:01
+          Sun 2026-01-11 08:00  load b from the shelf  M at 130 °C  aim for 198 h, first look (due now)
+          Sun 2026-01-11 08:00  load c from the shelf  M at 120 °C  aim for 422 h, first look (due now)
+          Sun 2026-01-11 08:00  pull a from oven A     M at 140 °C  aim for 96.0 h, first look (due Thu 2026-01-08 18:00)
+
+        """
+        + below
+  })
+}
+
+test "wrong working hours are a wrong command, and nothing is saved" with scenarios {
+  with_lab(() => {
+    command = each("add materials.csv", "withdraw materials.csv", "report", "strips")
+    run = ovens("--working-hours 'Sun-Thu 16:00-08:00' {command}")
+    expect run.exit_code == 2 and run.stdout == "" and run.stderr.contains("--working-hours")
+    expect read_file("study") is none
+  })
+}
+
+test "working hours change neither what's saved nor the list of strips" with scenarios {
+  with_loaded_ovens(() => {
+    saved = read_file("study")
+    expect ovens("{office} strips") == ovens("strips")
+
+    // These moves were all made at midnight.
+    expect ovens("--working-hours 'Tue-Tue 08:00-16:00' withdraw moves.csv").stdout
+      .contains("  Tue 2026-01-13 08:00  load P1 from the shelf")
+    expect ovens("{office} add moves.csv").exit_code == 0
+    expect read_file("study") == saved
   })
 }

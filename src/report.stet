@@ -2,19 +2,22 @@
 import unicode
 import ./exposure { exposure }
 import ./forecast { Basis, Forecast, contradictions, fits_no_line, forecast, only_measured }
-import ./lab_time { Time, weekdays }
+import ./lab_time { Time, with_weekday }
 import ./materials { Material }
 import ./names { Name }
-import ./plan { Outlook, Plan, Step, plan }
+import ./plan { Outlook, Plan, plan }
+import ./schedule { Booking, schedule }
 import ./series { Series }
 import ./sets { ResultSet }
 import ./strips { Strip }
 import ./study { Study }
 import ./warnings { Warnings, warnings }
+import ./working_hours { WorkingHours, all_hours }
 
-pub fn report(study: Study, now: Time) -> Text {
+pub fn report(study: Study, now: Time, working_hours: WorkingHours = all_hours) -> Text {
   Plan { steps, outlooks } = plan(study, now)
-  var sections = [steps_text(study, steps, now)] + study.materials.map((name, material) => {
+  bookings = schedule(steps, working_hours, now)
+  var sections = [steps_text(study, bookings, now)] + study.materials.map((name, material) => {
     material_text(name, material, outlooks.filter(outlook => outlook.series.name == name))
   })
 
@@ -36,17 +39,21 @@ fn some_names(names: [Name]) -> Text {
 
 expect some_names(["a", "b", "c", "d", "e", "f", "g", "h"]) == "a, b, c, d, e, f and 2 more"
 
-fn steps_text(study: Study, steps: [Step], now: Time) -> Text {
-  if steps.is_empty() {
-    return "As of {with_weekday(now)}, there are no strips to pull.\n"
+fn steps_text(study: Study, bookings: [Booking], now: Time) -> Text {
+  if bookings.is_empty() {
+    return "As of {with_weekday(now.minute())}, there are no strips to pull.\n"
   }
 
-  rows = steps.map(step => step_cells(study.strips[step.strip], step, now))
-  "Next, as of {with_weekday(now)}\n" + indented(unicode.format_table(rows, []).lines())
+  rows = bookings.map(booking => step_cells(study.strips[booking.step.strip], booking, now))
+  "Next, as of {with_weekday(now.minute())}\n" + indented(unicode.format_table(rows, []).lines())
 }
 
-fn step_cells(strip: Strip, step: Step, now: Time) -> List<Text> {
-  when: Text = if step.time <= now { "now" } else { with_weekday(step.time) }
+fn when_text(minute: Int, now: Time) -> Text {
+  if minute <= now.minute() { "now" } else { with_weekday(minute) }
+}
+
+fn step_cells(strip: Strip, booking: Booking, now: Time) -> List<Text> {
+  step = booking.step
   source: Text = if strip.oven() is some(oven) { "oven {oven}" } else { "the shelf" }
   goal: Text = match step.goal {
     :exposure(amount, reason) => "aim for {hours(amount)}, {reason.text}"
@@ -54,10 +61,10 @@ fn step_cells(strip: Strip, step: Step, now: Time) -> List<Text> {
   }
 
   [
-    when,
+    when_text(booking.minute, now),
     "{step.action.name} {step.strip} from {source}",
     "{strip.purpose.material} at {strip.purpose.aging_c} °C",
-    goal,
+    if booking.is_moved() { "{goal} (due {when_text(step.time.minute(), now)})" } else { goal },
   ]
 }
 
@@ -207,7 +214,5 @@ fn long_time(amount: F64) -> Text {
 
 expect [12.34, 8000.0, 100_000.0, 1e7, F64.infinity()].map(long_time)
   == ["12.3 h", "8,000 h", "11.4 years", "1,141 years", "10,000+ years"]
-
-fn with_weekday(time: Time) -> Text { "{weekdays[time.date().weekday() - 1]} {time.to_minute()}" }
 
 fn indented(lines: [Str]) -> Text { lines.map(line => "  {line}\n").join("") }

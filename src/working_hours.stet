@@ -11,6 +11,13 @@ pub data WorkingHours {
   closes: MinuteOfDay,
 } where opens < closes
 
+pub const all_hours = WorkingHours {
+  first_day: 0,
+  last_day: 6,
+  opens: 0,
+  closes: minutes_a_day - 1,
+}
+
 pub WorkingHours is Shown {
   fn text(self) -> Text {
     "{weekdays[@first_day]}-{weekdays[@last_day]} {clock_text(@opens)}-{clock_text(@closes)}"
