@@ -1079,7 +1079,7 @@ test "lines move into the working hours that this run was given" with scenarios 
       == """
         Next, as of Sun 2026-01-04 08:00
           Thu 2026-01-08 08:00  pull a from oven A  M at 140 °C  aim for 96.0 h, first look
-          Thu 2026-01-15 16:00  pull b from oven B  M at 125 °C  aim for 287 h, first look (due Fri 2026-01-16 07:28)
+          Sun 2026-01-18 08:00  pull b from oven B  M at 125 °C  aim for 287 h, first look (due Fri 2026-01-16 07:28)
           Wed 2026-01-21 16:00  pull c from oven C  M at 120 °C  aim for 422 h, first look (due Wed 2026-01-21 22:06)
           Sun 2026-03-01 08:00  pull r from oven C  M at 120 °C  final test (due Sun 2026-03-01 00:00)
 
@@ -1167,5 +1167,30 @@ test "working hours change neither what's saved nor the list of strips" with sce
       .contains("  Tue 2026-01-13 08:00  load P1 from the shelf")
     expect ovens("{office} add moves.csv").exit_code == 0
     expect read_file("study") == saved
+  })
+}
+
+test "a tie goes to the closing, and a pull that would fall too short waits" with scenarios {
+  with_lab(() => {
+    expect add_at(
+      2,
+      [
+        sized_material("1"),
+        "strip,material,aging_c a,M,140 b,M,120 c,M,125",
+        "strip,time,oven a,@0,A c,@0,C b,2026-01-04T09:54,B",
+        steady_log("A", 140, 2),
+        steady_log("B", 120, 2),
+        steady_log("C", 125, 2),
+      ],
+      "--working-hours 'Sat-Thu 08:00-16:00'",
+    )
+      == """
+        Next, as of Sun 2026-01-04 10:00
+          Thu 2026-01-08 08:00  pull a from oven A  M at 140 °C  aim for 96.0 h, first look
+          Sat 2026-01-17 08:00  pull c from oven C  M at 125 °C  aim for 287 h, first look (due Fri 2026-01-16 07:28)
+          Wed 2026-01-21 16:00  pull b from oven B  M at 120 °C  aim for 422 h, first look (due Thu 2026-01-22 00:00)
+
+        """
+        + three_ovens_below
   })
 }

@@ -118,6 +118,12 @@ data Candidate { name: Name, hours: F64, is_in_oven: Bool }
 
 fn Candidate.is_ready(self, target: Aim) -> Bool { not @is_in_oven and @hours >= target.earliest }
 
+// Logs lag behind the clock, so the plan counts time that no result is credited with yet.
+fn hours_so_far(study: Study, strip: Strip, now: Time) -> F64 {
+  earned = exposure(study, strip, now)
+  earned.hours + earned.pending_hours
+}
+
 fn candidates(study: Study, series: Series, now: Time) -> List<Candidate> {
   claim every candidate in result {
     study.strips.get(candidate.name) is some(strip)
@@ -131,11 +137,9 @@ fn candidates(study: Study, series: Series, now: Time) -> List<Candidate> {
   var found = List<Candidate>()
   for name, strip in study.strips {
     if series.has(strip) and strip.test is none and strip.purpose.final_test is none {
-      // Logs lag behind the clock, so the plan counts time that no result is credited with yet.
-      earned = exposure(study, strip, now)
       found.push(Candidate {
         name,
-        hours: earned.hours + earned.pending_hours,
+        hours: hours_so_far(study, strip, now),
         is_in_oven: strip.oven() is not none,
       })
     }
@@ -246,6 +250,12 @@ fn pace(study: Study, strip: Strip) -> F64 {
   } else {
     1.0
   }
+}
+
+// The exposure that a strip in an oven is expected to have by this minute, which isn't past.
+pub fn expected_hours(study: Study, strip: Strip, minute: Int, now: Time) -> F64 {
+  seconds_left = if minute == now.minute() { 0 } else { minute * 60 - now.seconds }
+  hours_so_far(study, strip, now) + F64(seconds_left) / 3600.0 * pace(study, strip)
 }
 
 // The next steps for a series. `hotter` is the material's series at higher temperatures.

@@ -16,7 +16,7 @@ import ./working_hours { WorkingHours, all_hours }
 
 pub fn report(study: Study, now: Time, working_hours: WorkingHours = all_hours) -> Text {
   Plan { steps, outlooks } = plan(study, now)
-  bookings = schedule(steps, working_hours, now)
+  bookings = schedule(study, steps, working_hours, now)
   var sections = [steps_text(study, bookings, now)] + study.materials.map((name, material) => {
     material_text(name, material, outlooks.filter(outlook => outlook.series.name == name))
   })

@@ -1,8 +1,8 @@
+import ./oven_log { Reading }
 import ./plan { plan }
 import ./report { report }
 import ./samples { add_reserved_strip, add_strip, new_study }
 import ./strips { Move }
-import ./study { Study }
 
 fn january(day_and_time: Str) -> Time {
   Time.read("2026-01-{day_and_time}") else panic("it's a time")
@@ -28,7 +28,7 @@ fn load(edit study: Study, strip: Str, time: Time) {
 
 // Each strip with its day and time. The 8th is a Thursday.
 fn booked(study: Study, now: Str, hours: WorkingHours = office) -> Text {
-  bookings = schedule(plan(study, january(now)).steps, hours, january(now))
+  bookings = schedule(study, plan(study, january(now)).steps, hours, january(now))
   bookings
     .map(booking => {
       "{booking.step.strip} {Time { seconds: booking.minute * 60 }}".replace("2026-01-", "")
@@ -37,21 +37,53 @@ fn booked(study: Study, now: Str, hours: WorkingHours = office) -> Text {
 }
 
 test "a pull moves to the nearest working minute, or the earlier on a tie" {
+  long_days = WorkingHours { ..office, opens: 4 * 60, closes: 20 * 60 }
   (due, expected) = each(
-    ("07 16:00", "a 07 16:00"),
-    ("07 16:01", "a 07 16:00"),
-    ("08 00:00", "a 07 16:00"),
-    ("08 00:01", "a 08 08:00"),
-    ("08 07:59", "a 08 08:00"),
+    ("07 20:00", "a 07 20:00"),
+    ("07 20:01", "a 07 20:00"),
+    ("08 00:00", "a 07 20:00"),
+    ("08 00:01", "a 08 04:00"),
+    ("08 03:59", "a 08 04:00"),
   )
 
-  expect booked(due_at([due]), "05 08:00") == expected
+  expect booked(due_at([due]), "05 08:00", long_days) == expected
 }
 
 test "a line waits for the opening once the closing minute is past" {
   study = due_at(["08 17:00"])
   expect booked(study, each("08 16:00", "08 16:00:59")) == "a 08 16:00"
   expect booked(study, each("08 16:01", "08 18:00", "11 07:59:59")) == "a 11 08:00"
+}
+
+test "a pull isn't brought forward so far that its aim is over 5% above its exposure" {
+  // 96 hours is 5% above 91 hours and 25.7 minutes, whatever second the clock is at.
+  now = each("05 08:00", "05 08:00:20", "08 16:00")
+  expect booked(due_at(["08 20:34"]), now) == "a 08 16:00"
+  expect booked(due_at(["08 20:35"]), now) == "a 11 08:00"
+}
+
+test "an aim that's just 5% above it is near enough" {
+  study = due_at(["08 12:00"])  // So it has had 100 hours by closing time.
+  (aim, expected) = each((105.0, "08 16:00"), (105.001, "11 08:00"))
+  step = Step {
+    strip: "a",
+    action: :pull,
+    time: january("08 21:00"),
+    goal: :exposure(aim, :searching),
+  }
+
+  expect schedule(study, [step], office, january("05 08:07"))[0].minute
+    == january(expected).minute()
+}
+
+test "that exposure goes by how hot the oven is running" {
+  // At 140 °C, the aim takes 21 hours and 50 minutes, of which only 62 minutes can be spared.
+  (loaded, expected) = each(("07 19:12", "a 08 16:00"), ("07 19:13", "a 11 08:00"))
+  var study = new_study()
+  add_strip(edit study, "a", 120)
+  load(edit study, "a", january(loaded))
+  _ = study.add_readings("A", [Reading { time: january(loaded), celsius: 140.0 }])
+  expect booked(study, "07 22:00") == expected
 }
 
 fn reserved_until(day: Time) -> Study {
