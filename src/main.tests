@@ -1194,3 +1194,43 @@ test "a tie goes to the closing, and a pull that would fall too short waits" wit
         + three_ovens_below
   })
 }
+
+test "a set's pulls wait together if one of them has to" with scenarios {
+  with_lab(() => {
+    expect add_at(
+      24,
+      [
+        sized_material("3"),
+        "strip,material,aging_c"
+          + rows("abc", "M,140")
+          + rows("def", "M,120")
+          + rows("ghi", "M,110"),
+        "strip,time,oven a,2026-01-04T15:50,A b,2026-01-04T16:00,A c,2026-01-04T16:10,A",
+        "strip,time,oven d,2026-01-04T09:49,B e,2026-01-04T09:54,B f,2026-01-04T09:59,B",
+        "strip,time,oven" + rows("ghi", "@23,C"),
+        steady_log("A", 140, 24),
+        steady_log("B", 120, 24),
+        steady_log("C", 110, 24),
+      ],
+      office,
+    ) == """
+      Next, as of Mon 2026-01-05 08:00
+        Thu 2026-01-08 15:50  pull a from oven A  M at 140 °C  aim for 96.0 h, first look
+        Thu 2026-01-08 16:00  pull b from oven A  M at 140 °C  aim for 96.0 h, first look
+        Thu 2026-01-08 16:00  pull c from oven A  M at 140 °C  aim for 96.0 h, first look (due Thu 2026-01-08 16:10)
+        Thu 2026-01-22 08:00  pull d from oven B  M at 120 °C  aim for 422 h, first look (due Wed 2026-01-21 23:55)
+        Thu 2026-01-22 08:00  pull e from oven B  M at 120 °C  aim for 422 h, first look (due Thu 2026-01-22 00:00)
+        Thu 2026-01-22 08:00  pull f from oven B  M at 120 °C  aim for 422 h, first look (due Thu 2026-01-22 00:05)
+        Thu 2026-02-12 16:00  pull g from oven C  M at 110 °C  aim for 938 h, first look (due Fri 2026-02-13 08:57)
+        Thu 2026-02-12 16:00  pull h from oven C  M at 110 °C  aim for 938 h, first look (due Fri 2026-02-13 08:57)
+        Thu 2026-02-12 16:00  pull i from oven C  M at 110 °C  aim for 938 h, first look (due Fri 2026-02-13 08:57)
+
+      M (fails at 50% of 40, in sets of 3)
+        140 °C: unmeasured, no results yet
+        120 °C: unmeasured, no results yet
+        110 °C: unmeasured, no results yet
+        Provisional lifetime at 60 °C: no estimate yet
+
+      """
+  })
+}

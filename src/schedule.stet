@@ -12,11 +12,34 @@ pub fn Booking.is_moved(self) -> Bool { @minute != @step.time.minute() }
 
 // The bookings are in order of time, with ties in the order of `steps`.
 pub fn schedule(study: Study, steps: [Step], hours: WorkingHours, now: Time) -> List<Booking> {
-  bookings = steps.map(step => Booking { step, minute: minute_for(study, step, hours, now) })
-  bookings.sorted_by(booking => booking.minute)
+  alone = steps.map(step => Booking { step, minute: minute_alone(study, step, hours, now) })
+  together = alone.map(booking => with_its_set(study, booking, alone, hours))
+  together.sorted_by(booking => booking.minute)
 }
 
-fn minute_for(study: Study, step: Step, hours: WorkingHours, now: Time) -> Int {
+// A pull isn't brought forward to a closing if another of its set is put back to the next opening.
+fn with_its_set(
+  study: Study,
+  booking: Booking,
+  bookings: [Booking],
+  hours: WorkingHours,
+) -> Booking {
+  closure = hours.closure_at(booking.step.time.minute()) else return booking
+  is_held = booking.minute == closure.closing and bookings.any(other => {
+    other.step.time.minute() < other.minute
+      and other.minute == closure.opening
+      and is_same_set(study, booking.step, other.step)
+  })
+
+  if is_held { Booking { ..booking, minute: closure.opening } } else { booking }
+}
+
+// The plan has one set at a time for each material and temperature, and no reserved strip is in it.
+fn is_same_set(study: Study, one: Step, other: Step) -> Bool {
+  study.strips[one.strip].purpose == study.strips[other.strip].purpose
+}
+
+fn minute_alone(study: Study, step: Step, hours: WorkingHours, now: Time) -> Int {
   due = step.time.minute()
   closure = hours.closure_at(due) else return due
   is_closing_nearest = due - closure.closing <= closure.opening - due

@@ -1,8 +1,9 @@
+import ./materials { Material }
 import ./oven_log { Reading }
 import ./plan { plan }
 import ./report { report }
-import ./samples { add_reserved_strip, add_strip, new_study }
-import ./strips { Move }
+import ./samples { add_reserved_strip, add_strip, new_study, plastic }
+import ./strips { Move, Purpose }
 
 fn january(day_and_time: Str) -> Time {
   Time.read("2026-01-{day_and_time}") else panic("it's a time")
@@ -10,9 +11,10 @@ fn january(day_and_time: Str) -> Time {
 
 const office = WorkingHours.read("Sun-Thu 08:00-16:00") else panic("it's well formed")
 
-// Strips a, b, c and so on, which reach their aim of 96 hours at these times.
+// A set of strips a, b, c and so on, which reach their aim of 96 hours at these times.
 fn due_at(times: [Str]) -> Study {
   var study = new_study()
+  _ = study.set_material("PP", Material { ..plastic, set_size: times.size })
   for at, due in times {
     strip = "{Char(u8('a' + at))}"
     add_strip(edit study, strip, 120)
@@ -84,6 +86,33 @@ test "that exposure goes by how hot the oven is running" {
   load(edit study, "a", january(loaded))
   _ = study.add_readings("A", [Reading { time: january(loaded), celsius: 140.0 }])
   expect booked(study, "07 22:00") == expected
+}
+
+test "a pull waits for the opening with another of its set, but only from the same closure" {
+  (times, expected): (List<Text>, Str) = each(
+    (["07 17:00", "07 18:00"], "a 07 16:00, b 07 16:00"),
+    (["07 17:00", "07 22:00"], "a 08 08:00, b 08 08:00"),
+    (["08 07:00", "07 17:00"], "b 08 08:00, a 08 08:00"),
+    (["07 16:00", "08 07:00"], "a 07 16:00, b 08 08:00"),
+    (["07 17:00", "08 08:00"], "a 07 16:00, b 08 08:00"),
+    (["07 17:00", "07 07:00", "09 07:00"], "b 07 08:00, a 07 16:00, c 11 08:00"),
+  )
+
+  expect booked(due_at(times.map(time => time[..])), "05 08:00") == expected
+}
+
+test "a reserved strip isn't of a pull's set, and nor is one of another material" {
+  var study = due_at(["08 17:00"])
+  add_reserved_strip(edit study, "r", 120, 8 * 24)
+  load(edit study, "r", january("01 00:00"))
+  _ = study.set_material("PE", plastic)
+  _ = study.add_strip("e", Purpose { material: "PE", aging_c: 120, final_test: none })
+  load(edit study, "e", january("05 08:00"))
+  expect booked(study, "05 08:00") == "a 08 16:00, r 11 08:00, e 11 08:00"
+}
+
+test "lines in one minute keep their order, whatever second the clock is at" {
+  expect booked(due_at(["08 16:05", "08 16:00"]), "05 08:00:20") == "b 08 16:00, a 08 16:00"
 }
 
 fn reserved_until(day: Time) -> Study {
