@@ -1,3 +1,4 @@
+import random
 import ./materials { Material }
 import ./oven_log { Reading }
 import ./plan { plan }
@@ -136,4 +137,84 @@ test "a final test on the calendar's last day waits for an opening too" {
   expect report(study, january("05 08:00"), office).contains(
     "  Sun 10000-01-02 08:00  pull r from oven A  PP at 120 °C  final test (due Fri 9999-12-31 00:00)\n"
   )
+}
+
+// Two temperatures' strips, which were loaded within hours of each other, in ovens with no logs.
+// Some are fresh, shelved or reserved.
+fn drawn_study(edit rng: random.Rng, now: Time) -> Study {
+  var study = new_study()
+  _ = study.set_material("PP", Material { ..plastic, set_size: 1 + rng.below(4) })
+  for aging_c in [120, 105] {
+    latest = now.minute() - 1 - rng.below(100 * 60)
+    for number in 1..=5 {
+      strip = "{aging_c}-{number}"
+      day = now.date().plus_days(rng.below(10)) else panic("it's soon")
+      final_test = if rng.chance(0.2) { some(day) } else { none }
+      _ = study.add_strip(strip, Purpose { material: "PP", aging_c, final_test })
+      if rng.chance(0.1) { continue }
+      load(edit study, strip, Time { seconds: (latest - rng.below(8 * 60)) * 60 })
+      if rng.chance(0.1) { _ = study.add_move(strip, Move { time: now, oven: none }) }
+    }
+  }
+
+  study
+}
+
+// The ticket's rules, a minute at a time, for a study whose ovens are at their aging temperatures.
+fn model(study: Study, steps: [Step], hours: WorkingHours, now: Time) -> List<Booking> {
+  var sides = List<(Int, Int)>(), waits = List<Bool>()
+  for step in steps {
+    strip = study.strips[step.strip]
+    due = step.time.seconds / 60
+    var earlier = due, later = due
+    while not hours.has(earlier) { earlier -= 1 }
+    while not hours.has(later) { later += 1 }
+    sides.push((earlier, later))
+    waits.push(
+      later - due < due - earlier or earlier < now.seconds / 60 or match step.goal {
+        :final_test =>
+          strip.purpose.final_test is some(day) and Time { seconds: earlier * 60 }.date() < day
+        :exposure(aim, _) => step.action is :pull
+          and aim * 3600.0
+            > 1.05 * F64(max(earlier * 60, now.seconds) - strip.moves[0].time.seconds)
+      }
+    )
+  }
+
+  var bookings = List<Booking>()
+  for at, step in steps {
+    is_held = List.filled_by(steps.size, other => other).any(other => {
+      waits[other]
+        and sides[other] == sides[at]
+        and steps[other].action is :pull
+        and steps[other].goal == step.goal
+        and step.goal is not :final_test
+        and steps[other].strip[..3] == step.strip[..3]
+    })
+
+    minute = if waits[at] or is_held { sides[at].1 } else { sides[at].0 }
+    bookings.insert(bookings.count(other => other.minute <= minute), Booking { step, minute })
+  }
+
+  bookings
+}
+
+test "the schedule is a plain model's, and the rest of the report is untouched" (seed: Int) {
+  var rng = random.new(seed)
+  opens = rng.below(12 * 60)
+  closes = 12 * 60 + rng.below(12 * 60)
+  hours = WorkingHours { first_day: rng.below(7), last_day: rng.below(7), opens, closes }
+  now = Time { seconds: january("11 00:00").seconds + rng.below(7 * 24 * 3600) }
+  study = drawn_study(edit rng, now)
+  steps = plan(study, now).steps
+  expect schedule(study, steps, hours, now) == model(study, steps, hours, now)
+
+  (next, below) = report(study, now, hours).cut_text("\n\n")
+  (plain_next, plain_below) = report(study, now).cut_text("\n\n")
+  expect below == plain_below
+  expect next.lines().map(without_times).sorted() == plain_next.lines().map(without_times).sorted()
+}
+
+fn without_times(line: Str) -> Text {
+  line.trim().cut_text(" (due ").0.cut_text("  ").1?.trim() else line
 }

@@ -48,6 +48,11 @@ sed '1s/$/,set_size/; 2,$s/$/,3/' materials.csv > sets.csv
 ovens add sets.csv > in_sets
 test "$(grep -c 'too few to count' in_sets)" = 500
 test "$(grep -c 'first look' in_sets)" = 150
+
+# Those are all due now, at midnight, so they wait for the morning.
+ovens --working-hours "Sun-Thu 08:00-16:00" report > in_hours
+test "$(grep -c '^  Thu 2026-01-01 08:00 .* first look (due now)$' in_hours)" = 150
+
 ovens add materials.csv | tail -n +3 | diff - report
 
 ovens add log.csv > again
