@@ -41,7 +41,9 @@ type Advice = steps(List<Step>) | idle(Idle)
 spec fn is_allowed(study: Study, step: Step) -> Bool {
   study.strips.get(step.strip) is some(strip)
     and strip.test is none
-    and if strip.purpose.final_test is some(day) { step.time.date() >= day }
+    and if strip.purpose.final_test is some(day) {
+      step.time.date() >= day and step.goal is :final_test
+    }
 }
 
 spec fn is_completing(step: Step) -> Bool { step.goal is :exposure(_, :completing) }
@@ -56,6 +58,7 @@ pub data Plan { steps: List<Step>, outlooks: List<Outlook> }
 
 pub fn plan(study: Study, now: Time) -> Plan {
   claim every step in result.steps { is_allowed(study, step) }
+  claim every step in result.steps { step.time.seconds >= now.seconds }
   claim result.steps.all_distinct(step => step.strip)
   claim every outlook in result.outlooks {
     is_real(study, outlook.series, now) and is_complete(study, outlook.series, now)
@@ -174,7 +177,7 @@ fn shared_aim(target: Aim, chosen: [Candidate]) -> Aim {
 fn complete_a_set(series: Series, supply: [Candidate], now: Time) -> List<Step>? {
   claim if result is some(steps) {
     every step in steps {
-      is_completing(step) and any one in supply { one.name == step.strip }
+      is_completing(step) and step.time == now and any one in supply { one.name == step.strip }
     }
   }
 
@@ -261,7 +264,7 @@ pub fn expected_hours(study: Study, strip: Strip, minute: Int, now: Time) -> F64
 // The next steps for a series. `hotter` is the material's series at higher temperatures.
 fn advise(study: Study, series: Series, hotter: [Series], now: Time) -> Advice {
   claim if result is :steps(steps) {
-    every step in steps { is_allowed(study, step) }
+    every step in steps { is_allowed(study, step) and step.time.seconds >= now.seconds }
   }
 
   // A series spends only its own strips, and never a reserved one, even once its day has come.
@@ -319,7 +322,7 @@ fn hours_after(start: Time, hours: F64) -> Time? {
 
 // A step for each reserved strip that has been loaded and is still to be tested.
 fn final_test_steps(study: Study, now: Time) -> List<Step> {
-  claim every step in result { is_allowed(study, step) }
+  claim every step in result { is_allowed(study, step) and step.time.seconds >= now.seconds }
   claim every step in result { study.strips[step.strip].purpose.final_test is not none }
   claim result.all_distinct(step => step.strip)
 

@@ -1,7 +1,6 @@
 import random
 import ./materials { Material }
 import ./oven_log { Reading }
-import ./plan { plan }
 import ./report { report }
 import ./samples { add_reserved_strip, add_strip, new_study, plastic }
 import ./strips { Move, Purpose }

@@ -49,11 +49,19 @@ fn read_clock(text: Str) -> MinuteOfDay? {
   if hour < 24 and minute < 60 { hour * 60 + minute } else { none }
 }
 
+spec fn is_among_days(day: Int, first: Int, last: Int) -> Bool {
+  if first <= last { first <= day <= last } else { first <= day or day <= last }
+}
+
 fn WorkingHours.has_day(self, day: Int) -> Bool {
   (weekday_of(day) - @first_day).floor_mod(7) <= (@last_day - @first_day).floor_mod(7)
 }
 
 pub fn WorkingHours.has(self, minute: Int) -> Bool {
+  claim result
+    == (is_among_days(weekday_of(minute.floor_div(1440)), @first_day, @last_day)
+      and @opens <= minute.floor_mod(1440) <= @closes)
+
   @has_day(minute.floor_div(minutes_a_day)) and @opens <= minute.floor_mod(minutes_a_day) <= @closes
 }
 
@@ -62,6 +70,15 @@ pub data Closure { closing: Int, opening: Int }
 
 // Returns none for a working minute.
 pub fn WorkingHours.closure_at(self, minute: Int) -> Closure? {
+  claim (result is none) == @has(minute)
+  claim if result is some(closure) {
+    closure.closing < minute < closure.opening and @has(closure.closing) and @has(closure.opening)
+  }
+
+  claim if result is some(closure) {
+    every between in closure.closing + 1..closure.opening { not @has(between) }
+  }
+
   if @has(minute) { return none }
   today = minute.floor_div(minutes_a_day)
   is_before_opening = minute.floor_mod(minutes_a_day) < @opens
