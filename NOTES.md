@@ -71,6 +71,7 @@
   for each hour. A wrong value is refused even by `strips`.
 - For working hours, seconds are dropped, so 16:00:59 is within hours that close at 16:00, and isn't past.
   A pull's set is the strips that the plan chose with it, so a final test takes no ordinary pull along.
+  Nor does a pull that's due at the very minute of the opening, since it doesn't move.
   The 5% that a pull may fall short by is widened by a billionth, as a set's is.
 - A line that's due at the very end of the year 9999 may move to an opening in the year 10000.
 - If measured failures come no later in cooler ovens, no line is fitted, and the lifetime is the

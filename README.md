@@ -34,9 +34,9 @@ Check
 | `ovens STUDY report` | Prints the report |
 | `ovens STUDY strips` | Lists each strip's time in ovens, exposure and result |
 
-`--now` stands in for the clock. The exit code is 1 if a row or a header is refused, and then nothing
-is saved. It's 2 for a wrong command or a file that can't be used, and 3 if the output was lost
-(141 for a closed pipe).
+`--now` stands in for the clock, and `--working-hours` is explained below. The exit code is 1 if a row or a
+header is refused, and then nothing is saved. It's 2 for a wrong command or a file that can't be used, and 3
+if the output was lost (141 for a closed pipe).
 
 ## The files
 They're CSV in UTF-8, in any order, and their columns say what they are. Any may have a `note`
@@ -82,6 +82,26 @@ threes and judged by their mean:
 **How many strips to prepare:** six sets for each material and temperature, and any for the final test. In
 threes that's 18. Load five sets together, and keep the sixth on the shelf for narrowing the bracket. A final
 test counts only as part of a set, so reserve `set_size` strips for the same day, and load them together.
+
+## Working hours
+With `--working-hours "Sun-Thu 08:00-16:00"`, each line under "Next" that falls outside those hours moves to
+the nearest working minute, or the earlier on a tie. It ends with the time that it had:
+
+    Wed 2026-01-21 16:00  pull c from oven C  M at 120 °C  aim for 422 h, first look (due Wed 2026-01-21 22:06)
+
+The days may wrap round the week, and `Tue-Tue` is one day. The times are Saudi time, from 00:00 to 23:59 with
+the earlier first, and both are working minutes. The option isn't saved, so give it on each run. It changes no
+choice of strips and no aim, `strips` ignores it, and rows dated outside working hours are still accepted.
+
+A line goes to the next opening instead if:
+- the earlier minute is already past;
+- at the earlier minute, its aim would be over 5% above the exposure that the plan expects of its strip;
+- another pull of its set, between the same closing and opening, goes there; or
+- it's a final test, since a reserved strip is never spent before its day.
+
+**Beyond that, lines move separately, so strips that were loaded at different times may miss one set.** One
+that's due just before Thursday's closing is pulled then, while another may wait until Sunday and age over 5%
+more. Load a set's strips together to avoid that. A pull that waits may also overshoot its bracket.
 
 ## How it works
 - **Exposure** is in hours at the strip's own aging temperature. Logged time in an oven is weighted by
@@ -140,6 +160,13 @@ Proved:
 - A strip accepts its first result if it's out and, when reserved, its day has come. A strip or a log
   that accepts a move or a reading has it, and loses none that it had.
   A strip that gives up a move keeps its others.
+- Every line of the plan is in working hours, and none is in a minute that's past. Moving them loses no step
+  and changes no strip or aim, and they're listed in order of time. A line moves only if the lab is shut, and
+  only to the closing just before it or the opening just after.
+- Working hours never put a reserved strip before its day, or bring a pull forward so far that its aim is over
+  5% above its expected exposure, give or take a billionth. That expectation, which of the two minutes is
+  otherwise chosen, that a set's pulls wait together and the order of ties are only tested. So are reading
+  the option, which weekday a day is, and that the rest of the report and the saved study stay the same.
 - A run writes no file except by one update.
 
 These proofs stop at the study and the plan: reading rows from the files, and putting the plan into
