@@ -124,62 +124,79 @@ more. Load a set's strips together to avoid that. A pull that waits may also ove
   If you know what the oven did, fill the gap with readings by hand.
 
 ## What's proved, and what's tested
-Proved:
+Each rule below is proved, apart from what it calls only tested. Read "Where the proofs stop" with them.
+
+**The records**
 - A strip has at most one result, which stays unless you withdraw that very row. No strip is on record as
-  being in an oven after its test, and the plan never names a tested strip.
-- No row that's added or withdrawn leaves a strip with a removal that doesn't follow a loading, unless
-  the strip had one already. Earlier versions could save those, and the report warns of them. The
-  warning, and that every possible history is accepted, are only tested.
-- A strip is credited with just the time that it spent in an oven and that the oven's log covers, once,
-  at the temperatures in that log. Its exposure is the weighted sum of that time. The Arrhenius weight
-  itself is only tested, against a count of each minute.
-- A reserved strip has no result from before the day of its final test, and the plan has no step for it
-  before that day. Its reservation can't change while it has moves on record. Which day a time falls
-  on, and that the plan does have a step for the final test, are only tested.
-- No move that's added is a reserved strip's first loading on a later day than its final test. That its
-  other moves are accepted is only tested.
-- The strips that are chosen for a material and temperature are their own, and aren't reserved. The plan
-  names no strip twice. Unless it says that it's completing a set, it chooses over half of `set_size` strips
-  or none. That those end up in one set, and which strips complete a set, are only tested.
-- Each material and temperature makes its sets from all of its results that count and no others, each with
-  its own strip's strength and exposure. A result counts if its strip has over 0.01 h of exposure, and at
-  most two hours of its time lie past the end of a log. That the report warns of the others is only tested.
-- Each of those results is in just one set. With a size of 1 it's alone, and otherwise a set has just the
-  results from its first one's exposure to 5% more, give or take a billionth. A set counts just when it has
-  over half of `set_size` results, and passes just when their exact mean strength is above the limit.
-  Its exposure lies among theirs. That it's their mean is only tested, as is that the order in which strips
-  were listed changes no mean, bracket or lifetime.
-- A failure time is measured just when the sets that count have a pass and then a failure, with none
-  contradicting them from outside, and the bracket is the narrowest such pair. Its ends are over 0.01 h
-  and a millionth apart, even when each pass is given what its unlogged last hours are expected to earn.
-  That expectation, and that rounding stays below the margin, are only tested.
-- Some strip at a bracket's start was itself intact, and some strip at its end had failed after more
-  exposure. With a size of 1, no strip outside the bracket contradicts it. In sets, one may be outvoted.
-- The plan says that no more strips are needed only if the failure is measured, and the ends of its bracket
-  (or, if its results disagree, of both stretches) are within 25%. Which stretch it narrows is only tested.
-- A strip accepts its first result if it's out and, when reserved, its day has come. A strip or a log
-  that accepts a move or a reading has it, and loses none that it had.
-  A strip that gives up a move keeps its others.
-- Every line of the plan is in working hours, and none is in a minute that's past. Moving them loses no step
-  and changes no strip or aim, and they're listed in order of time. A line moves only if the lab is shut, and
-  only to the closing just before it or the opening just after.
-- Working hours never put a reserved strip before its day, or bring a pull forward so far that its aim is over
-  5% above its expected exposure, give or take a billionth. That expectation, which of the two minutes is
-  otherwise chosen, that a set's pulls wait together and the order of ties are only tested. So are reading
-  the option, which weekday a day is, and that the rest of the report and the saved study stay the same.
-- A run writes no file except by one update.
+  being in an oven after its test.
+- A strip accepts its first result if it's out and, when reserved, its day has come.
+- A move or a reading that is accepted is kept, and pushes out no other. Withdrawing a move takes no other.
+- No change leaves a strip with a removal that doesn't follow a loading, unless an earlier version had saved
+  it with one. That all sound moves are accepted is only tested.
+- A reserved strip has no result from before the day of its final test, and no first loading can be added
+  for a later day. Its reservation can't change while it has moves on record.
+- A run saves at most once, and writes files in no other way.
 
-These proofs stop at the study and the plan: reading rows from the files, and putting the plan into
-words, are only tested. Each time that a saved study is read, it's checked for moves and readings that
-are out of order, and for a result that comes before its strip's removal or reserved day.
+**Exposure**
+- A strip is credited with just the time that it spent in an oven and that the oven's log covers. Each minute
+  counts once, weighted by the temperature in that log. The Arrhenius weight itself is only tested.
 
-Also only tested: the warnings, the estimates and the doubts about them, the dates of pulls, that adding a
-file again changes nothing, and saving all or nothing through crashes and runs at the same time. So is the
-second reading of the gaps, and that it changes no pull and no provisional lifetime. The proofs above keep
-it out of exposures and brackets.
+**Results and sets**
+- Each material and temperature is judged by all of its results that count and no others, each with its own
+  strip's strength and exposure. A result counts if its strip has over 0.01 h of exposure, and at most two
+  hours of its time lie past the end of a log.
+- Each of those results is in just one set. With a `set_size` of 1 it's alone. Otherwise a set has just the
+  results from its lowest exposure to 5% more.
+- A set counts just when it has over half of `set_size` results, and passes just when their mean strength is
+  above the limit. Its exposure lies among theirs, but that it's their mean is only tested.
 
-The choice of pulls is tested on 27 simulated materials, with six strips for each of three ovens. Scatter
-is the standard deviation of a strength, and those rows are for four fixed draws of each material.
+**Measured failures**
+- A failure is measured just when the sets that count have a pass and then a failure, with no failure at or
+  before that pass, and no pass at or after that failure. The bracket is the narrowest such pair.
+- Its ends are over 0.01 h and a millionth apart, even if the pass earns what's expected of its unlogged hours.
+- Some strip at a bracket's start was itself intact, and some strip at its end had failed after more exposure.
+  With a `set_size` of 1, no result that counts contradicts the bracket from outside it. One that's waiting for
+  a log still may, and in sets, a strip may be outvoted.
+
+**The plan**
+- It never names a tested strip, names a strip twice, or has a line for a reserved strip before its day.
+  That it does list the final test is only tested.
+- The strips that it chooses for a material and temperature are their own, and aren't reserved.
+- Unless it says that it's completing a set, it chooses over half of `set_size` strips or none. That they're
+  all listed and end up in one set, and which strips complete a set, are only tested.
+- It says that no more strips are needed only if the failure is measured, and the ends of its bracket (or, if
+  its results disagree, of both stretches) are within 25%. That's by logged exposure, so a strip may really
+  have had up to two more hours in its oven.
+
+**With `--working-hours`**
+- Every line is in working hours, none is past, and they're in order of time.
+- No line is lost, and no strip or aim changes.
+- A line moves only if the lab is shut, and only to the closing just before it or the opening just after.
+- No reserved strip is put before its day, and no pull is brought so far forward that its aim is over 5% above
+  its expected exposure. Nothing limits how far a pull that waits may overshoot.
+- The rest is only tested: which of the two minutes a line otherwise gets, that a set's pulls wait together, the
+  order of ties, and that the rest of the report and the saved study stay the same.
+
+### Where the proofs stop
+Each 5% above is give or take a billionth, for rounding. These are only tested:
+- **Input and output:** reading the files and the options, handing each row to its strip or log, and putting
+  the plan and the brackets into words.
+- **Saving:** that a run saves all or nothing, through refusals, crashes and runs at the same time, and that
+  adding a file again changes nothing. A saved study is checked each time that it's read, for moves and readings
+  that are out of order, and for a result that comes before its strip's removal or reserved day.
+- **The calendar:** which date and weekday a time falls on.
+- **Every estimate:** the "about" times, the lifetimes and the doubts about them, the aims and dates of pulls,
+  which stretch is narrowed, and the exposure that's expected of unlogged or future hours.
+- **The second reading of the gaps,** and that it changes no pull and no provisional lifetime. It's proved to
+  stay out of exposures and brackets.
+- **All of the warnings.**
+- That rounding never splits a tie, and that in sets, the order in which strips were listed changes no mean,
+  bracket or lifetime. With a `set_size` of 1, that order can matter if several strips were pulled together.
+
+### How well the pulls are chosen
+The choice of pulls is tested on 27 simulated materials, with six strips for each of three ovens and no
+`--working-hours`. Scatter is the standard deviation of a strength, and those rows are for four fixed draws of
+each material.
 
 | Scatter | Failures measured | Brackets that hold the real failure time | Lifetime |
 |-|-|-|-|
@@ -196,5 +213,6 @@ be outside that. With up to 40% scatter, flawed and spoiled strips, the tests as
 keeps the reserved strips, reports the brackets that the results give, and otherwise says that it lacks strips.
 In sets, they ask the same, but of a bracket only that its ends are sets that really passed and failed.
 
+## Speed
 With 1,000 strips and a year of five ovens' logs, a run takes about 3 seconds if the readings are five
 minutes apart, and 17 seconds and 500 MB if they're one minute apart.
