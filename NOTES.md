@@ -1,9 +1,7 @@
 # Notes
 
 ## Open questions about the spec
-1. May `--working-hours` move a final test to the day before its date? By the ticket's words, one that's due
-   on a Friday would go back to Thursday's closing, which is the nearest working minute. That would spend a
-   reserved strip early, against rule 3, and its result would be refused. So it goes to the next opening.
+None.
 
 ## Rules that must always hold
 1. A strip is tested at most once, and nobody is told to pull a strip that's already been tested.
