@@ -1234,3 +1234,63 @@ test "a set's pulls wait together if one of them has to" with scenarios {
       """
   })
 }
+
+// 140 °C fails at about 220 h, which implies 2,150 h at 110 °C. There, c and d are both at the
+// limit after just 200 h. The strips at 110 °C are listed in this order.
+fn add_marginal_pair(cool_strips: Str) -> Text {
+  add_at(240, [
+    sized_material("1"),
+    "strip,material,aging_c" + rows("ab", "M,140") + rows(cool_strips, "M,110"),
+    "strip,time,oven" + rows("ab", "@0,A") + rows("cdefg", "@0,B"),
+    "strip,time,oven b,@240,out" + rows("acd", "@200,out"),
+    "strip,time,strength a,@240,22 b,@240,18 c,@240,18 d,@240,20.4",
+    steady_log("A", 140, 240),
+    steady_log("B", 110, 240),
+  ])
+}
+
+test "a marginal pass beside an early failure leaves the lifetime in doubt" with scenarios {
+  with_lab(() => {
+    expect add_marginal_pair("cdefg").ends_with("""
+        Provisional lifetime at 60 °C: 27.3 years
+          From the failure time at 140 °C, and an assumed 100 kJ/mol.
+          That may be too long, since a strip at 110 °C failed sooner than it implies.
+
+      """)
+  })
+}
+
+test "so does a set that passes after one has failed early" with scenarios {
+  with_lab(() => {
+    expect add_at(250, [
+      sized_material("3"),
+      "strip,material,aging_c" + rows("abcdef", "M,140") + rows("ghijkl", "M,110"),
+      "strip,time,oven" + rows("abcdef", "@0,A") + rows("ghijkl", "@0,B"),
+      "strip,time,oven"
+        + rows("abcghi", "@200,out")
+        + rows("def", "@240,out")
+        + rows("jkl", "@250,out"),
+      "strip,time,strength a,@250,21 b,@250,22 c,@250,23 d,@250,17 e,@250,18 f,@250,19",
+      "strip,time,strength g,@250,17 h,@250,18 i,@250,19 j,@250,19.4 k,@250,20.4 l,@250,21.4",
+      steady_log("A", 140, 250),
+      steady_log("B", 110, 250),
+    ]) == """
+      As of Wed 2026-01-14 18:00, there are no strips to pull.
+
+      M (fails at 50% of 40, in sets of 3)
+        140 °C: measured, between 200 h (mean of 3, 55.0%) and 240 h (mean of 3, 45.0%); about 220 h
+          Set at 200 h: 55.0% (a 52.5%, b 55.0%, c 57.5%)
+          Set at 240 h: 45.0% (d 42.5%, e 45.0%, f 47.5%)
+          Nothing to pull: no more strips are needed.
+        110 °C: unmeasured, the results disagree
+          Set at 200 h: 45.0% (g 42.5%, h 45.0%, i 47.5%)
+          Set at 250 h: 51.0% (j 48.5%, k 51.0%, l 53.5%)
+          A set passed after as much aging as another failed with.
+          Nothing to pull: too few strips will serve, so add 3 more.
+        Provisional lifetime at 60 °C: 27.3 years
+          From the failure time at 140 °C, and an assumed 100 kJ/mol.
+          That may be too long, since a set at 110 °C failed sooner than it implies.
+
+      """
+  })
+}
