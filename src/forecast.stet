@@ -2,7 +2,7 @@
 // lifetime in service are both forecast in this way.
 import ./arrhenius { inverse_kelvin, slope_of, speed }
 import ./materials { SetCelsius }
-import ./series { Series }
+import ./series { Series, has_failed_before }
 
 // What a forecast rests on, from the strongest evidence to the weakest. All but the first use the
 // material's assumed activation energy, and say which series they come from.
@@ -29,6 +29,16 @@ pub fn forecast(sources: [Series], celsius: SetCelsius) -> Forecast? {
 
 // The series that failed sooner than the others' forecast allows, though it isn't measured yet.
 pub fn contradictions(all_series: [Series]) -> List<SetCelsius> {
+  // No such failure is hidden, whatever else has passed or failed at its temperature.
+  claim every series in all_series {
+    if series.failure() is not :measured(_, _)
+        and forecast(all_series, series.aging_c) is some(expected)
+        and expected.basis is :fit(_, _, _, _) | :measured(_)
+        and has_failed_before(series, expected.hours) {
+      result.has(series.aging_c)
+    }
+  }
+
   all_series.filter_map(series => {
     :before(failed) = series.failure() else return none
     expected = try forecast(all_series, series.aging_c)

@@ -1,6 +1,8 @@
 import random
 import ./materials { FourPlaces, SetCelsius, SetSize }
-import ./samples { add_log, add_strip, hour, move, new_study, plastic, record, series_with }
+import ./samples {
+  add_log, add_strip, hour, in_sets, move, new_study, plastic, record, series_with,
+}
 import ./strips { Outcome }
 
 // A series that's measured as failing at just these hours.
@@ -42,6 +44,28 @@ test "a failure that's too soon is doubted, and called too long only below all t
   }
 
   expect lifetime_lines(all_series).filter(line => line.contains("That")) == expected
+}
+
+// In thousands of hours. These ages are all over 5% apart, so each has a set of its own.
+type Age = Int where 1 <= it <= 8
+
+test "an unmeasured temperature is doubted just when something there failed too soon" (
+  results: List<(Age, Left)>,
+) {
+  set_size = each(1, 2, 3)
+  var sets = results.map(result => List.filled(1, result))
+  if set_size > 1 { sets = results.group_by(((age, _)) => age).values() }
+  is_too_soon = sets.any(set => {
+    set.size * 2 > set_size
+      and set.sum(((_, left)) => left) <= 50 * set.size
+      and set[0].0 * 1000 < 4397
+  })
+
+  // One measured failure or two imply those 4,397 h at 120 °C.
+  measured = ovens[..each(1, 2)].map(((aging_c, hours)) => failing_at(aging_c, hours))
+  cool = in_sets(series_with(120, results.map(((age, left)) => (age * 1000, Int(left)))), set_size)
+  expect lifetime_lines(measured + [cool]).any(line => line.contains("120 °C failed sooner"))
+    == (is_too_soon and cool.failure() is not :measured(_, _))
 }
 
 const no_line = "    That's in doubt, since the measured failures fit no straight line."

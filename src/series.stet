@@ -359,6 +359,10 @@ pub spec fn is_pinned_down(series: Series) -> Bool {
     }
 }
 
+pub spec fn has_failed_before(series: Series, hours: F64) -> Bool {
+  any set in series.counted_sets() { not is_intact(series.material, set) and set.hours < hours }
+}
+
 // True if one set passed after as much aging as another failed with.
 pub fn Series.is_scattered(self) -> Bool {
   failures = @failures()
