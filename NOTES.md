@@ -21,6 +21,7 @@ None.
 11. In sets, the order in which strips were listed changes no mean, bracket or lifetime.
 12. With `--working-hours`, no line is planned outside working hours or in the past.
 13. That option changes no choice of strips, no aim and nothing below the "Next" lines, and isn't saved.
+14. No pass hides an unmeasured failure that came sooner than the measured ones imply.
 
 ## Other rules
 - A row that's dated after the present is refused, and a run stops if its clock is behind the study.
@@ -74,8 +75,9 @@ None.
 - A line that's due at the very end of the year 9999 may move to an opening in the year 10000.
 - If measured failures come no later in cooler ovens, no line is fitted, and the lifetime is the
   shortest that the assumed activation energy gives.
-- An unmeasured failure that came sooner than the measured ones imply gets a line under the lifetime. It says
-  "That may be too long" for a temperature below all of the measured ones, and otherwise "That's in doubt".
+- An unmeasured temperature gets a line under the lifetime if its earliest failure (in sets, the earliest failed
+  set that counts) came sooner than the measured ones imply, whatever passed there. It says "That may be too
+  long" for a temperature below all of the measured ones, and otherwise "That's in doubt".
 - Under the lifetime come what it rests on, any doubt about its line, any about early failures, and last the
   second reading of the gaps, unless that reads the same as the lifetime.
 - Time in an oven before its log's first reading is a gap, and time past its last reading isn't. In the second
