@@ -1294,3 +1294,44 @@ test "so does a set that passes after one has failed early" with scenarios {
       """
   })
 }
+
+test "strips that tie are shown and estimated from by their mean, however they're listed"
+    with scenarios {
+  with_lab(() => {
+    expect add_at(200, [
+      sized_material("1"),
+      "strip,material,aging_c" + rows(each("abcdef", "cbafed", "fbdcea"), "M,140"),
+      "strip,time,oven"
+        + rows("abcdef", "@0,A")
+        + rows("abc", "@100,out")
+        + rows("def", "@200,out"),
+      "strip,time,strength a,@200,21 b,@200,26 c,@200,31 d,@200,11 e,@200,15 f,@200,19",
+      steady_log("A", 140, 200),
+    ]) == """
+      As of Mon 2026-01-12 16:00, there are no strips to pull.
+
+      M (fails at 50% of 40)
+        140 °C: measured, between 100 h (mean of 3, 65.0%) and 200 h (mean of 3, 37.5%); about 155 h
+          Nothing to pull: there are no strips left to spend.
+        Provisional lifetime at 60 °C: 19.2 years
+          From the failure time at 140 °C, and an assumed 100 kJ/mol.
+
+      """
+  })
+}
+
+test "after a pass and a failure at one pull, the next is aimed by the pass" with scenarios {
+  with_lab(() => {
+    expect add_marginal_pair(each("cdefg", "dcefg")).starts_with("""
+      Next, as of Wed 2026-01-14 08:00
+        Wed 2026-01-14 18:00  pull e from oven B  M at 110 °C  aim for 250 h, past the expected failure
+
+      M (fails at 50% of 40)
+        140 °C: measured, between 200 h (a, 55.0%) and 240 h (b, 45.0%); about 220 h
+          Nothing to pull: no more strips are needed.
+        110 °C: unmeasured, the results disagree
+          A strip passed after as much aging as another failed with.
+        Provisional lifetime
+      """)
+  })
+}
