@@ -3,6 +3,7 @@ import ./materials { FourPlaces, SetCelsius, SetSize }
 import ./samples {
   add_log, add_strip, hour, in_sets, move, new_study, plastic, record, series_with,
 }
+import ./sets { Finding }
 import ./strips { Outcome }
 
 // A series that's measured as failing at just these hours.
@@ -251,4 +252,91 @@ test "in sets, the order in which strips are listed changes no mean, bracket or 
   var rng = random.new(seed)
   rng.shuffle(edit listed)
   expect judgement(listed, logs, set_size) == expected
+}
+
+// A result from one of three pulls. Ticks are 0.006 h, so one tick apart is a tie and two aren't.
+data Pulled { pull: Int where 1 <= it <= 3, ticks: Ticks, unlogged_ticks: Ticks, left: Left }
+type Ticks = Int where 0 <= it <= 3
+type Pulls = List<Pulled> where it.size <= 12
+
+fn Pulled.hours(self) -> F64 { F64(@pull * 100) + F64(@ticks) * 0.006 }
+
+fn Pulled.ties(self, other: Pulled) -> Bool {
+  @pull == other.pull and (@ticks - other.ticks).abs() <= 1
+}
+
+fn Pulled.is_before(self, failure: Pulled) -> Bool {
+  (@pull, @ticks + @unlogged_ticks + 1) < (failure.pull, Int(failure.ticks))
+}
+
+fn series_from(aging_c: SetCelsius, results: [Pulled]) -> Series {
+  findings = results.map(one => Finding {
+    strip: "S{one.left}",
+    hours: one.hours(),
+    strength: FourPlaces.units(one.left * 10_000),
+    pending_hours: F64(one.unlogged_ticks) * 0.006,
+  })
+
+  Series { ..series_with(aging_c, []), findings }
+}
+
+test "singly, the order in which strips are listed changes no bracket, estimate or doubt" (
+  hot: Pulls,
+  cool: Pulls,
+  seed: Int,
+) {
+  var all_series = [series_from(130, hot), series_from(120, cool)]
+  listed = all_series.map(series => Outlook { series, idle: none })
+  var rng = random.new(seed)
+  for edit series in all_series { rng.shuffle(edit series.findings) }
+  shuffled = all_series.map(series => Outlook { series, idle: none })
+  expect material_text("PP", plastic, shuffled) == material_text("PP", plastic, listed)
+}
+
+// A result's hours, with the mean strength of those that tie with it, and how the report shows
+// that.
+data Level { hours: F64, left: F64, shown: Text }
+
+fn level(one: Pulled, results: [Pulled]) -> Level {
+  ties = results.filter(other => other.ties(one) and (other.left > 50) == (one.left > 50))
+  left = F64(ties.sum(other => other.left)) / F64(ties.size)
+  source = if ties.size == 1 { "S{one.left}" } else { "mean of {ties.size}" }
+  Level { hours: one.hours(), left, shown: " h ({source}, {left.to_fixed(1)}%)" }
+}
+
+fn at_half(from: Level, to: Level) -> F64 {
+  from.hours + (to.hours - from.hours) * (from.left - 50.0) / (from.left - to.left)
+}
+
+// The results that a series' line shows, and its "about" time.
+fn plain_reading(results: [Pulled]) -> (List<Level>, F64?) {
+  rising = results.sorted_by(one => one.hours())
+  (passes, failures) = (rising.filter(one => one.left > 50), rising.filter(one => one.left <= 50))
+  start = passes.last_where(pass => failures.all(failure => pass.is_before(failure)))
+  end = failures.first_where(failure => passes.all(pass => pass.is_before(failure)))
+  shown = [start, end].filter_map(one => level(try one, results))
+  unaged = Level { hours: 0.0, left: 100.0, shown: "" }
+  if shown is [passed, failed] {
+    earlier = at_half(passed, level(failures[0], results))
+    later = at_half(level(passes[passes.size - 1], results), failed)
+    return (shown, (earlier + later) / 2.0)
+  }
+
+  if end is not none { return (shown, at_half(unaged, shown[0])) }
+  last = rising.last() else return ([], none)
+  latest = level(passes.last_where(pass => pass.ties(last)) else last, results)
+  is_a_third_gone = latest.left <= 83.33
+  (shown, if is_a_third_gone { at_half(unaged, latest) } else { none })
+}
+
+test "singly, a result is shown and estimated from by the mean of those like it that tie with it" (
+  results: Pulls,
+) {
+  series = series_from(120, results)
+  (shown, about) = plain_reading(results)
+  for one in shown { expect failure_text(series).contains(one.shown) }
+  expect (series.estimate() is none) == (about is none)
+  if series.estimate() is some(amount) and about is some(expected) {
+    expect (amount - expected).abs() < 1e-6
+  }
 }
