@@ -18,7 +18,7 @@ None.
 9. No result is in two sets.
 10. The plan never fills a set with a tested or reserved strip, names a strip twice, or starts a set with
     too few to count.
-11. In sets, the order in which strips were listed changes no mean, bracket or lifetime.
+11. The order in which strips were listed changes no mean, bracket, "about" time, lifetime or doubt.
 12. With `--working-hours`, no line is planned outside working hours or in the past.
 13. That option changes no choice of strips, no aim and nothing below the "Next" lines, and isn't saved.
 14. No pass hides an unmeasured failure that came sooner than the measured ones imply.
@@ -40,7 +40,8 @@ None.
   study that has one is read as usual. To mend the date, withdraw the strip's rows and add them again.
 - A strip has failed if its strength is at or below its material's percentage of the unaged strength.
   The unaged strength isn't a result, so the near side of a failure takes an aged strip.
-- Several strips may be tested at one pull. With a `set_size` of 1, each counts as a result of its own.
+- With a `set_size` of 1, a result that's given the mean strength of its ties keeps its own exposure. Those ties
+  go by logged exposure alone, and so does a tie between a pass and a failure as the latest result.
 - A set may have more than `set_size` results. Its 5% is widened by a billionth, so that rounding keeps out
   no result with just 5% more. In a tie, a set is given the mean of its strips' unlogged last hours.
 - A strip would join a set if its result would be in it, and push none of the others out. It may have a

@@ -58,6 +58,15 @@ mistyped year can. No other wrong date is caught, so long as the rows could have
 Keep a strip or two on the shelf for each temperature. Once one strip has failed, those beside it are
 too old to narrow the bracket, and the plan will ask for a fresh one.
 
+## Strips that tie
+With a `set_size` of 1, each strip passes or fails alone, even if several were pulled together. But wherever a
+pass is shown or estimated from, it has the mean strength of all the passes whose logged exposures tie with it,
+as in `100 h (mean of 3, 65.0%)`. So does a failure, of the failures. Where passes and failures tie as the latest
+result, the loss of strength follows the passes.
+
+Exposures tie if they're within 36 seconds or a millionth, so **strips that were pulled minutes apart don't tie.**
+To have those judged together, use sets.
+
 ## Sets
 One strip can mislead, so a material may have a `set_size` from 1 to 10. With 3, its strips are pulled in
 threes and judged by their mean:
@@ -190,8 +199,8 @@ Each 5% above is give or take a billionth, for rounding. These are only tested:
 - **The second reading of the gaps,** and that it changes no pull and no provisional lifetime. It's proved to
   stay out of exposures and brackets.
 - **All of the warnings.**
-- That rounding never splits a tie, and that in sets, the order in which strips were listed changes no mean,
-  bracket or lifetime. With a `set_size` of 1, that order can matter if several strips were pulled together.
+- That rounding never splits a tie, the means of strips that tie, and that the order in which strips were listed
+  changes no mean, bracket, "about" time, lifetime or doubt.
 
 ### How well the pulls are chosen
 The choice of pulls is tested on 27 simulated materials, with six strips for each of three ovens and no

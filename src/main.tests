@@ -964,9 +964,9 @@ test "a set narrows a bracket, and the same results are read singly without a si
         Wed 2026-01-14 18:00  pull h from oven A  M at 140 °C  aim for 250 h, past the expected failure
 
       M (fails at 50% of 40)
-        140 °C: unmeasured, intact at 100 h (a, 75.0%); about 222 h
+        140 °C: unmeasured, intact at 100 h (a, 75.0%); about 216 h
           A strip passed after as much aging as another failed with.
-        Provisional lifetime at 60 °C: roughly 27.5 years
+        Provisional lifetime at 60 °C: roughly 26.8 years
           From the loss of strength at 140 °C, and an assumed 100 kJ/mol.
 
       """

@@ -150,8 +150,9 @@ fn failure_text(series: Series) -> Text {
 }
 
 fn finding_text(series: Series, set: ResultSet, is_precise: Bool = false) -> Text {
-  source: Text = if set.members is [only] { only.strip } else { "mean of {set.members.size}" }
-  "{set_hours(set, is_precise)} ({source}, {percent_text(series, set)})"
+  shown = series.with_ties(set)
+  source: Text = if shown.members is [only] { only.strip } else { "mean of {shown.members.size}" }
+  "{set_hours(shown, is_precise)} ({source}, {percent_text(series, shown)})"
 }
 
 fn set_line(series: Series, set: ResultSet) -> Text {

@@ -396,6 +396,14 @@ pub fn Series.last_pass(self) -> ResultSet? {
 pub fn Series.earliest(self) -> ResultSet? { @counted_sets().min_by(set => set.hours) }
 pub fn Series.latest(self) -> ResultSet? { @counted_sets().max_by(set => set.hours) }
 
+// What's shown of a set that counts, and estimated from. With a set size of 1, a pass has the mean
+// strength of all the passes that tie with it, and so does a failure of the failures.
+pub fn Series.with_ties(self, set: ResultSet) -> ResultSet {
+  if @material.is_in_sets() { return set }
+  alike = if @has_failed(set) { @failures() } else { @passes() }
+  set.pooled(alike.filter(other => other.ties(set)).flat_map(other => other.members))
+}
+
 // The share of the unaged strength that's left.
 pub fn Series.percent(self, set: ResultSet) -> F64 {
   100.0 * set.mean_units() / F64(@material.unaged_strength.units)
@@ -409,17 +417,27 @@ pub fn Series.estimate(self) -> F64? {
     :measured(passed, failed) => {
       first_failure = @first_failure() else panic("one has failed")
       last_pass = @last_pass() else panic("one has passed")
-      (@crossing(passed, first_failure) + @crossing(last_pass, failed)) / 2.0
+      earlier = @crossing(@with_ties(passed), @with_ties(first_failure))
+      later = @crossing(@with_ties(last_pass), @with_ties(failed))
+      (earlier + later) / 2.0
     }
-    :before(failed) => @crossing(@unaged(), failed)
+    :before(failed) => @crossing(@unaged(), @with_ties(failed))
     :after(_) | :unknown => {
-      latest = try @latest()
+      latest = @with_ties(try @latest_to_follow())
 
       // A loss of less than a third of the way to failure may be just noise.
       is_telling = (100.0 - @percent(latest)) * 3.0 >= F64(100 - @material.fails_at_percent)
       if is_telling { @crossing(@unaged(), latest) } else { none }
     }
   }
+}
+
+// Where single passes and failures tie as the latest result, the loss of strength follows the
+// passes.
+fn Series.latest_to_follow(self) -> ResultSet? {
+  latest = try @latest()
+  if not @material.is_in_sets() and @last_pass() is some(pass) and pass.ties(latest) { return pass }
+  latest
 }
 
 fn Series.unaged(self) -> ResultSet {

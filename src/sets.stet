@@ -10,7 +10,8 @@ pub const set_ratio = 1.05 * (1.0 + 1e-9)
 // A strip's measured strength, the exposure that it had, and what the next log may add to that.
 pub data Finding { strip: Name, hours: Hours, strength: Strength, pending_hours: Hours = 0.0 }
 
-// The members are in the order that the study lists them, and the hours are their means.
+// The members are in the order that the study lists them. The hours are their means, unless others
+// have been pooled with them.
 pub type ResultSet {
   pub readonly members: List<Finding>,
   pub readonly hours: Hours,
@@ -30,6 +31,13 @@ pub fn ResultSet.new(take members: List<Finding>) -> ResultSet {
   hours = mean(members.map(member => member.hours))
   pending_hours = mean(members.map(member => member.pending_hours))
   ResultSet { members, hours, pending_hours }
+}
+
+// This set's exposure, with the strengths of all these results.
+pub fn ResultSet.pooled(self, take members: List<Finding>) -> ResultSet {
+  require @members.all(member => members.has(member))
+
+  ResultSet { ..self, members }
 }
 
 // Rounding mustn't make this depend on the order of the values, or put it outside of them.
@@ -52,11 +60,17 @@ pub fn ResultSet.mean_units(self) -> F64 { F64(@total_units()) / F64(@members.si
 
 // Exposures tie unless they're over a hundredth of an hour and a millionth apart. Rounding depends
 // on how a strip's time is split up, but stays under a millionth for billions of readings.
+fn is_less(hours: F64, more: F64) -> Bool { hours + tie_hours < more and hours * 1.000001 < more }
+
+// This goes by logged exposure alone.
+pub fn ResultSet.ties(self, other: ResultSet) -> Bool {
+  not is_less(@hours, other.hours) and not is_less(other.hours, @hours)
+}
+
 pub fn ResultSet.is_before(self, other: ResultSet) -> Bool {
   claim result == is_clearly_before(self, other)
 
-  most = @hours + @pending_hours
-  most + tie_hours < other.hours and most * 1.000001 < other.hours
+  is_less(@hours + @pending_hours, other.hours)
 }
 
 // That stays so when the first one's log catches up.
