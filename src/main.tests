@@ -1335,3 +1335,30 @@ test "after a pass and a failure at one pull, the next is aimed by the pass" wit
       """)
   })
 }
+
+test "a bracket of exactly 25% is finished" with scenarios {
+  with_lab(() => {
+    // The pass had 7,204 minutes, and the failure 9,005.
+    expect add_at(
+      152,
+      [
+        sized_material("1"),
+        "strip,material,aging_c,final_test r,M,140,2026-01-16" + rows("abc", "M,140,"),
+        "strip,time,oven a,2026-01-09T08:04,out b,2026-01-10T14:05,out" + rows("abr", "@0,A"),
+        "strip,time,strength a,@152,25 b,@152,15",
+        steady_log("A", 140, 152),
+      ],
+      office,
+    ) == """
+      Next, as of Sat 2026-01-10 16:00
+        Sun 2026-01-18 08:00  pull r from oven A  M at 140 °C  final test (due Fri 2026-01-16 00:00)
+
+      M (fails at 50% of 40)
+        140 °C: measured, between 120 h (a, 62.5%) and 150 h (b, 37.5%); about 135 h
+          Nothing to pull: no more strips are needed.
+        Provisional lifetime at 60 °C: 16.7 years
+          From the failure time at 140 °C, and an assumed 100 kJ/mol.
+
+      """
+  })
+}
