@@ -5,7 +5,7 @@
 // out.
 import ./arrhenius { speed }
 import ./forecast { forecast }
-import ./series { Series, is_pinned_down, pinned_by_nearest_sets }
+import ./series { Series, is_pinned_down, is_within_a_quarter, pinned_by_nearest_sets }
 
 // When the hottest oven's first strip is pulled, since nothing is known yet.
 const first_look_hours = 96.0
@@ -39,8 +39,8 @@ pub fn aim(series: Series, hotter: [Series], sets_left: Int) -> Aim? {
       first_failure = series.first_failure() else panic("one has failed")
       last_pass = series.last_pass() else panic("one has passed")
       prove is_pinned_down(series)
-          == (first_failure.hours <= passed.hours * 1.25
-            and failed.hours <= last_pass.hours * 1.25) by {
+          == (is_within_a_quarter(passed.hours, first_failure.hours)
+            and is_within_a_quarter(last_pass.hours, failed.hours)) by {
         pinned_by_nearest_sets(series, passed, failed, first_failure, last_pass)
       }
 

@@ -66,6 +66,24 @@ test "on a tie it's the earlier, however the exposures are rounded" {
   expect aim(series, [], 1) is some(chosen) and chosen.hours < 30.0 * scale
 }
 
+// Each result is the seconds of exposure, and the strength.
+fn is_finished(results: [(Int, Int)]) -> Bool {
+  var series = series_with(120, results)
+  for edit finding in series.findings { finding.hours /= 3600.0 }
+  aim(series, [], 1) is none
+}
+
+test "a stretch of just 25% is finished, and one that's a second longer isn't" {
+  start = each(1500..2100) * 4 * 60
+  extra = each(0, 1)
+  end = start / 4 * 5 + extra
+  expect is_finished([(start, 60), (end, 40)]) == (extra == 0)
+
+  // Where results disagree, that goes for the earlier stretch and for the later one.
+  expect is_finished([(start, 60), (end, 40), (end, 60), (end + 600, 40)]) == (extra == 0)
+  expect is_finished([(start - 600, 60), (start, 40), (start, 60), (end, 40)]) == (extra == 0)
+}
+
 type Age = Int where 1 <= it <= 100_000
 type Left = Int where 0 <= it <= 110
 

@@ -346,16 +346,21 @@ pub proof fn a_measured_failure_follows_real_aging(study: Study, series: Series,
   if series.failure() is :measured(passed, _) { a_counted_set_is_real(series, passed) }
 }
 
+// Give or take a billionth, since exposures are rounded.
+pub spec fn is_within_a_quarter(start: F64, end: F64) -> Bool {
+  end <= start * (1.25 * (1.0 + 1e-9))
+}
+
 // The failure is measured, some set had failed within 25% of the bracket's start, and some set
 // was intact within 25% of its end. Unless the results disagree, those are the bracket's own ends.
 pub spec fn is_pinned_down(series: Series) -> Bool {
   series.failure() is :measured(passed, failed)
-    and (series.is_scattered() or failed.hours <= passed.hours * 1.25)
+    and (series.is_scattered() or is_within_a_quarter(passed.hours, failed.hours))
     and any failure in series.counted_sets() {
-      not is_intact(series.material, failure) and failure.hours <= passed.hours * 1.25
+      not is_intact(series.material, failure) and is_within_a_quarter(passed.hours, failure.hours)
     }
     and any pass in series.counted_sets() {
-      is_intact(series.material, pass) and failed.hours <= pass.hours * 1.25
+      is_intact(series.material, pass) and is_within_a_quarter(pass.hours, failed.hours)
     }
 }
 

@@ -65,16 +65,19 @@ pub proof fn pinned_by_nearest_sets(
   require series.first_failure() is some(set) and identical(set, first)
   require series.last_pass() is some(set) and identical(set, last)
   claim is_pinned_down(series)
-    == (first.hours <= passed.hours * 1.25 and failed.hours <= last.hours * 1.25)
+    == (is_within_a_quarter(passed.hours, first.hours)
+      and is_within_a_quarter(last.hours, failed.hours))
 
   prove series.is_scattered() or failed.hours <= first.hours
   prove every pass in series.counted_sets() {
-    if is_intact(series.material, pass) { pass.hours * 1.25 <= last.hours * 1.25 }
+    if is_intact(series.material, pass) {
+      pass.hours * (1.25 * (1.0 + 1e-9)) <= last.hours * (1.25 * (1.0 + 1e-9))
+    }
   } by {
     widening_keeps_order(pass.hours, last.hours)
   }
 }
 
 proof fn widening_keeps_order(less: F64, more: F64) {
-  claim if less <= more { less * 1.25 <= more * 1.25 }
+  claim if less <= more { less * (1.25 * (1.0 + 1e-9)) <= more * (1.25 * (1.0 + 1e-9)) }
 }
