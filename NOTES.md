@@ -12,7 +12,7 @@ None.
 5. A run saves all that it was given or none of it, and giving it the same file again changes nothing.
 6. A strip can be removed only from an oven, whatever order its moves are added or withdrawn in.
 7. No series is called finished while the ends of its bracket (or, if its results disagree, of either
-   stretch) are over 25% apart.
+   stretch) are over 25% apart. That's widened by a billionth, so that just 25% is always finished.
 8. The second reading of the gaps changes no strip's exposure, no bracket, no pull and no provisional
    lifetime.
 9. No result is in two sets.

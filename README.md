@@ -187,7 +187,7 @@ Each rule below is proved, apart from what it calls only tested. Read "Where the
   order of ties, and that the rest of the report and the saved study stay the same.
 
 ### Where the proofs stop
-Each 5% above is give or take a billionth, for rounding. These are only tested:
+Each 5% and 25% above is give or take a billionth, for rounding. These are only tested:
 - **Input and output:** reading the files and the options, handing each row to its strip or log, and putting
   the plan and the brackets into words.
 - **Saving:** that a run saves all or nothing, through refusals, crashes and runs at the same time, and that

@@ -10,8 +10,12 @@ import ./series { Series, is_pinned_down, is_within_a_quarter, pinned_by_nearest
 // When the hottest oven's first strip is pulled, since nothing is known yet.
 const first_look_hours = 96.0
 
-// A stretch whose ends are within this ratio isn't worth another strip, and nor is a smaller step.
-const narrow_ratio = 1.25
+// A stretch whose ends are within this ratio isn't worth another strip. Exposures are rounded,
+// which mustn't make one of just 25% too wide.
+const narrow_ratio = 1.25 * (1.0 + 1e-9)
+
+// Nor is a smaller step than this worth a strip.
+const least_step_ratio = 1.25
 
 pub table Reason | text: Str {
   first_look     | "first look"
@@ -129,9 +133,9 @@ fn later_pull(series: Series, hotter: [Series], reached: F64, sets_left: Int) ->
   }
 
   if sets_left <= 1 { return (expected * 1.75, last) }
-  if sets_left > 2 and expected * 0.9 >= reached * narrow_ratio {
+  if sets_left > 2 and expected * 0.9 >= reached * least_step_ratio {
     return (expected * 0.9, :before_failure)
   }
 
-  (max(expected * 1.1, reached * narrow_ratio), :after_failure)
+  (max(expected * 1.1, reached * least_step_ratio), :after_failure)
 }
