@@ -1362,3 +1362,31 @@ test "a bracket of exactly 25% is finished" with scenarios {
       """
   })
 }
+
+// The bracket is 100 to 130 h, and c is on the shelf with 124 h. a and b were tested after 264 h.
+fn add_nearly_finished_series() -> Text {
+  add_at(280, [
+    sized_material("1"),
+    "strip,material,aging_c" + rows("abc", "M,140"),
+    "strip,time,oven a,@100,out b,@130,out c,@124,out" + rows("abc", "@0,A"),
+    "strip,time,strength a,@264,24 b,@264,18",
+    steady_log("A", 140, 280),
+  ])
+}
+
+test "a strip that would finish the series isn't too old" with scenarios {
+  with_lab(() => {
+    expect add_nearly_finished_series() == """
+      Next, as of Fri 2026-01-16 00:00
+        now  test c from the shelf  M at 140 °C  aim for 115 h, to narrow the bracket
+
+      M (fails at 50% of 40)
+        140 °C: measured, between 100 h (a, 60.0%) and 130 h (b, 45.0%); about 120 h
+        Provisional lifetime at 60 °C: 14.9 years
+          From the failure time at 140 °C, and an assumed 100 kJ/mol.
+
+      """
+    expect add_at(280, ["strip,time,strength c,@280,{each(19, 21)}"])
+      .contains("no more strips are needed")
+  })
+}
