@@ -67,11 +67,13 @@ test "on a tie it's the earlier, however the exposures are rounded" {
 }
 
 // Each result is the seconds of exposure, and the strength.
-fn is_finished(results: [(Int, Int)]) -> Bool {
+fn aim_after(results: [(Int, Int)]) -> Aim? {
   var series = series_with(120, results)
   for edit finding in series.findings { finding.hours /= 3600.0 }
-  aim(series, [], 1) is none
+  aim(series, [], 1)
 }
+
+fn is_finished(results: [(Int, Int)]) -> Bool { aim_after(results) is none }
 
 test "a stretch of just 25% is finished, and one that's a second longer isn't" {
   start = each(1500..2100) * 4 * 60
@@ -82,6 +84,13 @@ test "a stretch of just 25% is finished, and one that's a second longer isn't" {
   // Where results disagree, that goes for the earlier stretch and for the later one.
   expect is_finished([(start, 60), (end, 40), (end, 60), (end + 600, 40)]) == (extra == 0)
   expect is_finished([(start - 600, 60), (start, 40), (start, 60), (end, 40)]) == (extra == 0)
+}
+
+test "a strip that's just 25% past the start of a stretch serves, but not a second later" {
+  start = each(1500..2100) * 4 * 60
+  target = aim_after([(start, 60), (start / 10 * 13, 40)]) else panic("it's too wide")
+  oldest = start / 4 * 5
+  expect F64(oldest) / 3600.0 <= target.latest < F64(oldest + 1) / 3600.0
 }
 
 type Age = Int where 1 <= it <= 100_000

@@ -376,3 +376,28 @@ test "the strips that the plan names end up in one set, which counts or was alre
     }
   }
 }
+
+test "in narrowing, a strip serves up to 25% past the stretch's start, or three quarters along it" {
+  set_size = each(1, 3)
+  end = each(126, 130, 136, 200)
+  hours = each(110, 119, 124, 125, 126, 127, 128, 175, 176)
+  var places = List.filled(set_size, each(Place.out(hours), Place.aging(hours)))
+
+  // The stretch is the whole bracket, or the later of two.
+  earlier: List<(Int, Strength)> = each([], [(70, 60), (80, 40)])
+  for (at, strength) in earlier + [(100, 60), (end, 40)] {
+    places.append(List.filled(set_size, Place.tested(at, strength)))
+  }
+
+  does_serve = hours <= 125 or hours * 4 <= 100 + 3 * end
+  expect next_set(set_size, places).contains("narrowing") == does_serve
+}
+
+test "no other strip is asked for while one on the shelf would finish the series either way" {
+  (end, hours) = (each(126, 130, 133, 140, 156), each(101..=130))
+  bracket: List<Place> = [:tested(100, 60), :tested(end, 40)]
+  if next_set(1, bracket + [:tested(hours, 55)]) == "finished"
+      and next_set(1, bracket + [:tested(hours, 45)]) == "finished" {
+    expect next_set(1, bracket + [:out(hours)]).contains("narrowing")
+  }
+}
