@@ -1,7 +1,10 @@
 # Notes
 
 ## Open questions about the spec
-None.
+1. In sets, should a strip be too old if its result would merge with the failed set? In threes, with sets at 100 and
+   130 h, three strips at 124 h are tested, since they're within 25% of the start. But 130 h is within 5% of 124 h,
+   so all six become one set at 127 h. That doesn't finish the series, and if its mean passes, the failure is no
+   longer measured. It's built as the ticket words it: "singly or in sets".
 
 ## Rules that must always hold
 1. A strip is tested at most once, and nobody is told to pull a strip that's already been tested.
@@ -64,6 +67,8 @@ None.
 - Results that disagree widen the bracket, to the last pass before any failure and the first failure
   after every pass. Of its two stretches, the plan narrows the one whose ends are in the greater
   ratio, or the earlier on a tie. If no strip will serve for that one, it doesn't turn to the other.
+- In narrowing, a strip isn't too old while it's at most 25% above the stretch's start, widened by a billionth,
+  or at most three quarters of the way along the stretch.
 - The hottest oven's first strip is pulled at 96 hours. Until there's some sign of failure, no pull is
   aimed before that, or its equivalent in a cooler oven. Pulls may fall after the final test.
 - A short set is completed only from strips that are out. It doesn't wait for those in an oven.

@@ -53,11 +53,12 @@ pub fn aim(series: Series, hotter: [Series], sets_left: Int) -> Aim? {
         Stretch { start: last_pass.hours, end: failed.hours },
       )
 
+      // A strip that would finish the stretch by failing serves, however near it is to the end.
       quarter = (end - start) / 4.0
       Aim {
         hours: start + 2.0 * quarter,
         earliest: start + quarter,
-        latest: end - quarter,
+        latest: max(end - quarter, start * narrow_ratio),
         reason: :narrowing,
       }
     }
