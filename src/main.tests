@@ -1390,3 +1390,38 @@ test "a strip that would finish the series isn't too old" with scenarios {
       .contains("no more strips are needed")
   })
 }
+
+fn on_late_rows(command: Str) -> CommandResult {
+  run_command("study --now 2026-01-16T00:00 {command} late.csv")
+}
+
+test "a tested strip's second stay can be entered late, and withdrawn" with scenarios {
+  with_lab(() => {
+    report = add_nearly_finished_series()
+    before = read_file("study")
+    loading = "strip,time,oven\nb,2026-01-10 08:00,A\n"
+
+    // It was tested at 08:00 on the 15th.
+    write_file("late.csv", loading + each("", "b,2026-01-15 08:01,out\n"))
+    expect on_late_rows("add").stderr
+      .contains("last move must be a removal, no later than its test")
+    expect read_file("study") == before
+
+    write_file("late.csv", loading + "b,2026-01-14 08:00,out\n")
+    expect on_late_rows("add").stdout == """
+      Added 2 rows, and already had 0.
+
+      Next, as of Fri 2026-01-16 00:00
+        now  load c from the shelf  M at 140 °C  aim for 163 h, to narrow the bracket
+
+      M (fails at 50% of 40)
+        140 °C: measured, between 100 h (a, 60.0%) and 226 h (b, 45.0%); about 184 h
+        Provisional lifetime at 60 °C: 22.8 years
+          From the failure time at 140 °C, and an assumed 100 kJ/mol.
+
+      """
+
+    expect on_late_rows("withdraw").stdout == "Withdrew 2 rows.\n\n{report}"
+    expect read_file("study") == before
+  })
+}
