@@ -175,27 +175,39 @@ fn batch_of_moves(moves: Set<(Int, Place)>) -> Batch {
   batch_of(moves.keys().flat_map(((at, place)) => sheets_of(:move(:hot, Hour(at), place))))
 }
 
+// A strip that was tested at this hour had been in an oven, and was out by then.
+fn could_happen_with_test(moves: Set<(Int, Place)>, tested: Int?) -> Bool {
+  at = tested else return could_happen(moves)
+  could_happen(moves) and moves.keys().max_by(move => move.0) is some((last, :out)) and last <= at
+}
+
 test "a run's moves are added or withdrawn just when the history that's left could happen" {
   had = moves_in(each(0..histories))
-  if not could_happen(had) { return }
+  tested: Int? = each(none, 1, 2, 3)
+  if not could_happen_with_test(had, tested) { return }
   var study = new_study()
   add_strip(edit study, "hot", 120)
   _ = add(edit study, batch_of_moves(had), hour(30))
+  if tested is some(at) {
+    _ = add(edit study, batch_of(sheets_of(:result(:hot, Hour(at), :spoiled))), hour(30))
+  }
 
   for history in 0..histories {
     given = moves_in(history)
     batch = batch_of_moves(given)
     var added = copy study, withdrawn = copy study
-    if could_happen(had.union(given)) {
+    if could_happen_with_test(had.union(given), tested) {
       _ = add(edit added, batch, hour(30))
       expect added.strips["hot"].moves.size == had.union(given).size
+      expect added.strips["hot"].test == study.strips["hot"].test
     } else {
       expect add(edit added, batch, hour(30)) fails _
     }
 
-    if had.has_all(given) and could_happen(had.difference(given)) {
+    if had.has_all(given) and could_happen_with_test(had.difference(given), tested) {
       _ = withdraw(edit withdrawn, batch)
       expect withdrawn.strips["hot"].moves.size == had.size - given.size
+      expect withdrawn.strips["hot"].test == study.strips["hot"].test
     } else {
       expect withdraw(edit withdrawn, batch) fails _
     }
