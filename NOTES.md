@@ -25,18 +25,20 @@
 12. With `--working-hours`, no line is planned outside working hours or in the past.
 13. That option changes no choice of strips, no aim and nothing below the "Next" lines, and isn't saved.
 14. No pass hides an unmeasured failure that came sooner than the measured ones imply.
+15. No strip is in an oven after its test.
 
 ## Other rules
 - A row that's dated after the present is refused, and a run stops if its clock is behind the study.
 - A new row for a known material replaces its values, and an optional one that it leaves out goes back to
   its default. Two that differ in one run are refused. Any other row that differs from a saved one is
   refused, until that one is withdrawn.
-- Withdrawing says that a row was never true, and leaves no trace. A result goes before its strip's
-  removal, a removal before its loading, moves before their strip, and strips before their material.
-  That's the only way to change a result or a reservation.
+- Withdrawing says that a row was never true, and leaves no trace. A result goes before its strip's last
+  removal, unless the whole stay goes and an earlier one is left. A removal goes before its loading, moves before
+  their strip, and strips before their material. That's the only way to change a result or a reservation.
 - A strip has one move at a time, and is tested only once it's out.
 - A run's moves are judged together. So time on the shelf that's entered late needs its removal and
-  its reloading in one run, or else the reloading first.
+  its reloading in one run, or else the reloading first. A run has to leave a tested strip with a removal as its
+  last move, no later than its test. So a further stay is added, or withdrawn, with both of its rows in one run.
 - A reserved strip can't be tested, or recorded as spoiled, before its day begins in Saudi time. It may be
   moved or shelved early, with a warning if it's shelved. Its result counts like any other.
 - Only an add is refused for a first loading that's after the final test. A withdrawal may leave one, and a
@@ -92,4 +94,4 @@
   and strips that were overheated by that much or lost a minute or more to gaps. It warns of every strip whose
   strength doesn't count. A set with too few to count is only listed as such.
 - A study that an earlier version saved may break rule 6. It's still read, with a warning, so that it can
-  be mended. Until then, a removal with no loading before it is ignored, and the strip's result counts.
+  be mended, and a run needn't mend it. Until then, a removal with no loading before it is ignored, and the strip's result counts.

@@ -1,8 +1,10 @@
 // Adds a batch of rows to the study, or withdraws it.
 import ./lab_time { Time }
+import ./names { Name }
 import ./oven_log { ReadingDiffers }
 import ./refusal { Refusal }
 import ./sheets { Batch, MoveRow, Placed }
+import ./strips { Move, RefusedMove }
 import ./study { Study }
 
 pub data Tally { changed: Int = 0, unchanged: Int = 0 }
@@ -28,18 +30,48 @@ pub fn add(edit study: Study, batch: Batch, now: Time) -> Tally {
   })
 
   tally.count(batch, batch.strips, row => study.add_strip(row.strip, row.purpose()))
-  tally.count(batch, loadings_first(batch.moves), row => {
-    refuse_future(row.time, now)
-    study.add_move(row.strip, row.move())
-  })
-
+  var added = add_moves(edit study, batch, now)
   tally.count(batch, batch.results, row => {
     refuse_future(row.time, now)
     study.add_test(row.strip, row.test())
   })
 
-  added = add_readings(edit study, batch, now)
-  Tally { changed: tally.changed + added, unchanged: tally.unchanged + batch.readings.size - added }
+  added += add_readings(edit study, batch, now)
+  repeated = batch.moves.size + batch.readings.size - added
+  Tally { changed: tally.changed + added, unchanged: tally.unchanged + repeated }
+}
+
+fn add_moves(edit study: Study, batch: Batch, now: Time) -> Int {
+  rows = loadings_first(batch.moves)
+  if rows.first_where(placed => placed.row.time > now) is some(placed) {
+    fail batch.bad_row(placed.place, Refusal.in_the_future.message)
+  }
+
+  by_strip(batch, rows, (strip, moves) => study.add_moves(strip, moves))
+}
+
+// A strip's moves are judged together, so `enter` gets them all at once, in the order of the rows.
+// Returns the sum of its counts.
+fn by_strip(
+  batch: Batch,
+  all_rows: [Placed<MoveRow>],
+  enter: fn(Name, [Move]) -> Int fails Refusal | RefusedMove,
+) -> Int {
+  var changed = 0
+  for strip, rows in all_rows.group_by(placed => placed.row.strip) {
+    changed += enter(strip, rows.map(placed => placed.row.move())) catch e {
+      match e {
+        Refusal(refusal) => fail batch.bad_row(rows[0].place, refusal.message)
+        RefusedMove(refused) => {
+          culprit = rows.first_where(placed => placed.row.move() == refused.move)
+            else panic("only a move of this run is refused")
+          fail batch.bad_row(culprit.place, refused.refusal.message)
+        }
+      }
+    }
+  }
+
+  changed
 }
 
 // A removal needs a loading before it, and another before the next removal, while a loading needs
@@ -77,8 +109,10 @@ fn refuse_future(time: Time, now: Time) {
 // Takes back rows that were added by mistake, and returns how many. It fails as `add` does.
 pub fn withdraw(edit study: Study, batch: Batch) -> Int {
   results = withdraw_each(batch, batch.results, row => study.withdraw_test(row.strip, row.test()))
-  moves = withdraw_each(batch, loadings_first(batch.moves).reversed(), row => {
-    study.withdraw_move(row.strip, row.move())
+  moves = by_strip(batch, loadings_first(batch.moves).reversed(), (strip, given) => {
+    distinct = Set.of(given).keys()
+    study.withdraw_moves(strip, distinct)
+    distinct.size
   })
 
   strips = withdraw_each(batch, batch.strips, row => study.withdraw_strip(row.strip, row.purpose()))

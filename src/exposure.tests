@@ -1,5 +1,6 @@
 import ./oven_log { Reading }
 import ./samples { add_log, add_strip, hour, move, new_study }
+import ./strips { RefusedMove }
 
 fn exposure_at(study: Study, at: Int) -> Exposure { exposure(study, study.strips["P1"], hour(at)) }
 
@@ -74,11 +75,10 @@ test "exposure matches a count of each minute" (
     oven: Name? = if moves[tick] is some(oven) { "{oven.name}" } else { none }
 
     // The model treats a second removal as the strip staying out, and so does a refusal.
-    _ = study.add_move("P1", Move {
-      time: minute(tick * tick_minutes),
-      oven,
-    }) catch :not_in_an_oven {
-      false
+    _ = study.add_moves("P1", [
+      Move { time: minute(tick * tick_minutes), oven },
+    ]) catch RefusedMove { refusal: :not_in_an_oven, .. } {
+      0
     }
   }
 

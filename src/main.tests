@@ -690,6 +690,21 @@ test "time on the shelf can be entered late, and withdrawn, as a pair of rows" w
   })
 }
 
+test "a refused move is named by its own line, among other strips' moves" with scenarios {
+  with_loaded_ovens(() => {
+    _ = add("strip,time,strength\nP1,2026-01-04 00:00,28\n")
+    others = "strip,time,oven\nP2,2026-01-02 00:00,B\nP1,2026-01-03 00:00,A\n"
+    expect refusal(others + "P1,2026-01-04 00:01,out\n")
+      == "a strip's last move must be a removal, no later than its test, on line 4"
+
+    _ = add(others + "P1,2026-01-04 00:00,out\n")
+    expect withdraw(others + "P1,2026-01-04 00:00,out\nP1,2026-01-02 00:00,out\n").stderr
+      .contains("the strip's result has to be withdrawn before its removal, on line 4")
+    expect withdraw(others + "P1,2026-01-04 00:00,out\nP1,2026-01-04 00:00,Out\n").stdout
+      .starts_with("Withdrew 3 rows.")
+  })
+}
+
 // An earlier version let P1 be removed twice, and P2's loading be withdrawn.
 const study_with_stray_removals: [u8] = embed "stray_removals.json"
 

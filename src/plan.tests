@@ -333,7 +333,7 @@ fn sets_after(take study: Study, steps: [Step]) -> List<List<Name>> {
       time = hours_after(time, aim_hours - had) else panic("it's soon")
     }
 
-    if step.action is not :test { _ = study.add_move(step.strip, Move { time, oven: none }) }
+    if step.action is not :test { _ = study.add_moves(step.strip, [Move { time, oven: none }]) }
     _ = study.add_test(step.strip, Test { time, outcome: :strength(70) })
   }
 

@@ -42,7 +42,7 @@ pub fn record(edit study: Study, strip: Name, at: Int, outcome: Outcome) {
 }
 
 pub fn move(edit study: Study, strip: Name, at: Int, oven: Name?) {
-  _ = study.add_move(strip, Move { time: hour(at), oven })
+  _ = study.add_moves(strip, [Move { time: hour(at), oven }])
 }
 
 // A reading each hour, including the first and the last.

@@ -25,7 +25,7 @@ fn due_at(times: [Str]) -> Study {
 }
 
 fn load(edit study: Study, strip: Str, time: Time) {
-  _ = study.add_move(strip, Move { time, oven: "A" })
+  _ = study.add_moves(strip, [Move { time, oven: "A" }])
 }
 
 // Each strip with its day and time. The 8th is a Thursday.
@@ -127,7 +127,7 @@ test "a final test never moves to an earlier day, though that's nearer" {
   expect booked(reserved_until(january("09 00:00")), "05 08:00") == "r 11 08:00"
 
   var shelved = reserved_until(january("10 00:00"))
-  _ = shelved.add_move("r", Move { time: january("02 00:00"), oven: none })
+  _ = shelved.add_moves("r", [Move { time: january("02 00:00"), oven: none }])
   expect booked(shelved, "05 08:00") == "r 11 08:00"
 }
 
@@ -152,7 +152,7 @@ fn drawn_study(edit rng: random.Rng, now: Time) -> Study {
       _ = study.add_strip(strip, Purpose { material: "PP", aging_c, final_test })
       if rng.chance(0.1) { continue }
       load(edit study, strip, Time { seconds: (latest - rng.below(8 * 60)) * 60 })
-      if rng.chance(0.1) { _ = study.add_move(strip, Move { time: now, oven: none }) }
+      if rng.chance(0.1) { _ = study.add_moves(strip, [Move { time: now, oven: none }]) }
     }
   }
 

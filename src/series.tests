@@ -97,7 +97,7 @@ test "a pass and a failure that spent the same minutes in an oven aren't a brack
 
   // This changes nothing but how that strip's time is added up.
   reloading = Move { time: Time { seconds: hour(90).seconds + 17 * 60 }, oven: "A" }
-  _ = study.add_move(each("pass", "failure"), reloading)
+  _ = study.add_moves(each("pass", "failure"), [reloading])
 
   series = series_of(study, "PP", hour(200))[0]
   expect series.failure() == :unknown

@@ -17,6 +17,8 @@ pub type Outcome = strength(Strength) | spoiled
 
 pub data Test { time: Time, outcome: Outcome }
 
+pub data RefusedMove { move: Move, refusal: Refusal }
+
 pub type Strip {
   pub readonly purpose: Purpose,
   pub readonly moves: List<Move> = [],
@@ -101,28 +103,58 @@ pub fn Strip.has_stray_removal(self) -> Bool {
   false
 }
 
+// Whether the strip's last move is a removal, no later than this.
+fn Strip.is_out_by(self, time: Time) -> Bool {
+  @moves.last() is some(last) and last.oven is none and last.time <= time
+}
+
+// Adds a run's moves in turn, and returns how many were new. A test is checked only against the
+// history that they leave, since a late loading needs its removal.
+pub fn Strip.add_moves(edit self, moves: [Move]) -> Int {
+  claim if succeeds {
+    every move in old @moves + moves { @moves.has(move) }
+  }
+
+  claim every move in @moves { moves.has(move) or (old @moves).has(move) }
+  claim if every move in moves { (old @moves).has(move) } {
+    succeeds and result == 0 and @moves == old @moves
+  }
+
+  var draft = Strip { ..self, test: none }
+  for move in moves {
+    draft.add_move(move) catch refusal { fail RefusedMove { move, refusal } }
+  }
+
+  if @test is some(test) and not draft.is_out_by(test.time) {
+    fail RefusedMove { move: draft.moves[draft.moves.size - 1], refusal: :not_removed }
+  }
+
+  added = draft.moves.size - @moves.size
+  @moves = draft.moves
+  added
+}
+
 // A move may be entered late, and takes its place among the others by its time.
-pub fn Strip.add_move(edit self, move: Move) -> Bool {
+fn Strip.add_move(edit self, move: Move) {
+  proved require @test is none
   claim if succeeds {
     @moves.has(move) and every other in old @moves { @moves.has(other) }
   }
 
   claim every other in @moves { other == move or (old @moves).has(other) }
-  claim if (old @moves).has(move) { succeeds and not result and @moves == old @moves }
+  claim if (old @moves).has(move) { succeeds and @moves == old @moves }
 
-  if @moves.has(move) { return false }
+  if @moves.has(move) { return }
   at = @moves.partition_point(other => other.time < move.time)
   if at < @moves.size and @moves[at].time == move.time { fail Refusal.move_differs }
   if move.oven is none and not @is_in_oven_before(at) { fail Refusal.not_in_an_oven }
   if move.oven is none and @is_removal(at) { fail Refusal.removed_later }
-  if @test is not none and at == @moves.size { fail Refusal.not_removed }
   is_first_loading = move.oven is not none and @moves[..at].all(other => other.oven is none)
   if is_first_loading and @purpose.final_test is some(day) and move.time.date() > day {
     fail Refusal.loaded_too_late
   }
 
   @moves.insert(at, move)
-  true
 }
 
 pub fn Strip.add_test(edit self, test: Test) -> Bool {
@@ -142,8 +174,7 @@ pub fn Strip.add_test(edit self, test: Test) -> Bool {
   if @test == test { return false }
   if @test is not none { fail Refusal.already_tested }
   if @purpose.final_test is some(day) and test.time.date() < day { fail Refusal.reserved }
-  last = @moves.last() else fail Refusal.not_removed
-  if last.oven is not none or last.time > test.time { fail Refusal.not_removed }
+  if not @is_out_by(test.time) { fail Refusal.not_removed }
   @test = test
   true
 }
@@ -156,13 +187,30 @@ pub fn Strip.withdraw_test(edit self, test: Test) {
   @test = none
 }
 
-pub fn Strip.withdraw_move(edit self, move: Move) {
+// As with adding them, a test is checked only against the history that's left.
+pub fn Strip.withdraw_moves(edit self, moves: [Move]) {
   // The strip loses no other move, and gains none.
+  claim every move in old @moves { moves.has(move) or @moves.has(move) }
+  claim every move in @moves { (old @moves).has(move) }
+
+  var draft = Strip { ..self, test: none }
+  for move in moves {
+    draft.withdraw_move(move) catch refusal { fail RefusedMove { move, refusal } }
+  }
+
+  if @test is some(test) and not draft.is_out_by(test.time) {
+    fail RefusedMove { move: @moves[@moves.size - 1], refusal: :has_result }
+  }
+
+  @moves = draft.moves
+}
+
+fn Strip.withdraw_move(edit self, move: Move) {
+  proved require @test is none
   claim every other in old @moves { other == move or @moves.has(other) }
   claim every other in @moves { (old @moves).has(other) }
 
   at = @moves.find(move) else fail Refusal.not_in_study
-  if @test is not none and at == @moves.size - 1 { fail Refusal.has_result }
   if move.oven is not none and @is_removal(at + 1) and not @is_in_oven_before(at) {
     fail Refusal.has_removal
   }

@@ -7,15 +7,15 @@ fn out(at: Int) -> Move { Move { time: hour(at), oven: none } }
 
 test "moves that are entered late fall into place" {
   var strip = Strip.new(ordinary)
-  for move in [into("A", 0), out(90), into("B", 50)] { expect strip.add_move(move) }
+  for move in [into("A", 0), out(90), into("B", 50)] { expect strip.add_moves([move]) == 1 }
   expect strip.moves == [into("A", 0), into("B", 50), out(90)]
   expect strip.oven() is none
-  expect not strip.add_move(into("B", 50))
+  expect strip.add_moves([into("B", 50)]) == 0
 }
 
 test "a strip can't be in two places, or leave an oven that it isn't in" {
   var strip = Strip.new(ordinary)
-  for move in [into("A", 10), out(20)] { _ = strip.add_move(move) }
+  for move in [into("A", 10), out(20)] { strip.add_move(move) }
   expect strip.add_move(each(into("B", 10), out(10), into("A", 20))) fails :move_differs
   expect strip.add_move(out(each(5, 30))) fails :not_in_an_oven
   expect strip.add_move(out(15)) fails :removed_later
@@ -23,17 +23,17 @@ test "a strip can't be in two places, or leave an oven that it isn't in" {
 
 test "a loading can't be withdrawn from under its removal, but it can be replaced" {
   var strip = Strip.new(ordinary)
-  for move in [into("A", 0), out(10), into("A", 20), out(30)] { _ = strip.add_move(move) }
+  for move in [into("A", 0), out(10), into("A", 20), out(30)] { strip.add_move(move) }
   expect strip.withdraw_move(into("A", each(0, 20))) fails :has_removal
 
-  _ = strip.add_move(into("A", 22))
+  strip.add_move(into("A", 22))
   strip.withdraw_move(into("A", 20))
   expect strip.moves == [into("A", 0), out(10), into("A", 22), out(30)]
 }
 
 fn aged(purpose: Purpose) -> Strip {
   var strip = Strip.new(purpose)
-  for move in [into("A", 0), out(20)] { _ = strip.add_move(move) }
+  for move in [into("A", 0), out(20)] { strip.add_move(move) }
   strip
 }
 
@@ -45,16 +45,20 @@ test "a strip is tested once, and never goes back in" {
   expect not strip.add_test(test_at(30))
   expect strip.add_test(test_at(31)) fails :already_tested
   expect strip.add_test(Test { time: hour(30), outcome: :spoiled }) fails :already_tested
-  expect strip.add_move(into("A", each(25, 30, 40))) fails :not_removed
-  expect strip.add_move(into("B", 10))  // A transfer can still be entered late.
+  expect strip.add_moves([into("A", each(25, 30, 40))]) fails RefusedMove {
+    refusal: :not_removed,
+    ..,
+  }
+
+  expect strip.add_moves([into("B", 10)]) == 1  // A transfer can still be entered late.
 }
 
 test "a strip is tested only once it has been removed" {
   var strip = Strip.new(ordinary)
   expect strip.add_test(test_at(30)) fails :not_removed
-  _ = strip.add_move(into("A", 0))
+  strip.add_move(into("A", 0))
   expect strip.add_test(test_at(30)) fails :not_removed
-  _ = strip.add_move(out(30))
+  strip.add_move(out(30))
   expect strip.add_test(test_at(29)) fails :not_removed
   expect strip.add_test(test_at(30))
 }

@@ -68,9 +68,10 @@ pub fn Study.add_strip(edit self, name: Name, purpose: Purpose) -> Bool {
   true
 }
 
-pub fn Study.add_move(edit self, name: Name, move: Move) -> Bool {
+// Returns how many were new.
+pub fn Study.add_moves(edit self, name: Name, moves: [Move]) -> Int {
   edit strip = @strips.get(name) else fail Refusal.unknown_strip
-  strip.add_move(move)
+  strip.add_moves(moves)
 }
 
 pub fn Study.add_test(edit self, name: Name, test: Test) -> Bool {
@@ -96,9 +97,9 @@ pub fn Study.withdraw_strip(edit self, name: Name, purpose: Purpose) {
   @strips.retain((other, _) => other != name)
 }
 
-pub fn Study.withdraw_move(edit self, name: Name, move: Move) {
+pub fn Study.withdraw_moves(edit self, name: Name, moves: [Move]) {
   edit strip = @strips.get(name) else fail Refusal.unknown_strip
-  strip.withdraw_move(move)
+  strip.withdraw_moves(moves)
 }
 
 pub fn Study.withdraw_test(edit self, name: Name, test: Test) {
