@@ -55,8 +55,13 @@ unless they're RFC 3339 with an offset.
 An add is refused if it gives a reserved strip its first loading on a later day than its final test, as a
 mistyped year can. No other wrong date is caught, so long as the rows could have happened.
 
+Moves may be entered late, even after the strip's result, so long as the run leaves a possible history that ends
+with a removal, no later than the test. So add a further stay's loading and removal in one run. The same goes
+for withdrawing them.
+
 Keep a strip or two on the shelf for each temperature. Once one strip has failed, those beside it are
-too old to narrow the bracket, and the plan will ask for a fresh one.
+too old to narrow the bracket, and the plan will ask for a fresh one. But a strip with at most 25% more exposure
+than the start of the stretch that's being narrowed is never too old.
 
 ## Strips that tie
 With a `set_size` of 1, each strip passes or fails alone, even if several were pulled together. But wherever a
@@ -126,7 +131,8 @@ more. Load a set's strips together to avoid that. A pull that waits may also ove
   uses the assumed activation energy, and says so. The range beside it covers only the width of the
   brackets, and isn't a confidence interval. The report says that the lifetime is in doubt if the line
   and a measured failure time differ by a factor of over 1.25, or if two or more are measured and no
-  line is fitted.
+  line is fitted. It's also doubted if the earliest failure at an unmeasured temperature came sooner than the
+  measured ones imply, whatever passed there.
 - **A gap in a log** may mean that the oven stopped, or only its logger, and in a hot oven it can multiply
   the lifetime. So where it matters, the report also gives the lifetime with each hour that a strip lost to
   gaps counted as an hour at its aging temperature. These are two readings, and the truth may be neither.
@@ -139,7 +145,7 @@ Each rule below is proved, apart from what it calls only tested. Read "Where the
 - A strip has at most one result, which stays unless you withdraw that very row. No strip is on record as
   being in an oven after its test.
 - A strip accepts its first result if it's out and, when reserved, its day has come.
-- A move or a reading that is accepted is kept, and pushes out no other. Withdrawing a move takes no other.
+- A move or a reading that is accepted is kept, and pushes out no other. Withdrawing moves takes no others.
 - No change leaves a strip with a removal that doesn't follow a loading, unless an earlier version had saved
   it with one. That all sound moves are accepted is only tested.
 - A reserved strip has no result from before the day of its final test, and no first loading can be added
@@ -166,6 +172,11 @@ Each rule below is proved, apart from what it calls only tested. Read "Where the
 - Some strip at a bracket's start was itself intact, and some strip at its end had failed after more exposure.
   With a `set_size` of 1, no result that counts contradicts the bracket from outside it. One that's waiting for
   a log still may, and in sets, a strip may be outvoted.
+
+**Doubts**
+- An unmeasured temperature is picked out for doubt if a set that counts failed there sooner than the measured
+  ones imply, whatever passed. The implied time, printing the doubt, and that no other temperature is picked
+  out are only tested.
 
 **The plan**
 - It never names a tested strip, names a strip twice, or has a line for a reserved strip before its day.
@@ -194,8 +205,9 @@ Each 5% and 25% above is give or take a billionth, for rounding. These are only 
   adding a file again changes nothing. A saved study is checked each time that it's read, for moves and readings
   that are out of order, and for a result that comes before its strip's removal or reserved day.
 - **The calendar:** which date and weekday a time falls on.
-- **Every estimate:** the "about" times, the lifetimes and the doubts about them, the aims and dates of pulls,
-  which stretch is narrowed, and the exposure that's expected of unlogged or future hours.
+- **Every estimate:** the "about" times, the lifetimes and the doubt about their line, the aims and dates of pulls,
+  which stretch is narrowed and which strips are too old for it, and the exposure that's expected of unlogged or
+  future hours.
 - **The second reading of the gaps,** and that it changes no pull and no provisional lifetime. It's proved to
   stay out of exposures and brackets.
 - **All of the warnings.**
