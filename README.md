@@ -138,6 +138,26 @@ more. Load a set's strips together to avoid that. A pull that waits may also ove
   gaps counted as an hour at its aging temperature. These are two readings, and the truth may be neither.
   If you know what the oven did, fill the gap with readings by hand.
 
+## Limits
+**The plan**
+- With working hours, a spare may be loaded at a time that makes its pull wait until it's too old to be useful.
+- Once a hotter oven's failure is measured, the plan for cooler ones ignores an early failure in a middle oven.
+- In sets, one old strip on the shelf can raise the aim of the fresh ones that are chosen with it.
+- In sets, the strips that serve in narrowing may merge with the failed set, if they're within 5% of it. If that
+  mean passes, the failure is no longer measured.
+
+**Warnings and doubts**
+- Strips that were aged in too cool an oven get no warning once they're out.
+- Neither a pass nor an unlikely line through two failures casts doubt on the lifetime.
+- An impossible strength, such as 450 typed for 45, isn't questioned.
+
+**Files**
+- Adding an older materials file puts back its values.
+- Withdrawing a file takes all of its rows, including those that the study had before that file was added.
+- A file can't be withdrawn if it has one material's row twice, with a default left blank in one and written out in
+  the other.
+- In a file with semicolons, write `139.75`, since `139.750` is refused.
+
 ## What's proved, and what's tested
 Each rule below is proved, apart from what it calls only tested. Read "Where the proofs stop" with them.
 
