@@ -2,6 +2,7 @@
 import server/scenarios {
   CommandResult, check_all_or_nothing, check_concurrent, read_file, run_command, write_file,
 }
+import ./lab_time { Time }
 import ./samples { hour }
 
 const materials_csv = "material,unaged_strength,service_c\nPP,30,60\n"
@@ -293,18 +294,68 @@ test "the lifetime says what it rests on" with scenarios {
   })
 }
 
-// Adds a new strip that spent the first hours of the year in oven A, and returns the report.
-fn add_tested_strip(name: Str, aging_c: Int, hours: Int, strength: Int) -> Text {
-  _ = add("strip,material,aging_c\n{name},PP,{aging_c}\n")
-  _ = add("strip,time,oven\n{name},{hour(0)},A\n{name},{hour(hours)},out\n")
-  add("strip,time,strength\n{name},{hour(hours)},{strength}\n").stdout
+// The studies that `add_at` builds start as the lab opens on a Sunday, which begins its week.
+const study_start = Time.read("2026-01-04 08:00") else panic("it's a time")
+
+fn after_start(hours: Int) -> Text {
+  "{Time { seconds: study_start.seconds + hours * 3600 }}".replace(" ", "T")
+}
+
+// Runs a command on these sheets, at this many hours after the start. In a sheet, a space ends a
+// row, and a time may be given as such hours too, as in @96.
+fn run_at(hours: Int, command: Str, sheets: [Str] = []) -> CommandResult {
+  var files = ""
+  for at, sheet in sheets {
+    lines = sheet.split(' ').map(row => row.split(',').map(with_time).join(","))
+    write_file("{at}.csv", lines.join("\n"))
+    files.add(" {at}.csv")
+  }
+
+  run_command("study --now {after_start(hours)} {command}{files}")
+}
+
+fn with_time(cell: Str) -> Text {
+  if cell.strip_prefix("@")?.to_int() is some(hours) { after_start(hours) } else { cell }
+}
+
+// Adds the sheets, which mustn't be refused, and returns the report.
+fn add_at(hours: Int, sheets: [Str], options: Str = "") -> Text {
+  run = run_at(hours, "{options} add", sheets)
+  expect run.exit_code == 0
+  run.stdout.cut_text("\n\n").1 else panic("a blank line follows the count of rows")
+}
+
+// The sheet for material M, which fails at a strength of 20.
+fn sized_material(set_size: Str) -> Text {
+  "material,unaged_strength,service_c,set_size\nM,40,60,{set_size}\n"
+}
+
+// A reading every two hours, from `first` hours after the start to `last`.
+fn steady_log(oven: Str, celsius: Int, last: Int, first: Int = 0) -> Text {
+  var sheet = "oven,time,celsius"
+  for at in first..=last by 2 { sheet.add(" {oven},@{at},{celsius}") }
+  sheet
+}
+
+// A row for each of these strips, whose names are single letters.
+fn rows(strips: Str, rest: Str) -> Text {
+  strips.char_list().map(strip => " {strip},{rest}").join("")
+}
+
+// The sheets for strips of M that went into this oven at the start, and were tested as they came
+// out. Each is given as its name, its hours in the oven and its strength.
+fn tested_in(oven: Str, aging_c: Int, results: [(Str, Int, Int)]) -> List<Text> {
+  results.flat_map(((strip, hours, strength)) => [
+    "strip,material,aging_c {strip},M,{aging_c}",
+    "strip,time,oven {strip},@0,{oven} {strip},@{hours},out",
+    "strip,time,strength {strip},@{hours},{strength}",
+  ])
 }
 
 test "the report says how much the results show, as they come in" with scenarios {
   with_lab(() => {
-    _ = add(materials_csv)
-    _ = add(log_csv(11))
-    expect add_tested_strip("H1", 120, 100, 18).ends_with("""
+    _ = add_at(264, ["material,unaged_strength,service_c M,30,60", steady_log("A", 120, 264)])
+    expect add_at(264, tested_in("A", 120, [("H1", 100, 18)])).ends_with("""
         120 °C: unmeasured, intact at 100 h (H1, 60.0%); about 125 h
           Nothing to pull: there are no strips left to spend.
         Provisional lifetime at 60 °C: roughly 3.5 years
@@ -312,11 +363,11 @@ test "the report says how much the results show, as they come in" with scenarios
 
       """)
 
-    _ = add_tested_strip("H2", 120, 150, 12)
-    expect add_tested_strip("C1", 110, 100, 12).ends_with(
+    _ = add_at(264, tested_in("A", 120, [("H2", 150, 12)]))
+    expect add_at(264, tested_in("A", 110, [("C1", 100, 12)])).ends_with(
       "That may be too long, since a strip at 110 °C failed sooner than it implies.\n\nCheck\n  Overheated, to 120.0 °C: C1\n"
     )
-    expect add_tested_strip("C2", 110, 75, 18).contains(
+    expect add_at(264, tested_in("A", 110, [("C2", 75, 18)])).contains(
       "Fitted to 2 measured failure times, at 55 kJ/mol. Their brackets allow 310 h to 2.8 years.\n"
     )
   })
@@ -324,10 +375,9 @@ test "the report says how much the results show, as they come in" with scenarios
 
 test "results that disagree aren't called measured" with scenarios {
   with_lab(() => {
-    _ = add(materials_csv)
-    _ = add(log_csv(11))
-    _ = add_tested_strip("H1", 120, 100, 12)
-    expect add_tested_strip("H2", 120, 150, 30).contains("""
+    _ = add_at(264, ["material,unaged_strength,service_c M,30,60", steady_log("A", 120, 264)])
+    _ = add_at(264, tested_in("A", 120, [("H1", 100, 12)]))
+    expect add_at(264, tested_in("A", 120, [("H2", 150, 30)])).contains("""
         120 °C: unmeasured, the results disagree
           A strip passed after as much aging as another failed with.
 
@@ -335,57 +385,17 @@ test "results that disagree aren't called measured" with scenarios {
   })
 }
 
-// A strip's name, aging temperature, hours in an oven and strength.
-type Aged = (Str, Int, Int, Int)
-
-// Writes the files of a study whose strips all went in at 08:00 on 2026-01-04, and were tested as
-// they came out. Each temperature has an oven of that name, which is logged every two hours.
-fn write_study(aged: [Aged]) {
-  start = 80
-  var strips = "strip,material,aging_c\n", moves = "strip,time,oven\n"
-  var results = "strip,time,strength\n", log = "oven,time,celsius\n"
-  for (strip, aging_c, hours, strength) in aged {
-    strips.add("{strip},M,{aging_c}\n")
-    moves.add("{strip},{hour(start)},{aging_c}\n{strip},{hour(start + hours)},out\n")
-    results.add("{strip},{hour(start + hours)},{strength}\n")
-    for at in 0..=hours + 1 by 2 { log.add("{aging_c},{hour(start + at)},{aging_c}\n") }
-  }
-
-  write_file("materials.csv", "material,unaged_strength,service_c\nM,40,60\n")
-  write_file("strips.csv", strips)
-  write_file("moves.csv", moves)
-  write_file("results.csv", results)
-  write_file("log.csv", log)
-}
-
-// Adds those files, and returns the report.
-fn add_study(now: Str) -> Text {
-  files = "materials.csv strips.csv moves.csv results.csv log.csv"
-  run = run_command("study --now {now} add {files}")
-  expect run.exit_code == 0
-  run.stdout.cut_text("\n\n").1 else panic("a blank line follows the count of rows")
-}
-
 // A pass, a failure, a pass and a failure, after these hours.
-fn write_disagreeing_study(hours: [Int; 4]) {
-  write_study([
-    ("a1", 140, hours[0], 35),
-    ("a2", 140, hours[1], 19),
-    ("a3", 140, hours[2], 21),
-    ("a4", 140, hours[3], 5),
-  ])
+fn disagreeing_study(hours: [Int; 4]) -> List<Text> {
+  results = [("a1", hours[0], 35), ("a2", hours[1], 19), ("a3", hours[2], 21), ("a4", hours[3], 5)]
+  [sized_material("1"), steady_log("A", 140, hours[3])] + tested_in("A", 140, results)
 }
 
-fn add_spare() {
-  _ = add("material,unaged_strength,service_c\nM,40,60\n")
-  _ = add("strip,material,aging_c\nx,M,140\n")
-}
+const spare = "strip,material,aging_c x,M,140"
 
 test "where results disagree, a spare narrows the stretch before them" with scenarios {
   with_lab(() => {
-    add_spare()
-    write_disagreeing_study([10, 40, 50, 150])
-    expect add_study("2026-01-10T14:00") == """
+    expect add_at(150, [spare] + disagreeing_study([10, 40, 50, 150])) == """
       Next, as of Sat 2026-01-10 14:00
         now  load x from the shelf  M at 140 °C  aim for 25.0 h, to narrow the bracket
 
@@ -401,9 +411,7 @@ test "where results disagree, a spare narrows the stretch before them" with scen
 
 test "or the stretch after them, if that's wider" with scenarios {
   with_lab(() => {
-    add_spare()
-    write_disagreeing_study([30, 40, 50, 140])
-    expect add_study("2026-01-10T04:00") == """
+    expect add_at(140, [spare] + disagreeing_study([30, 40, 50, 140])) == """
       Next, as of Sat 2026-01-10 04:00
         now  load x from the shelf  M at 140 °C  aim for 95.0 h, to narrow the bracket
 
@@ -419,9 +427,7 @@ test "or the stretch after them, if that's wider" with scenarios {
 
 test "such a bracket is finished once both stretches are narrow" with scenarios {
   with_lab(() => {
-    add_spare()
-    write_disagreeing_study([34, 40, 50, 60])
-    expect add_study("2026-01-06T20:00") == """
+    expect add_at(60, [spare] + disagreeing_study([34, 40, 50, 60])) == """
       As of Tue 2026-01-06 20:00, there are no strips to pull.
 
       M (fails at 50% of 40)
@@ -437,11 +443,9 @@ test "such a bracket is finished once both stretches are narrow" with scenarios 
 
 test "until then, the report says why no strip will serve" with scenarios {
   with_lab(() => {
-    write_disagreeing_study([10, 40, 50, 150])
-    expect add_study("2026-01-10T14:00").contains("pull: there are no strips left to spend.\n")
-
-    add_spare()
-    expect add("strip,time,oven\nx,2026-01-04 08:00,140\n").stdout
+    expect add_at(150, disagreeing_study([10, 40, 50, 150]))
+      .contains("pull: there are no strips left to spend.\n")
+    expect add_at(184, [spare, "strip,time,oven x,@0,A"])
       .contains("pull: the strips that are left have aged too much to help")
   })
 }
@@ -449,14 +453,12 @@ test "until then, the report says why no strip will serve" with scenarios {
 test "an early failure in the hottest oven doesn't say which way the lifetime is wrong"
     with scenarios {
   with_lab(() => {
-    write_study([
-      ("a1", 140, 2, 5),
-      ("b1", 125, 54, 22),
-      ("b2", 125, 66, 18),
-      ("c1", 110, 180, 22),
-      ("c2", 110, 220, 18),
-    ])
-    expect add_study("2026-01-13T12:00") == """
+    sheets = [sized_material("1")]
+      + tested_in("A", 140, [("a1", 2, 5)])
+      + tested_in("B", 125, [("b1", 54, 22), ("b2", 66, 18)])
+      + tested_in("C", 110, [("c1", 180, 22), ("c2", 220, 18)])
+      + [steady_log("A", 140, 2), steady_log("B", 125, 66), steady_log("C", 110, 220)]
+    expect add_at(220, sheets) == """
       As of Tue 2026-01-13 12:00, there are no strips to pull.
 
       M (fails at 50% of 40)
@@ -476,15 +478,12 @@ test "an early failure in the hottest oven doesn't say which way the lifetime is
 
 test "failures that fit no straight line keep their lifetime, with a warning" with scenarios {
   with_lab(() => {
-    write_study([
-      ("a1", 140, 9, 22),
-      ("a2", 140, 11, 18),
-      ("b1", 125, 90, 22),
-      ("b2", 125, 110, 18),
-      ("c1", 110, 90, 22),
-      ("c2", 110, 110, 18),
-    ])
-    expect add_study("2026-01-08T22:00") == """
+    sheets = [sized_material("1")]
+      + tested_in("A", 140, [("a1", 9, 22), ("a2", 11, 18)])
+      + tested_in("B", 125, [("b1", 90, 22), ("b2", 110, 18)])
+      + tested_in("C", 110, [("c1", 90, 22), ("c2", 110, 18)])
+      + [steady_log("A", 140, 12), steady_log("B", 125, 110), steady_log("C", 110, 110)]
+    expect add_at(110, sheets) == """
       As of Thu 2026-01-08 22:00, there are no strips to pull.
 
       M (fails at 50% of 40)
@@ -504,16 +503,11 @@ test "failures that fit no straight line keep their lifetime, with a warning" wi
 
 test "a gap in a log earns nothing, but the report gives the other reading too" with scenarios {
   with_lab(() => {
-    write_study([
-      ("a1", 140, 180, 22),
-      ("a2", 140, 220, 18),
-      ("b1", 125, 540, 22),
-      ("b2", 125, 660, 18),
-    ])
-    log = read_file("log.csv") else panic("it was just written")
-    kept = log.lines().filter(row => not ("140,2026-01-05 09" < row < "140,2026-01-08 08"))
-    write_file("log.csv", kept.join("\n"))
-    expect add_study("2026-01-31T20:00") == """
+    sheets = [sized_material("1")]
+      + tested_in("A", 140, [("a1", 180, 22), ("a2", 220, 18)])
+      + tested_in("B", 125, [("b1", 540, 22), ("b2", 660, 18)])
+      + [steady_log("A", 140, 24), steady_log("A", 140, 220, first: 96), steady_log("B", 125, 660)]
+    expect add_at(660, sheets) == """
       As of Sat 2026-01-31 20:00, there are no strips to pull.
 
       M (fails at 50% of 40)
@@ -790,10 +784,6 @@ test "the same files change nothing when they're added again" with scenarios {
   })
 }
 
-fn sized_material(set_size: Str) -> Text {
-  "material,unaged_strength,service_c,set_size\nM,40,60,{set_size}\n"
-}
-
 test "a set size is replaced and withdrawn like a material's other values" with scenarios {
   with_lab(() => {
     expect add(sized_material("10")).stdout.contains("M (fails at 50% of 40, in sets of 10)\n")
@@ -824,35 +814,17 @@ test "a study that was saved before there were sets has a size of 1" with scenar
   })
 }
 
-// Writes the study of the ticket for sets that has a disagreement, a doubt and a gap.
-fn write_study_in_pairs() {
-  write_study([
-    ("a", 140, 62, 25),
-    ("b", 140, 62, 23),
-    ("c", 140, 72, 21),
-    ("d", 140, 72, 17),
-    ("e", 140, 92, 23),
-    ("f", 140, 92, 19),
-    ("g", 140, 104, 15),
-    ("h", 140, 104, 17),
-    ("p", 130, 160, 26),
-    ("q", 130, 160, 22),
-    ("r", 130, 190, 19),
-    ("s", 130, 190, 17),
-    ("x", 120, 120, 21),
-    ("y", 120, 120, 15),
-  ])
-  write_file("materials.csv", sized_material("2"))
-  log = read_file("log.csv") else panic("it was just written")
-  kept = log.lines().filter(row => not ("140,2026-01-04 19" < row < "140,2026-01-05 06"))
-  write_file("log.csv", kept.join("\n"))
-}
-
 test "sets take the place of strips in brackets, disagreements, lifetimes and doubts"
     with scenarios {
   with_lab(() => {
-    write_study_in_pairs()
-    expect add_study("2026-01-15T04:00") == """
+    sheets = [sized_material("2")]
+      + tested_in("A", 140, [("a", 62, 25), ("b", 62, 23), ("c", 72, 21), ("d", 72, 17)])
+      + tested_in("A", 140, [("e", 92, 23), ("f", 92, 19), ("g", 104, 15), ("h", 104, 17)])
+      + tested_in("B", 130, [("p", 160, 26), ("q", 160, 22), ("r", 190, 19), ("s", 190, 17)])
+      + tested_in("C", 120, [("x", 120, 21), ("y", 120, 15)])
+      + [steady_log("A", 140, 10), steady_log("A", 140, 104, first: 22)]
+      + [steady_log("B", 130, 190), steady_log("C", 120, 120)]
+    expect add_at(260, sheets) == """
       As of Thu 2026-01-15 04:00, there are no strips to pull.
 
       M (fails at 50% of 40, in sets of 2)
@@ -884,43 +856,15 @@ test "sets take the place of strips in brackets, disagreements, lifetimes and do
 
 test "a set with too few results is listed, but not judged" with scenarios {
   with_lab(() => {
-    write_study([("d", 140, 200, 12), ("c", 140, 101, 21), ("a", 140, 99, 23)])
-    write_file("materials.csv", sized_material("4"))
-    expect add_study("2026-01-15T04:00").contains("""
+    sheets = [sized_material("4"), steady_log("A", 140, 200)]
+      + tested_in("A", 140, [("d", 200, 12), ("c", 101, 21), ("a", 99, 23)])
+    expect add_at(260, sheets).contains("""
         140 °C: unmeasured, no set counts yet
           Set at 100 h: too few to count (c 52.5%, a 57.5%)
           Set at 200 h: too few to count (d 30.0%)
 
       """)
   })
-}
-
-// Adds these sheets at this many hours after 08:00 on 2026-01-04, and returns the report. In a
-// sheet, a space ends a row, and a time is also given as such hours, after an @.
-fn add_at(hours: Int, sheets: [Str], options: Str = "") -> Text {
-  var files = ""
-  for at, sheet in sheets {
-    cells = sheet.split(' ').map(row => row.split(',').map(with_time).join(","))
-    write_file("{at}.csv", cells.join("\n"))
-    files.add(" {at}.csv")
-  }
-
-  run = run_command("study --now {"{hour(80 + hours)}".replace(" ", "T")} {options} add{files}")
-  expect run.exit_code == 0
-  run.stdout.cut_text("\n\n").1 else panic("a blank line follows the count of rows")
-}
-
-fn with_time(cell: Str) -> Text {
-  if cell.strip_prefix("@")?.to_int() is some(hours) { "{hour(80 + hours)}" } else { cell }
-}
-
-fn steady_log(oven: Str, celsius: Int, hours: Int) -> Text {
-  "oven,time,celsius" + List.filled_by(hours / 2 + 1, i => " {oven},@{2 * i},{celsius}").join("")
-}
-
-// A row for each of these strips, whose names are single letters.
-fn rows(strips: Str, rest: Str) -> Text {
-  strips.char_list().map(strip => " {strip},{rest}").join("")
 }
 
 fn load_first_set() -> Text {
@@ -1101,7 +1045,7 @@ test "lines move into the working hours that this run was given" with scenarios 
         """
         + three_ovens_below
 
-    expect run_command("study --now 2026-01-04T08:00 report").stdout
+    expect run_at(0, "report").stdout
       == """
         Next, as of Sun 2026-01-04 08:00
           Thu 2026-01-08 08:00  pull a from oven A  M at 140 °C  aim for 96.0 h, first look
@@ -1113,7 +1057,7 @@ test "lines move into the working hours that this run was given" with scenarios 
         + three_ovens_below
 
     other_hours = "--working-hours 'Mon-Fri 07:00-15:30'"
-    expect run_command("study --now 2026-01-04T08:00 {other_hours} report").stdout
+    expect run_at(0, "{other_hours} report").stdout
       == """
         Next, as of Sun 2026-01-04 08:00
           Thu 2026-01-08 08:00  pull a from oven A  M at 140 °C  aim for 96.0 h, first look
@@ -1406,24 +1350,19 @@ test "a strip that would finish the series isn't too old" with scenarios {
   })
 }
 
-fn on_late_rows(command: Str) -> CommandResult {
-  run_command("study --now 2026-01-16T00:00 {command} late.csv")
-}
-
 test "a tested strip's second stay can be entered late, and withdrawn" with scenarios {
   with_lab(() => {
     report = add_nearly_finished_series()
     before = read_file("study")
-    loading = "strip,time,oven\nb,2026-01-10 08:00,A\n"
+    loading = "strip,time,oven b,@144,A"
 
     // It was tested at 08:00 on the 15th.
-    write_file("late.csv", loading + each("", "b,2026-01-15 08:01,out\n"))
-    expect on_late_rows("add").stderr
+    expect run_at(280, "add", [loading + each("", " b,2026-01-15T08:01,out")]).stderr
       .contains("last move must be a removal, no later than its test")
     expect read_file("study") == before
 
-    write_file("late.csv", loading + "b,2026-01-14 08:00,out\n")
-    expect on_late_rows("add").stdout == """
+    stay = loading + " b,@240,out"
+    expect run_at(280, "add", [stay]).stdout == """
       Added 2 rows, and already had 0.
 
       Next, as of Fri 2026-01-16 00:00
@@ -1436,7 +1375,7 @@ test "a tested strip's second stay can be entered late, and withdrawn" with scen
 
       """
 
-    expect on_late_rows("withdraw").stdout == "Withdrew 2 rows.\n\n{report}"
+    expect run_at(280, "withdraw", [stay]).stdout == "Withdrew 2 rows.\n\n{report}"
     expect read_file("study") == before
   })
 }
