@@ -1,11 +1,15 @@
-// These tests run the real main on a simulated machine.
+// These tests run the real main on a simulated machine. This file sets that up, with a small study
+// of three strips, and tests the clock. Every other subject has a file in scenes/.
 import server/scenarios {
   CommandResult, check_all_or_nothing, check_concurrent, read_file, run_command, write_file,
 }
-import ./lab_time { Time }
 import ./samples { hour }
+import ./scenes/studies {
+  add_at, add_marginal_pair, add_nearly_finished_series, rows, run_at, sized_material, steady_log,
+  tested_in,
+}
 
-const materials_csv = "material,unaged_strength,service_c\nPP,30,60\n"
+pub const materials_csv = "material,unaged_strength,service_c\nPP,30,60\n"
 
 const strips_csv = """
   strip,material,aging_c,final_test
@@ -22,7 +26,7 @@ const moves_csv = """
   R1,2026-01-01 00:00,A
   """
 
-fn with_lab(scene: fn()) {
+pub fn with_lab(scene: fn()) {
   scenarios.run(
     main,
     autostart: false,
@@ -32,24 +36,24 @@ fn with_lab(scene: fn()) {
 }
 
 // The arguments for a command on the study, at a fixed time.
-fn on_study(command: Str) -> Text { "study --now 2026-01-12T00:00 {command}" }
+pub fn on_study(command: Str) -> Text { "study --now 2026-01-12T00:00 {command}" }
 
-fn ovens(command: Str) -> CommandResult { run_command(on_study(command)) }
+pub fn ovens(command: Str) -> CommandResult { run_command(on_study(command)) }
 
-fn with_loaded_ovens(scene: fn()) {
+pub fn with_loaded_ovens(scene: fn()) {
   with_lab(() => {
     expect ovens("add moves.csv strips.csv materials.csv").exit_code == 0
     scene()
   })
 }
 
-fn add(rows: Str) -> CommandResult {
+pub fn add(rows: Str) -> CommandResult {
   write_file("new.csv", rows)
   ovens("add new.csv")
 }
 
 // Returns why the rows are refused, after checking that the study is left as it was.
-fn refusal(rows: Str) -> Text {
+pub fn refusal(rows: Str) -> Text {
   before = read_file("study")
   run = add(rows)
   expect run.exit_code == 1 and run.stdout == ""
@@ -57,51 +61,14 @@ fn refusal(rows: Str) -> Text {
   run.stderr.trim_prefix("ovens: new.csv: ").trim_suffix(". Nothing was saved.\n")
 }
 
-test "a material is saved, and a later row revises it" with scenarios {
-  with_lab(() => {
-    expect add(materials_csv).stdout.starts_with("Added 1 row, and already had 0.\n")
-    expect add(materials_csv).stdout.starts_with("Added 0 rows, and already had 1.\n")
-    expect ovens("report").stdout.contains("PP (fails at 50% of 30)\n")
-
-    _ = add("material,unaged_strength,service_c,fails_at_percent\nPP,31.5,60,70\n")
-    expect ovens("report").stdout.contains("PP (fails at 70% of 31.5)\n")
-  })
+pub fn withdraw(rows: Str) -> CommandResult {
+  write_file("wrong.csv", rows)
+  ovens("withdraw wrong.csv")
 }
 
-test "a run can't give one material two sets of values" with scenarios {
-  with_loaded_ovens(() => {
-    expect refusal(materials_csv + "PP,31.5,60\n")
-      == "this run has another row for the material, with other values, on line 3"
-    expect add(materials_csv + "PP,30.0,60\n").stdout
-      .starts_with("Added 0 rows, and already had 2.")
-  })
-}
-
-test "a file is read as a spreadsheet writes it" with scenarios {
-  with_lab(() => {
-    sheet = "\u{feff}Service_C; Material;Note;unaged_strength\r\n60; PP ;lot 4;30\r\n;;;\r\n"
-    expect add(sheet).stdout.contains("PP (fails at 50% of 30)\n")
-
-    blanks = "material,unaged_strength,service_c,fails_at_percent,activation_kj,,\nPP,30,60,,,,\n"
-    expect add(blanks).stdout.starts_with("Added 0 rows, and already had 1.")
-  })
-}
-
-test "a file that can't be understood is refused" with scenarios {
-  with_lab(() => {
-    expect refusal("material,unaged_strength,service_c\nPP,30,60\nPE,0,60\n")
-      == "unaged_strength: must be above 0, on line 3"
-    for header in ["", "material,service_c", "material,unaged_strength,service_c,fails_at"] {
-      expect refusal(header).starts_with("its first line must name one of these sets of columns")
-    }
-  })
-}
-
-test "a value in a column with no name is refused, since it may be a reservation" with scenarios {
-  with_loaded_ovens(() => {
-    expect refusal("strip,material,aging_c,\nP3,PP,120,\nR2,PP,120,2026-06-01\n")
-      == "column 4 has a value but no name (call it note to have it ignored), on line 3"
-  })
+// Oven A's hourly readings, for this many days from the start of 2026.
+pub fn log_csv(days: Int) -> Text {
+  "oven,time,celsius\n" + List.filled_by(days * 24 + 1, at => "A,{hour(at)},120\n").join("")
 }
 
 test "a study that's missing or damaged is an error, and isn't written over" with scenarios {
@@ -115,79 +82,6 @@ test "a study that's missing or damaged is an error, and isn't written over" wit
   })
 }
 
-test "strips are loaded, transferred and removed" with scenarios {
-  with_loaded_ovens(() => {
-    _ = add("strip,time,oven\nP2,2026-01-03 08:00,B\n")
-    _ = add("oven,time,celsius\nA,2026-01-01 23:00,120\nA,2026-01-02 01:00,120\n")
-    expect ovens("strips").stdout == """
-      strip  material   aging  in ovens  unlogged  exposure  state
-      P1     PP        120 °C    24.0 h    23.0 h     1.0 h  on the shelf
-      P2     PP        120 °C     264 h     262 h     2.0 h  in oven B
-      R1     PP        120 °C     264 h     262 h     2.0 h  in oven A, reserved for 2026-01-10
-
-      """
-  })
-}
-
-test "a strip or a move that contradicts the study is refused" with scenarios {
-  with_loaded_ovens(() => {
-    expect refusal("strip,material,aging_c\nP3,PP,120\nP4,PE,120\n")
-      == "the study has no such material, on line 3"
-    expect refusal("strip,material,aging_c\nR1,PP,120\n")
-      == "the study already has this strip, with other values, on line 2"
-    expect refusal("strip,time,oven\nP9,2026-01-03 08:00,B\n")
-      == "the study has no such strip, on line 2"
-    expect refusal("strip,time,oven\nP2,2026-01-12 00:01,OUT\n")
-      == "that time hasn't come yet, on line 2"
-  })
-}
-
-test "a strip's result is kept, and a second one is refused" with scenarios {
-  with_loaded_ovens(() => {
-    expect refusal("strip,time,strength\nP1,2026-01-02 09:00,28\nP1,2026-01-02 10:00,27\n")
-      == "the strip already has another result, and can only be tested once, on line 3"
-
-    _ = add("strip,time,strength\nP1,2026-01-02 09:00,28.25\n")
-    expect ovens("strips").stdout.contains("tested on 2026-01-02: 28.25\n")
-    expect refusal("strip,time,strength\nP1,2026-01-03 09:00,spoiled\n").contains("tested once")
-  })
-}
-
-test "a reserved strip's result is refused until the final test" with scenarios {
-  with_loaded_ovens(() => {
-    _ = add("strip,time,oven\nR1,2026-01-09 08:00,out\n")
-    expect refusal("strip,time,strength\nR1,2026-01-09 23:59,20\n")
-      == "the strip is reserved for the final test, and that day hadn't come, on line 2"
-    expect refusal("strip,time,strength\nR1,2026-01-13 00:00,20\n").contains("hasn't come yet")
-    expect add("strip,time,strength\nR1,2026-01-10 00:00,20\n").exit_code == 0
-  })
-}
-
-test "a reserved strip can't be first loaded after its final test, as with a mistyped year"
-    with scenarios {
-  with_lab(() => {
-    write_file("strips.csv", "strip,material,aging_c,final_test\nr,PP,140,2025-06-01\n")
-    write_file("moves.csv", "strip,time,oven\nr,2026-01-04 08:00,A\n")
-    expect ovens("add materials.csv strips.csv moves.csv") == CommandResult {
-      exit_code: 1,
-      stderr: "ovens: moves.csv: the strip's first loading can't be on a later day than its "
-        + "final test, on line 2. Nothing was saved.\n",
-    }
-
-    expect read_file("study") is none
-  })
-}
-
-test "it can be loaded on that day in Saudi time, and moved on later ones" with scenarios {
-  with_loaded_ovens(() => {
-    _ = add("strip,material,aging_c,final_test\nr,PP,140,2026-01-04\n")
-    expect refusal("strip,time,oven\nr,2026-01-04T21:00:00Z,A\n").contains("final test")
-    expect add("strip,time,oven\nr,2026-01-05 00:30,B\nr,2026-01-04 23:59,A\n").stdout
-      .contains("  now                   pull r from oven B   PP at 140 °C  final test\n")
-    expect add("strip,time,oven\nr,2026-01-06 00:00,out\nr,2026-01-07 00:00,A\n").exit_code == 0
-  })
-}
-
 test "a saved study that was edited to break a rule isn't read" with scenarios {
   with_loaded_ovens(() => {
     _ = add("strip,time,oven\nR1,2026-01-09 08:00,out\n")
@@ -195,22 +89,6 @@ test "a saved study that was edited to break a rule isn't read" with scenarios {
     saved = read_file("study") else panic("the study was saved")
     write_file("study", saved.replace("2026-01-10 09:00", "2026-01-09 09:00"))
     expect ovens("report").exit_code == 2
-  })
-}
-
-test "oven logs may overlap, but not disagree" with scenarios {
-  with_loaded_ovens(() => {
-    first = "oven,time,celsius\nA,2026-01-01 00:00,120.1\nB,2026-01-01 00:00,90\n"
-    _ = add(first)
-    expect add(first + "A,2026-01-01 00:00:30,119.875\n").stdout
-      .starts_with("Added 1 row, and already had 2.")
-    expect refusal(first + "B,2026-01-01 00:00,91\n")
-      == "the oven already has another temperature at that time, on line 4"
-    expect refusal(first + "B,2027-01-01 00:00,91\n") == "that time hasn't come yet, on line 4"
-    expect refusal(first + "out,2026-01-01 00:00,91\n").contains("marks a removal")
-    for glitch in ["-999", "9999", "NaN", ""] {
-      expect refusal(first + "B,2026-01-02 00:00,{glitch}\n").starts_with("celsius: ")
-    }
   })
 }
 
@@ -223,7 +101,7 @@ test "a clock that's behind the study is an error" with scenarios {
   })
 }
 
-test "so is one that's behind only a reading, or only a result" with scenarios {
+test "a clock that's behind only a reading, or only a result, is an error" with scenarios {
   with_loaded_ovens(() => {
     _ = add(
       each(
@@ -241,11 +119,6 @@ test "without --now, the time is the clock's, as it reads in the lab" with scena
     // The simulated clock starts at 09:00 UTC.
     expect run_command("study add materials.csv").stdout.contains("As of Mon 2027-03-01 12:00,")
   })
-}
-
-// Oven A's hourly readings, for this many days from the start of 2026.
-fn log_csv(days: Int) -> Text {
-  "oven,time,celsius\n" + List.filled_by(days * 24 + 1, at => "A,{hour(at)},120\n").join("")
 }
 
 test "a failure time is measured once there's a result on each side" with scenarios {
@@ -294,64 +167,6 @@ test "the lifetime says what it rests on" with scenarios {
   })
 }
 
-// The studies that `add_at` builds start as the lab opens on a Sunday, which begins its week.
-const study_start = Time.read("2026-01-04 08:00") else panic("it's a time")
-
-fn after_start(hours: Int) -> Text {
-  "{Time { seconds: study_start.seconds + hours * 3600 }}".replace(" ", "T")
-}
-
-// Runs a command on these sheets, at this many hours after the start. In a sheet, a space ends a
-// row, and a time may be given as such hours too, as in @96.
-fn run_at(hours: Int, command: Str, sheets: [Str] = []) -> CommandResult {
-  var files = ""
-  for at, sheet in sheets {
-    lines = sheet.split(' ').map(row => row.split(',').map(with_time).join(","))
-    write_file("{at}.csv", lines.join("\n"))
-    files.add(" {at}.csv")
-  }
-
-  run_command("study --now {after_start(hours)} {command}{files}")
-}
-
-fn with_time(cell: Str) -> Text {
-  if cell.strip_prefix("@")?.to_int() is some(hours) { after_start(hours) } else { cell }
-}
-
-// Adds the sheets, which mustn't be refused, and returns the report.
-fn add_at(hours: Int, sheets: [Str], options: Str = "") -> Text {
-  run = run_at(hours, "{options} add", sheets)
-  expect run.exit_code == 0
-  run.stdout.cut_text("\n\n").1 else panic("a blank line follows the count of rows")
-}
-
-// The sheet for material M, which fails at a strength of 20.
-fn sized_material(set_size: Str) -> Text {
-  "material,unaged_strength,service_c,set_size\nM,40,60,{set_size}\n"
-}
-
-// A reading every two hours, from `first` hours after the start to `last`.
-fn steady_log(oven: Str, celsius: Int, last: Int, first: Int = 0) -> Text {
-  var sheet = "oven,time,celsius"
-  for at in first..=last by 2 { sheet.add(" {oven},@{at},{celsius}") }
-  sheet
-}
-
-// A row for each of these strips, whose names are single letters.
-fn rows(strips: Str, rest: Str) -> Text {
-  strips.char_list().map(strip => " {strip},{rest}").join("")
-}
-
-// The sheets for strips of M that went into this oven at the start, and were tested as they came
-// out. Each is given as its name, its hours in the oven and its strength.
-fn tested_in(oven: Str, aging_c: Int, results: [(Str, Int, Int)]) -> List<Text> {
-  results.flat_map(((strip, hours, strength)) => [
-    "strip,material,aging_c {strip},M,{aging_c}",
-    "strip,time,oven {strip},@0,{oven} {strip},@{hours},out",
-    "strip,time,strength {strip},@{hours},{strength}",
-  ])
-}
-
 test "the report says how much the results show, as they come in" with scenarios {
   with_lab(() => {
     _ = add_at(264, ["material,unaged_strength,service_c M,30,60", steady_log("A", 120, 264)])
@@ -393,7 +208,8 @@ fn disagreeing_study(hours: [Int; 4]) -> List<Text> {
 
 const spare = "strip,material,aging_c x,M,140"
 
-test "where results disagree, a spare narrows the stretch before them" with scenarios {
+test "where results disagree, a spare narrows the stretch before them, if that's the wider"
+    with scenarios {
   with_lab(() => {
     expect add_at(150, [spare] + disagreeing_study([10, 40, 50, 150])) == """
       Next, as of Sat 2026-01-10 14:00
@@ -409,7 +225,8 @@ test "where results disagree, a spare narrows the stretch before them" with scen
   })
 }
 
-test "or the stretch after them, if that's wider" with scenarios {
+test "where results disagree, a spare narrows the stretch after them, if that's the wider"
+    with scenarios {
   with_lab(() => {
     expect add_at(140, [spare] + disagreeing_study([30, 40, 50, 140])) == """
       Next, as of Sat 2026-01-10 04:00
@@ -425,7 +242,7 @@ test "or the stretch after them, if that's wider" with scenarios {
   })
 }
 
-test "such a bracket is finished once both stretches are narrow" with scenarios {
+test "where results disagree, a bracket is finished once both stretches are narrow" with scenarios {
   with_lab(() => {
     expect add_at(60, [spare] + disagreeing_study([34, 40, 50, 60])) == """
       As of Tue 2026-01-06 20:00, there are no strips to pull.
@@ -441,7 +258,7 @@ test "such a bracket is finished once both stretches are narrow" with scenarios 
   })
 }
 
-test "until then, the report says why no strip will serve" with scenarios {
+test "while a stretch is still wide, the report says why no strip will serve" with scenarios {
   with_lab(() => {
     expect add_at(150, disagreeing_study([10, 40, 50, 150]))
       .contains("pull: there are no strips left to spend.\n")
@@ -585,11 +402,6 @@ test "the report ends with what to check" with scenarios {
 
       """)
   })
-}
-
-fn withdraw(rows: Str) -> CommandResult {
-  write_file("wrong.csv", rows)
-  ovens("withdraw wrong.csv")
 }
 
 test "a mistyped result is withdrawn, and the right one added" with scenarios {
@@ -781,27 +593,6 @@ test "the same files change nothing when they're added again" with scenarios {
     before = read_file("study")
     expect ovens(everything).stdout.starts_with("Added 0 rows, and already had 11.")
     expect read_file("study") == before
-  })
-}
-
-test "a set size is replaced and withdrawn like a material's other values" with scenarios {
-  with_lab(() => {
-    expect add(sized_material("10")).stdout.contains("M (fails at 50% of 40, in sets of 10)\n")
-    expect add(sized_material("")).stdout.contains("M (fails at 50% of 40)\n")
-    expect add(sized_material("1")).stdout.starts_with("Added 0 rows")
-
-    _ = add(sized_material("3"))
-    expect ovens("report").stdout.contains("M (fails at 50% of 40, in sets of 3)\n")
-    expect withdraw(sized_material("2")).exit_code == 1
-    expect withdraw(sized_material("3")).stdout.starts_with("Withdrew 1 row.")
-  })
-}
-
-test "a set size is a whole number from 1 to 10" with scenarios {
-  with_lab(() => {
-    for size in ["0", "11", "-1", "2.5", "three"] {
-      expect refusal(sized_material(size)).starts_with("set_size: ")
-    }
   })
 }
 
@@ -1194,20 +985,6 @@ test "a set's pulls wait together if one of them has to" with scenarios {
   })
 }
 
-// 140 °C fails at about 220 h, which implies 2,150 h at 110 °C. There, c and d are both at the
-// limit after just 200 h. The strips at 110 °C are listed in this order.
-fn add_marginal_pair(cool_strips: Str) -> Text {
-  add_at(240, [
-    sized_material("1"),
-    "strip,material,aging_c" + rows("ab", "M,140") + rows(cool_strips, "M,110"),
-    "strip,time,oven" + rows("ab", "@0,A") + rows("cdefg", "@0,B"),
-    "strip,time,oven b,@240,out" + rows("acd", "@200,out"),
-    "strip,time,strength a,@240,22 b,@240,18 c,@240,18 d,@240,20.4",
-    steady_log("A", 140, 240),
-    steady_log("B", 110, 240),
-  ])
-}
-
 test "a marginal pass beside an early failure leaves the lifetime in doubt" with scenarios {
   with_lab(() => {
     expect add_marginal_pair("cdefg").ends_with("""
@@ -1219,7 +996,7 @@ test "a marginal pass beside an early failure leaves the lifetime in doubt" with
   })
 }
 
-test "so does a set that passes after one has failed early" with scenarios {
+test "a set that passes after one has failed early leaves the lifetime in doubt" with scenarios {
   with_lab(() => {
     expect add_at(250, [
       sized_material("3"),
@@ -1320,17 +1097,6 @@ test "a bracket of exactly 25% is finished" with scenarios {
 
       """
   })
-}
-
-// The bracket is 100 to 130 h, and c is on the shelf with 124 h. a and b were tested after 264 h.
-fn add_nearly_finished_series() -> Text {
-  add_at(280, [
-    sized_material("1"),
-    "strip,material,aging_c" + rows("abc", "M,140"),
-    "strip,time,oven a,@100,out b,@130,out c,@124,out" + rows("abc", "@0,A"),
-    "strip,time,strength a,@264,24 b,@264,18",
-    steady_log("A", 140, 280),
-  ])
 }
 
 test "a strip that would finish the series isn't too old" with scenarios {
