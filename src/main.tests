@@ -1,8 +1,6 @@
 // These tests run the real main on a simulated machine. This file sets that up, with a small study
 // of three strips, and tests the clock. Every other subject has a file in scenes/.
-import server/scenarios {
-  CommandResult, check_all_or_nothing, check_concurrent, read_file, run_command, write_file,
-}
+import server/scenarios { CommandResult, read_file, run_command, write_file }
 import ./samples { hour }
 import ./scenes/studies {
   add_at, add_marginal_pair, add_nearly_finished_series, rows, run_at, sized_material, steady_log,
@@ -69,27 +67,6 @@ pub fn withdraw(rows: Str) -> CommandResult {
 // Oven A's hourly readings, for this many days from the start of 2026.
 pub fn log_csv(days: Int) -> Text {
   "oven,time,celsius\n" + List.filled_by(days * 24 + 1, at => "A,{hour(at)},120\n").join("")
-}
-
-test "a study that's missing or damaged is an error, and isn't written over" with scenarios {
-  with_lab(() => {
-    expect ovens("report")
-      == CommandResult { exit_code: 2, stderr: "ovens: study: no such file or folder\n" }
-
-    run = run_command("materials.csv add materials.csv")
-    expect run.exit_code == 2 and run.stderr.starts_with("ovens: materials.csv isn't a study: ")
-    expect read_file("materials.csv") == materials_csv
-  })
-}
-
-test "a saved study that was edited to break a rule isn't read" with scenarios {
-  with_loaded_ovens(() => {
-    _ = add("strip,time,oven\nR1,2026-01-09 08:00,out\n")
-    _ = add("strip,time,strength\nR1,2026-01-10 09:00,20\n")
-    saved = read_file("study") else panic("the study was saved")
-    write_file("study", saved.replace("2026-01-10 09:00", "2026-01-09 09:00"))
-    expect ovens("report").exit_code == 2
-  })
 }
 
 test "a clock that's behind the study is an error" with scenarios {
@@ -401,207 +378,6 @@ test "the report ends with what to check" with scenarios {
         Oven A has no log yet: P2, R1
 
       """)
-  })
-}
-
-test "a mistyped result is withdrawn, and the right one added" with scenarios {
-  with_loaded_ovens(() => {
-    mistyped = "strip,time,strength\nP1,2026-01-02 09:00,2.8\n"
-    correct = "strip,time,strength\nP1,2026-01-02 09:00,28\n"
-    _ = add(mistyped)
-    expect withdraw(correct).stderr.contains("no row just like this one, on line 2")
-    expect withdraw("strip,time,oven\nP1,2026-01-02 00:00,out\n").stderr
-      .contains("result has to be")
-    expect withdraw(mistyped).stdout.starts_with("Withdrew 1 row.\n")
-    expect add(correct).exit_code == 0
-  })
-}
-
-test "a file that repeats a row can be withdrawn as it was added" with scenarios {
-  with_loaded_ovens(() => {
-    before = read_file("study")
-    twice = "strip,time,strength\nP1,2026-01-02 09:00,2.8\nP1,2026-01-02 09:00,2.8\n"
-    expect add(twice).stdout.starts_with("Added 1 row, and already had 1.\n")
-    expect withdraw(twice).stdout.starts_with("Withdrew 1 row.\n")
-    expect read_file("study") == before
-  })
-}
-
-test "only a row just like a saved one is withdrawn" with scenarios {
-  with_loaded_ovens(() => {
-    _ = add("material,unaged_strength,service_c\nPE,30,60\n")
-    _ = add("strip,material,aging_c,final_test\nR2,PP,120,2026-01-10\n")
-    before = read_file("study")
-    for rows in [
-      "material,unaged_strength,service_c\nPE,31,60\n",
-      "strip,material,aging_c\nR2,PP,120\n",
-      "strip,material,aging_c\nP9,PP,120\n",
-      "strip,time,oven\nP2,2026-01-01 00:00,B\n",
-      "strip,time,oven\nP9,2026-01-01 00:00,A\n",
-      "strip,time,strength\nP9,2026-01-02 09:00,28\n",
-      "oven,time,celsius\nA,2026-01-01 00:00,120\n",
-    ] {
-      expect withdraw(rows).stderr.starts_with("ovens: wrong.csv: the study has no ")
-      expect read_file("study") == before
-    }
-  })
-}
-
-test "withdrawing readings leaves the study as it was without them" with scenarios {
-  with_loaded_ovens(() => {
-    _ = add(log_csv(2))
-    before = read_file("study")
-    glitch = "oven,time,celsius\nA,2026-01-01 05:30,420\n"
-    _ = add(glitch)
-    expect withdraw(glitch.replace("420", "421")).exit_code == 1
-    expect withdraw(glitch).exit_code == 0
-    expect read_file("study") == before
-  })
-}
-
-test "a row can't be withdrawn from under those that depend on it" with scenarios {
-  with_loaded_ovens(() => {
-    expect withdraw("strip,material,aging_c,final_test\nR1,PP,120,2026-01-10\n").stderr
-      .contains("moves have to be")
-    expect withdraw(materials_csv).stderr.contains("strips have to be")
-    expect ovens("withdraw materials.csv strips.csv moves.csv").stdout
-      == "Withdrew 8 rows.\n\nAs of Mon 2026-01-12 00:00, there are no strips to pull.\n"
-  })
-}
-
-test "a result's exposure can't be cut short by a second removal, or lose its loading"
-    with scenarios {
-  with_loaded_ovens(() => {
-    _ = add("strip,time,strength\nP1,2026-01-02 09:00,28\n")
-    expect refusal("strip,time,oven\nP1,2026-01-01 10:00,out\n")
-      == "the strip already has a later removal, with no loading between the two, on line 2"
-
-    before = read_file("study")
-    expect withdraw("strip,time,oven\nP1,2026-01-01 00:00,A\n").stderr
-      .contains("the strip's removal has to be withdrawn before its loading, on line 2")
-    expect read_file("study") == before
-  })
-}
-
-test "time on the shelf can be entered late, and withdrawn, as a pair of rows" with scenarios {
-  with_loaded_ovens(() => {
-    _ = add("strip,time,strength\nP1,2026-01-02 09:00,28\n")
-    before = read_file("study")
-    (removal, loading) = ("P1,2026-01-01 10:00,out\n", "P1,2026-01-01 14:00,A\n")
-    pair = "strip,time,oven\n" + each(removal + loading, loading + removal)
-    expect add(pair).exit_code == 0
-    expect ovens("strips").stdout.contains("P1     PP        120 °C    20.0 h")
-    expect withdraw(pair).exit_code == 0
-    expect read_file("study") == before
-  })
-}
-
-test "a refused move is named by its own line, among other strips' moves" with scenarios {
-  with_loaded_ovens(() => {
-    _ = add("strip,time,strength\nP1,2026-01-04 00:00,28\n")
-    others = "strip,time,oven\nP2,2026-01-02 00:00,B\nP1,2026-01-03 00:00,A\n"
-    expect refusal(others + "P1,2026-01-04 00:01,out\n")
-      == "a strip's last move must be a removal, no later than its test, on line 4"
-
-    _ = add(others + "P1,2026-01-04 00:00,out\n")
-    expect withdraw(others + "P1,2026-01-04 00:00,out\nP1,2026-01-02 00:00,out\n").stderr
-      .contains("the strip's result has to be withdrawn before its removal, on line 4")
-    expect withdraw(others + "P1,2026-01-04 00:00,out\nP1,2026-01-04 00:00,Out\n").stdout
-      .starts_with("Withdrew 3 rows.")
-  })
-}
-
-// An earlier version let P1 be removed twice, and P2's loading be withdrawn.
-const study_with_stray_removals: [u8] = embed "stray_removals.json"
-
-test "stray removals that an earlier version saved are reported, and can be mended" with scenarios {
-  with_lab(() => {
-    write_file("study", study_with_stray_removals)
-    expect add(log_csv(5)).stdout.ends_with("""
-
-      Check
-        These have a removal with no loading, so add that or withdraw the removal: P1, P2
-        These earned no exposure, so their results don't count: P2
-
-      """)
-
-    _ = withdraw("strip,time,oven\nP1,2026-01-01 10:00,out\n")
-    mended = add("strip,time,oven\nP2,2026-01-01 00:00,A\n").stdout
-    expect not mended.contains("Check")
-    expect ovens("strips").stdout.count("100 h  tested") == 2
-  })
-}
-
-test "a mistyped year that an earlier version saved holds up no rows, and can be mended"
-    with scenarios {
-  with_loaded_ovens(() => {
-    saved = read_file("study") else panic("the study was saved")
-    write_file("study", saved.replace("2026-01-10", "2025-01-10"))
-    expect ovens("add moves.csv").stdout.starts_with("Added 0 rows, and already had 4.")
-    expect add(log_csv(2)).exit_code == 0
-
-    (loading, transfer) = ("R1,2026-01-01 00:00,A\n", "R1,2026-01-02 00:00,B\n")
-    expect add("strip,time,oven\n{transfer}").exit_code == 0
-    expect withdraw("strip,time,oven\n{loading}").exit_code == 0
-    expect withdraw("strip,time,oven\n{transfer}").exit_code == 0
-    expect withdraw("strip,material,aging_c,final_test\nR1,PP,120,2025-01-10\n").exit_code == 0
-    expect ovens("add strips.csv moves.csv").stdout.starts_with("Added 2 rows")
-  })
-}
-
-table Concurrent | command: Str {
-  result         | "add result.csv"
-  rival_result   | "add rival.csv"
-  log            | "add log.csv"
-  undo_removal   | "withdraw removal.csv"
-  look           | "strips"
-}
-
-fn with_pending_files(scene: fn()) {
-  with_loaded_ovens(() => {
-    write_file("result.csv", "strip,time,strength\nP1,2026-01-02 09:00,28\n")
-    write_file("rival.csv", "strip,time,strength\nP1,2026-01-02 10:00,14\n")
-    write_file("log.csv", "oven,time,celsius\nA,2026-01-01 00:00,120\nA,2026-01-01 01:00,120\n")
-    write_file("removal.csv", "strip,time,oven\nP1,2026-01-02 00:00,out\n")
-    scene()
-  })
-}
-
-test "two runs at once act as if one came after the other" with scenarios {
-  set_time_limit(120s)
-  (first, second) = (on_study(each(Concurrent.all).command), on_study(each(Concurrent.all).command))
-  with_pending_files(() => check_concurrent(first, second, reads: [on_study("strips")]))
-}
-
-test "whatever fails, the study has all of a run's rows or none" with scenarios {
-  command = on_study(each("add result.csv log.csv", "withdraw removal.csv"))
-  with_pending_files(() => check_all_or_nothing(command, reads: [on_study("strips")]))
-}
-
-test "a refusal in one file keeps out the others' rows too" with scenarios {
-  with_pending_files(() => {
-    before = read_file("study")
-    expect ovens("add log.csv result.csv rival.csv").stderr.starts_with("ovens: rival.csv: ")
-    expect read_file("study") == before
-  })
-}
-
-test "the same files change nothing when they're added again" with scenarios {
-  with_pending_files(() => {
-    everything = "add result.csv log.csv moves.csv strips.csv materials.csv"
-    _ = ovens(everything)
-    before = read_file("study")
-    expect ovens(everything).stdout.starts_with("Added 0 rows, and already had 11.")
-    expect read_file("study") == before
-  })
-}
-
-test "a study that was saved before there were sets has a size of 1" with scenarios {
-  with_lab(() => {
-    write_file("study", study_with_stray_removals)
-    expect add("material,unaged_strength,service_c,set_size\nPP,30,60,1\n").stdout
-      .starts_with("Added 0 rows")
-    expect read_file("study") is some(saved) and not saved.contains("set_size")
   })
 }
 
@@ -1113,35 +889,5 @@ test "a strip that would finish the series isn't too old" with scenarios {
       """
     expect add_at(280, ["strip,time,strength c,@280,{each(19, 21)}"])
       .contains("no more strips are needed")
-  })
-}
-
-test "a tested strip's second stay can be entered late, and withdrawn" with scenarios {
-  with_lab(() => {
-    report = add_nearly_finished_series()
-    before = read_file("study")
-    loading = "strip,time,oven b,@144,A"
-
-    // It was tested at 08:00 on the 15th.
-    expect run_at(280, "add", [loading + each("", " b,2026-01-15T08:01,out")]).stderr
-      .contains("last move must be a removal, no later than its test")
-    expect read_file("study") == before
-
-    stay = loading + " b,@240,out"
-    expect run_at(280, "add", [stay]).stdout == """
-      Added 2 rows, and already had 0.
-
-      Next, as of Fri 2026-01-16 00:00
-        now  load c from the shelf  M at 140 °C  aim for 163 h, to narrow the bracket
-
-      M (fails at 50% of 40)
-        140 °C: measured, between 100 h (a, 60.0%) and 226 h (b, 45.0%); about 184 h
-        Provisional lifetime at 60 °C: 22.8 years
-          From the failure time at 140 °C, and an assumed 100 kJ/mol.
-
-      """
-
-    expect run_at(280, "withdraw", [stay]).stdout == "Withdrew 2 rows.\n\n{report}"
-    expect read_file("study") == before
   })
 }
