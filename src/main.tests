@@ -2,10 +2,7 @@
 // of three strips, and tests the clock. Every other subject has a file in scenes/.
 import server/scenarios { CommandResult, read_file, run_command, write_file }
 import ./samples { hour }
-import ./scenes/studies {
-  add_at, add_marginal_pair, add_nearly_finished_series, rows, run_at, sized_material, steady_log,
-  tested_in,
-}
+import ./scenes/studies { add_at, office, rows, run_at, sized_material, steady_log, tested_in }
 
 pub const materials_csv = "material,unaged_strength,service_c\nPP,30,60\n"
 
@@ -95,289 +92,6 @@ test "without --now, the time is the clock's, as it reads in the lab" with scena
   with_lab(() => {
     // The simulated clock starts at 09:00 UTC.
     expect run_command("study add materials.csv").stdout.contains("As of Mon 2027-03-01 12:00,")
-  })
-}
-
-test "a failure time is measured once there's a result on each side" with scenarios {
-  with_loaded_ovens(() => {
-    _ = add(log_csv(11))
-    expect add("strip,time,strength\nP1,2026-01-02 09:00,24\n").stdout
-      .contains("  120 °C: unmeasured, intact at 24.0 h (P1, 80.0%); about 60.0 h\n")
-
-    _ = add("strip,time,oven\nP2,2026-01-04 00:00,out\n")
-    expect add("strip,time,strength\nP2,2026-01-04 09:00,12\n").stdout.contains(
-      "  120 °C: measured, between 24.0 h (P1, 80.0%) and 72.0 h (P2, 40.0%); about 60.0 h\n"
-    )
-  })
-}
-
-test "a minute is enough for a bracket, and its two ends never read the same" with scenarios {
-  with_loaded_ovens(() => {
-    _ = add(log_csv(11))
-    _ = add("strip,time,oven\nP2,2026-01-02 00:01,out\n")
-    results = "strip,time,strength\nP1,2026-01-02 09:00,24\nP2,2026-01-02 09:00,12\n"
-    expect add(results).stdout
-      .contains("measured, between 24.00 h (P1, 80.0%) and 24.02 h (P2, 40.0%); about 24.01 h\n")
-  })
-}
-
-test "a minute in the oven is enough for a result, and doesn't read as none" with scenarios {
-  with_loaded_ovens(() => {
-    _ = add(log_csv(11))
-    _ = add("strip,time,oven\nP2,2026-01-01 00:01,out\n")
-    expect add("strip,time,strength\nP2,2026-01-02 09:00,30\n").stdout
-      .contains("unmeasured, intact at 0.02 h (P2, 100.0%)\n")
-  })
-}
-
-test "the lifetime says what it rests on" with scenarios {
-  with_loaded_ovens(() => {
-    expect add(log_csv(11)).stdout.contains("Provisional lifetime at 60 °C: no estimate yet\n")
-    expect add("strip,time,strength\nP1,2026-01-02 09:00,30\n").stdout.contains(
-      "60 °C: more than 5,929 h\n    From what's intact at 120 °C, and an assumed 100 kJ/mol.\n"
-    )
-
-    _ = add("strip,time,oven\nP2,2026-01-04 00:00,out\n")
-    expect add("strip,time,strength\nP2,2026-01-04 09:00,10\n").stdout.contains(
-      "60 °C: 1.7 years\n    From the failure time at 120 °C, and an assumed 100 kJ/mol.\n"
-    )
-  })
-}
-
-test "the report says how much the results show, as they come in" with scenarios {
-  with_lab(() => {
-    _ = add_at(264, ["material,unaged_strength,service_c M,30,60", steady_log("A", 120, 264)])
-    expect add_at(264, tested_in("A", 120, [("H1", 100, 18)])).ends_with("""
-        120 °C: unmeasured, intact at 100 h (H1, 60.0%); about 125 h
-          Nothing to pull: there are no strips left to spend.
-        Provisional lifetime at 60 °C: roughly 3.5 years
-          From the loss of strength at 120 °C, and an assumed 100 kJ/mol.
-
-      """)
-
-    _ = add_at(264, tested_in("A", 120, [("H2", 150, 12)]))
-    expect add_at(264, tested_in("A", 110, [("C1", 100, 12)])).ends_with(
-      "That may be too long, since a strip at 110 °C failed sooner than it implies.\n\nCheck\n  Overheated, to 120.0 °C: C1\n"
-    )
-    expect add_at(264, tested_in("A", 110, [("C2", 75, 18)])).contains(
-      "Fitted to 2 measured failure times, at 55 kJ/mol. Their brackets allow 310 h to 2.8 years.\n"
-    )
-  })
-}
-
-test "results that disagree aren't called measured" with scenarios {
-  with_lab(() => {
-    _ = add_at(264, ["material,unaged_strength,service_c M,30,60", steady_log("A", 120, 264)])
-    _ = add_at(264, tested_in("A", 120, [("H1", 100, 12)]))
-    expect add_at(264, tested_in("A", 120, [("H2", 150, 30)])).contains("""
-        120 °C: unmeasured, the results disagree
-          A strip passed after as much aging as another failed with.
-
-      """)
-  })
-}
-
-// A pass, a failure, a pass and a failure, after these hours.
-fn disagreeing_study(hours: [Int; 4]) -> List<Text> {
-  results = [("a1", hours[0], 35), ("a2", hours[1], 19), ("a3", hours[2], 21), ("a4", hours[3], 5)]
-  [sized_material("1"), steady_log("A", 140, hours[3])] + tested_in("A", 140, results)
-}
-
-const spare = "strip,material,aging_c x,M,140"
-
-test "where results disagree, a spare narrows the stretch before them, if that's the wider"
-    with scenarios {
-  with_lab(() => {
-    expect add_at(150, [spare] + disagreeing_study([10, 40, 50, 150])) == """
-      Next, as of Sat 2026-01-10 14:00
-        now  load x from the shelf  M at 140 °C  aim for 25.0 h, to narrow the bracket
-
-      M (fails at 50% of 40)
-        140 °C: measured, between 10.0 h (a1, 87.5%) and 150 h (a4, 12.5%); about 47.2 h
-          A strip passed after as much aging as another failed with.
-        Provisional lifetime at 60 °C: 5.8 years
-          From the failure time at 140 °C, and an assumed 100 kJ/mol.
-
-      """
-  })
-}
-
-test "where results disagree, a spare narrows the stretch after them, if that's the wider"
-    with scenarios {
-  with_lab(() => {
-    expect add_at(140, [spare] + disagreeing_study([30, 40, 50, 140])) == """
-      Next, as of Sat 2026-01-10 04:00
-        now  load x from the shelf  M at 140 °C  aim for 95.0 h, to narrow the bracket
-
-      M (fails at 50% of 40)
-        140 °C: measured, between 30.0 h (a1, 87.5%) and 140 h (a4, 12.5%); about 47.5 h
-          A strip passed after as much aging as another failed with.
-        Provisional lifetime at 60 °C: 5.9 years
-          From the failure time at 140 °C, and an assumed 100 kJ/mol.
-
-      """
-  })
-}
-
-test "where results disagree, a bracket is finished once both stretches are narrow" with scenarios {
-  with_lab(() => {
-    expect add_at(60, [spare] + disagreeing_study([34, 40, 50, 60])) == """
-      As of Tue 2026-01-06 20:00, there are no strips to pull.
-
-      M (fails at 50% of 40)
-        140 °C: measured, between 34.0 h (a1, 87.5%) and 60.0 h (a4, 12.5%); about 45.1 h
-          A strip passed after as much aging as another failed with.
-          Nothing to pull: no more strips are needed.
-        Provisional lifetime at 60 °C: 5.6 years
-          From the failure time at 140 °C, and an assumed 100 kJ/mol.
-
-      """
-  })
-}
-
-test "while a stretch is still wide, the report says why no strip will serve" with scenarios {
-  with_lab(() => {
-    expect add_at(150, disagreeing_study([10, 40, 50, 150]))
-      .contains("pull: there are no strips left to spend.\n")
-    expect add_at(184, [spare, "strip,time,oven x,@0,A"])
-      .contains("pull: the strips that are left have aged too much to help")
-  })
-}
-
-test "an early failure in the hottest oven doesn't say which way the lifetime is wrong"
-    with scenarios {
-  with_lab(() => {
-    sheets = [sized_material("1")]
-      + tested_in("A", 140, [("a1", 2, 5)])
-      + tested_in("B", 125, [("b1", 54, 22), ("b2", 66, 18)])
-      + tested_in("C", 110, [("c1", 180, 22), ("c2", 220, 18)])
-      + [steady_log("A", 140, 2), steady_log("B", 125, 66), steady_log("C", 110, 220)]
-    expect add_at(220, sheets) == """
-      As of Tue 2026-01-13 12:00, there are no strips to pull.
-
-      M (fails at 50% of 40)
-        140 °C: unmeasured, already failed at 2.0 h (a1, 12.5%); about 1.1 h
-          Nothing to pull: there are no strips left to spend.
-        125 °C: measured, between 54.0 h (b1, 55.0%) and 66.0 h (b2, 45.0%); about 60.0 h
-          Nothing to pull: no more strips are needed.
-        110 °C: measured, between 180 h (c1, 55.0%) and 220 h (c2, 45.0%); about 200 h
-          Nothing to pull: no more strips are needed.
-        Provisional lifetime at 60 °C: 2.8 years
-          Fitted to 2 measured failure times, at 102 kJ/mol. Their brackets allow 1.1 years to 6.8 years.
-          That's in doubt, since a strip at 140 °C failed sooner than it implies.
-
-      """
-  })
-}
-
-test "failures that fit no straight line keep their lifetime, with a warning" with scenarios {
-  with_lab(() => {
-    sheets = [sized_material("1")]
-      + tested_in("A", 140, [("a1", 9, 22), ("a2", 11, 18)])
-      + tested_in("B", 125, [("b1", 90, 22), ("b2", 110, 18)])
-      + tested_in("C", 110, [("c1", 90, 22), ("c2", 110, 18)])
-      + [steady_log("A", 140, 12), steady_log("B", 125, 110), steady_log("C", 110, 110)]
-    expect add_at(110, sheets) == """
-      As of Thu 2026-01-08 22:00, there are no strips to pull.
-
-      M (fails at 50% of 40)
-        140 °C: measured, between 9.0 h (a1, 55.0%) and 11.0 h (a2, 45.0%); about 10.0 h
-          Nothing to pull: no more strips are needed.
-        125 °C: measured, between 90.0 h (b1, 55.0%) and 110 h (b2, 45.0%); about 100 h
-          Nothing to pull: no more strips are needed.
-        110 °C: measured, between 90.0 h (c1, 55.0%) and 110 h (c2, 45.0%); about 100 h
-          Nothing to pull: no more strips are needed.
-        Provisional lifetime at 60 °C: 1.8 years
-          Fitted to 3 measured failure times, at 100 kJ/mol. Their brackets allow 1.1 years to 3.1 years.
-          That's in doubt, since the measured failures fit no straight line.
-
-      """
-  })
-}
-
-test "a gap in a log earns nothing, but the report gives the other reading too" with scenarios {
-  with_lab(() => {
-    sheets = [sized_material("1")]
-      + tested_in("A", 140, [("a1", 180, 22), ("a2", 220, 18)])
-      + tested_in("B", 125, [("b1", 540, 22), ("b2", 660, 18)])
-      + [steady_log("A", 140, 24), steady_log("A", 140, 220, first: 96), steady_log("B", 125, 660)]
-    expect add_at(660, sheets) == """
-      As of Sat 2026-01-31 20:00, there are no strips to pull.
-
-      M (fails at 50% of 40)
-        140 °C: measured, between 108 h (a1, 55.0%) and 148 h (a2, 45.0%); about 128 h
-          Nothing to pull: there are no strips left to spend.
-        125 °C: measured, between 540 h (b1, 55.0%) and 660 h (b2, 45.0%); about 600 h
-          Nothing to pull: no more strips are needed.
-        Provisional lifetime at 60 °C: 276 years
-          Fitted to 2 measured failure times, at 141 kJ/mol. Their brackets allow 64.6 years to 1,263 years.
-          If the ovens stayed hot through the gaps in their logs: 25.1 years.
-
-      Check
-        Gaps in the logs earned nothing for 72.0 h: a1, a2
-
-      """
-  })
-}
-
-test "a pull that's due later today isn't due now" with scenarios {
-  with_loaded_ovens(() => {
-    _ = add("strip,time,oven\nP2,2026-01-02 00:00,out\nP2,2026-01-02 09:00,A\n")
-    expect run_command("study --now 2026-01-05T08:59 report").stdout
-      .contains("Mon 2026-01-05 09:00  pull P2")
-    expect run_command("study --now 2026-01-05T09:00 report").stdout
-      .contains("now                   pull P2")
-  })
-}
-
-test "a strip is aged and judged by its own material's values, and among its own kind"
-    with scenarios {
-  with_loaded_ovens(() => {
-    _ = add("material,unaged_strength,service_c,activation_kj\nPE,60,60,50\n")
-    _ = add("strip,material,aging_c\nE1,PE,110\nE2,PE,120\n")
-    _ = add(log_csv(11))
-    for strip in ["E1", "E2"] {
-      _ = add("strip,time,oven\n{strip},2026-01-01 00:00,A\n{strip},2026-01-03 00:00,out\n")
-      _ = add("strip,time,strength\n{strip},2026-01-03 09:00,24\n")
-    }
-
-    report = add("strip,time,strength\nP1,2026-01-02 09:00,24\n").stdout
-    expect report.contains("of 30)\n  120 °C: unmeasured, intact at 24.0 h (P1, 80.0%)")
-    expect report.contains("of 60)\n  120 °C: unmeasured, already failed at 48.0 h (E2, 40.0%)")
-    expect report.contains("110 °C: unmeasured, already failed at 71.6 h (E1, 40.0%)")
-  })
-}
-
-test "the report leads with the strips to pull" with scenarios {
-  with_loaded_ovens(() => {
-    _ = add(log_csv(2))
-    _ = add("strip,time,strength\nP1,2026-01-02 09:00,29\n")
-    _ = add("strip,material,aging_c\nC1,PP,110\n")
-    expect run_command("study --now 2026-01-03T00:00 report").stdout == """
-      Next, as of Sat 2026-01-03 00:00
-        now                   load C1 from the shelf  PP at 110 °C  aim for 213 h, first look
-        Mon 2026-01-05 00:00  pull P2 from oven A     PP at 120 °C  aim for 96.0 h, with the last strip
-        Sat 2026-01-10 00:00  pull R1 from oven A     PP at 120 °C  final test
-
-      PP (fails at 50% of 30)
-        120 °C: unmeasured, intact at 24.0 h (P1, 96.7%)
-        110 °C: unmeasured, no results yet
-        Provisional lifetime at 60 °C: more than 5,929 h
-          From what's intact at 120 °C, and an assumed 100 kJ/mol.
-
-      """
-  })
-}
-
-test "the report ends with what to check" with scenarios {
-  with_loaded_ovens(() => {
-    expect ovens("report").stdout.ends_with("""
-
-      Check
-        Oven A's log must reach the time that these left it, or their results won't count: P1
-        Oven A has no log yet: P2, R1
-
-      """)
   })
 }
 
@@ -574,8 +288,6 @@ test "a set is completed from the shelf, and counts though one strip is spoiled"
   })
 }
 
-const office = "--working-hours 'Sun-Thu 08:00-16:00'"
-
 fn load_three_ovens(options: Str) -> Text {
   add_at(
     0,
@@ -758,136 +470,5 @@ test "a set's pulls wait together if one of them has to" with scenarios {
         Provisional lifetime at 60 °C: no estimate yet
 
       """
-  })
-}
-
-test "a marginal pass beside an early failure leaves the lifetime in doubt" with scenarios {
-  with_lab(() => {
-    expect add_marginal_pair("cdefg").ends_with("""
-        Provisional lifetime at 60 °C: 27.3 years
-          From the failure time at 140 °C, and an assumed 100 kJ/mol.
-          That may be too long, since a strip at 110 °C failed sooner than it implies.
-
-      """)
-  })
-}
-
-test "a set that passes after one has failed early leaves the lifetime in doubt" with scenarios {
-  with_lab(() => {
-    expect add_at(250, [
-      sized_material("3"),
-      "strip,material,aging_c" + rows("abcdef", "M,140") + rows("ghijkl", "M,110"),
-      "strip,time,oven" + rows("abcdef", "@0,A") + rows("ghijkl", "@0,B"),
-      "strip,time,oven"
-        + rows("abcghi", "@200,out")
-        + rows("def", "@240,out")
-        + rows("jkl", "@250,out"),
-      "strip,time,strength a,@250,21 b,@250,22 c,@250,23 d,@250,17 e,@250,18 f,@250,19",
-      "strip,time,strength g,@250,17 h,@250,18 i,@250,19 j,@250,19.4 k,@250,20.4 l,@250,21.4",
-      steady_log("A", 140, 250),
-      steady_log("B", 110, 250),
-    ]) == """
-      As of Wed 2026-01-14 18:00, there are no strips to pull.
-
-      M (fails at 50% of 40, in sets of 3)
-        140 °C: measured, between 200 h (mean of 3, 55.0%) and 240 h (mean of 3, 45.0%); about 220 h
-          Set at 200 h: 55.0% (a 52.5%, b 55.0%, c 57.5%)
-          Set at 240 h: 45.0% (d 42.5%, e 45.0%, f 47.5%)
-          Nothing to pull: no more strips are needed.
-        110 °C: unmeasured, the results disagree
-          Set at 200 h: 45.0% (g 42.5%, h 45.0%, i 47.5%)
-          Set at 250 h: 51.0% (j 48.5%, k 51.0%, l 53.5%)
-          A set passed after as much aging as another failed with.
-          Nothing to pull: too few strips will serve, so add 3 more.
-        Provisional lifetime at 60 °C: 27.3 years
-          From the failure time at 140 °C, and an assumed 100 kJ/mol.
-          That may be too long, since a set at 110 °C failed sooner than it implies.
-
-      """
-  })
-}
-
-test "strips that tie are shown and estimated from by their mean, however they're listed"
-    with scenarios {
-  with_lab(() => {
-    expect add_at(200, [
-      sized_material("1"),
-      "strip,material,aging_c" + rows(each("abcdef", "cbafed", "fbdcea"), "M,140"),
-      "strip,time,oven"
-        + rows("abcdef", "@0,A")
-        + rows("abc", "@100,out")
-        + rows("def", "@200,out"),
-      "strip,time,strength a,@200,21 b,@200,26 c,@200,31 d,@200,11 e,@200,15 f,@200,19",
-      steady_log("A", 140, 200),
-    ]) == """
-      As of Mon 2026-01-12 16:00, there are no strips to pull.
-
-      M (fails at 50% of 40)
-        140 °C: measured, between 100 h (mean of 3, 65.0%) and 200 h (mean of 3, 37.5%); about 155 h
-          Nothing to pull: there are no strips left to spend.
-        Provisional lifetime at 60 °C: 19.2 years
-          From the failure time at 140 °C, and an assumed 100 kJ/mol.
-
-      """
-  })
-}
-
-test "after a pass and a failure at one pull, the next is aimed by the pass" with scenarios {
-  with_lab(() => {
-    expect add_marginal_pair(each("cdefg", "dcefg")).starts_with("""
-      Next, as of Wed 2026-01-14 08:00
-        Wed 2026-01-14 18:00  pull e from oven B  M at 110 °C  aim for 250 h, past the expected failure
-
-      M (fails at 50% of 40)
-        140 °C: measured, between 200 h (a, 55.0%) and 240 h (b, 45.0%); about 220 h
-          Nothing to pull: no more strips are needed.
-        110 °C: unmeasured, the results disagree
-          A strip passed after as much aging as another failed with.
-        Provisional lifetime
-      """)
-  })
-}
-
-test "a bracket of exactly 25% is finished" with scenarios {
-  with_lab(() => {
-    // The pass had 7,204 minutes, and the failure 9,005.
-    expect add_at(
-      152,
-      [
-        sized_material("1"),
-        "strip,material,aging_c,final_test r,M,140,2026-01-16" + rows("abc", "M,140,"),
-        "strip,time,oven a,2026-01-09T08:04,out b,2026-01-10T14:05,out" + rows("abr", "@0,A"),
-        "strip,time,strength a,@152,25 b,@152,15",
-        steady_log("A", 140, 152),
-      ],
-      office,
-    ) == """
-      Next, as of Sat 2026-01-10 16:00
-        Sun 2026-01-18 08:00  pull r from oven A  M at 140 °C  final test (due Fri 2026-01-16 00:00)
-
-      M (fails at 50% of 40)
-        140 °C: measured, between 120 h (a, 62.5%) and 150 h (b, 37.5%); about 135 h
-          Nothing to pull: no more strips are needed.
-        Provisional lifetime at 60 °C: 16.7 years
-          From the failure time at 140 °C, and an assumed 100 kJ/mol.
-
-      """
-  })
-}
-
-test "a strip that would finish the series isn't too old" with scenarios {
-  with_lab(() => {
-    expect add_nearly_finished_series() == """
-      Next, as of Fri 2026-01-16 00:00
-        now  test c from the shelf  M at 140 °C  aim for 115 h, to narrow the bracket
-
-      M (fails at 50% of 40)
-        140 °C: measured, between 100 h (a, 60.0%) and 130 h (b, 45.0%); about 120 h
-        Provisional lifetime at 60 °C: 14.9 years
-          From the failure time at 140 °C, and an assumed 100 kJ/mol.
-
-      """
-    expect add_at(280, ["strip,time,strength c,@280,{each(19, 21)}"])
-      .contains("no more strips are needed")
   })
 }

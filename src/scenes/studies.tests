@@ -33,6 +33,8 @@ pub fn add_at(hours: Int, sheets: [Str], options: Str = "") -> Text {
   run.stdout.cut_text("\n\n").1 else panic("a blank line follows the count of rows")
 }
 
+pub const office = "--working-hours 'Sun-Thu 08:00-16:00'"
+
 // The sheet for material M, which fails at a strength of 20.
 pub fn sized_material(set_size: Str) -> Text {
   "material,unaged_strength,service_c,set_size\nM,40,60,{set_size}\n"
