@@ -195,3 +195,47 @@ test "a set is completed from the shelf, and counts though one strip is spoiled"
       """
   })
 }
+
+// README.md gives this as a limit.
+test "strips that narrow a bracket may merge with its failed set, and leave it unmeasured"
+    with scenarios {
+  with_lab(() => {
+    expect add_at(132, [
+      sized_material("3"),
+      "strip,material,aging_c" + rows("abcdefghi", "M,140"),
+      "strip,time,oven" + rows("abcdefghi", "@0,A"),
+      "strip,time,oven"
+        + rows("abc", "@100,out")
+        + rows("def", "@130,out")
+        + rows("ghi", "@124,out"),
+      "strip,time,strength a,@132,23 b,@132,24 c,@132,25 d,@132,18 e,@132,19 f,@132,20",
+      steady_log("A", 140, 132),
+    ]) == """
+      Next, as of Fri 2026-01-09 20:00
+        now  test g from the shelf  M at 140 °C  aim for 124 h, to narrow the bracket
+        now  test h from the shelf  M at 140 °C  aim for 124 h, to narrow the bracket
+        now  test i from the shelf  M at 140 °C  aim for 124 h, to narrow the bracket
+
+      M (fails at 50% of 40, in sets of 3)
+        140 °C: measured, between 100 h (mean of 3, 60.0%) and 130 h (mean of 3, 47.5%); about 124 h
+          Set at 100 h: 60.0% (a 57.5%, b 60.0%, c 62.5%)
+          Set at 130 h: 47.5% (d 45.0%, e 47.5%, f 50.0%)
+        Provisional lifetime at 60 °C: 15.4 years
+          From the failure time at 140 °C, and an assumed 100 kJ/mol.
+
+      """
+
+    expect add_at(132, ["strip,time,strength g,@132,22 h,@132,23 i,@132,24"]) == """
+      As of Fri 2026-01-09 20:00, there are no strips to pull.
+
+      M (fails at 50% of 40, in sets of 3)
+        140 °C: unmeasured, intact at 127 h (mean of 6, 52.5%); about 134 h
+          Set at 100 h: 60.0% (a 57.5%, b 60.0%, c 62.5%)
+          Set at 127 h: 52.5% (d 45.0%, e 47.5%, f 50.0%, g 55.0%, h 57.5%, i 60.0%)
+          Nothing to pull: too few strips will serve, so add 3 more.
+        Provisional lifetime at 60 °C: roughly 16.6 years
+          From the loss of strength at 140 °C, and an assumed 100 kJ/mol.
+
+      """
+  })
+}
