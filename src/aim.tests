@@ -25,7 +25,7 @@ test "a strip that was tested early doesn't bring the search forward" {
   expect next([], [(2, 100)]) == "205 first_look"
 }
 
-test "but a hotter oven's early failure does, even once it's been outlasted" {
+test "a hotter oven's early failure brings the search forward, even once it's been outlasted" {
   expect next([(50, 100)], [(18, 60), (22, 40)]) == "100 searching"
 }
 
@@ -59,7 +59,7 @@ test "where results disagree, the stretch whose ends are in the greater ratio is
   expect next([(100, 90), (200, 49), (200, 51), (250, 20)]) == "150 narrowing"
 }
 
-test "on a tie it's the earlier, however the exposures are rounded" {
+test "of two stretches that tie, the earlier is narrowed, however the exposures are rounded" {
   var series = series_with(120, [(10, 90), (30, 49), (50, 51), (150, 20)])
   scale = 1.0 + F64(each(0..60)) / 60.0
   for edit finding in series.findings { finding.hours *= scale }

@@ -259,7 +259,7 @@ test "a short set is completed first, from the strips that are out, up to what i
   expect next_set(5, [:tested(100, 90), :out(105), :out(106)]) == "100 completing: test b"
 }
 
-test "it's the earliest set that can be added to, even in a finished series" {
+test "the earliest set that can be added to is completed, even in a finished series" {
   finished: List<Place> = [:tested(120, 40), :tested(120, 40), :tested(100, 60), :tested(100, 60)]
   expect next_set(3, finished + [:out(110), :aging(100)]) == "finished"
   expect next_set(3, finished + [:out(120), :out(100)]) == "100 completing: test f"

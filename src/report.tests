@@ -114,7 +114,7 @@ test "a failure may be up to 25% from the line, on either side" {
   expect lines.has(no_line) == is_doubted
 }
 
-test "with no line at all, that doubt comes before any other" {
+test "the doubt that no line is fitted comes before any other" {
   all_series = [
     series_with(140, [(10, 40)]),
     failing_at(130, 1000),

@@ -64,7 +64,7 @@ test "a pull isn't brought forward so far that its aim is over 5% above its expo
   expect booked(due_at(["08 20:35"]), now) == "a 11 08:00"
 }
 
-test "an aim that's just 5% above it is near enough" {
+test "a pull is brought forward if its aim is just 5% above its exposure" {
   study = due_at(["08 12:00"])  // So it has had 100 hours by closing time.
   (aim, expected) = each((105.0, "08 16:00"), (105.001, "11 08:00"))
   step = Step {
@@ -78,7 +78,7 @@ test "an aim that's just 5% above it is near enough" {
     == january(expected).minute()
 }
 
-test "that exposure goes by how hot the oven is running" {
+test "how far a pull is brought forward goes by how hot its oven is running" {
   // At 140 °C, the aim takes 21 hours and 50 minutes, of which only 62 minutes can be spared.
   (loaded, expected) = each(("07 19:12", "a 08 16:00"), ("07 19:13", "a 11 08:00"))
   var study = new_study()
@@ -159,7 +159,8 @@ fn drawn_study(edit rng: random.Rng, now: Time) -> Study {
   study
 }
 
-// The ticket's rules, a minute at a time, for a study whose ovens are at their aging temperatures.
+// README.md's rules for working hours, a minute at a time, for a study whose ovens are at their
+// aging temperatures.
 fn model(study: Study, steps: [Step], hours: WorkingHours, now: Time) -> List<Booking> {
   var sides = List<(Int, Int)>(), waits = List<Bool>()
   for step in steps {

@@ -104,7 +104,7 @@ test "a pass and a failure that spent the same minutes in an oven aren't a brack
   expect series.is_scattered()
 }
 
-test "nor are two whose only difference is time in a cold oven" {
+test "a pass and a failure that differ only by time in a cold oven aren't a bracket" {
   var study = new_study()
   add_log(edit study, "A", 0, 99, 120.0)
   add_log(edit study, "A", 100, 124, 25.0)

@@ -11,12 +11,12 @@ test "working hours read back as they were written" (hours: WorkingHours) {
   expect WorkingHours.read(hours.text()) == hours
 }
 
-test "any other days are refused" {
+test "days that aren't written as in Sun-Thu are refused" {
   days = each("", "Sun", "Sun-", "sun-thu", "Sunday-Thursday", "Sun-Tue-Thu", "Sun,Thu", " Sun-Thu")
   expect WorkingHours.read("{days} 08:00-16:00") is none
 }
 
-test "any other times are refused" {
+test "times that aren't written as in 08:00-16:00, with the earlier first, are refused" {
   times = each(
     "",
     "08:00",
@@ -52,7 +52,7 @@ test "the days may wrap round the week, or be just one" {
   expect week.filter(day => hours.has(january("{day} 12:00"))).join(" ") == expected
 }
 
-test "both times are working minutes, to their last second" {
+test "the opening and the closing are working minutes, to their last second" {
   hours = hours_of("Sun-Thu 08:00-16:00")
   expect hours.has(january(each("05 08:00", "05 16:00", "05 16:00:59")))
   expect not hours.has(january(each("05 07:59:59", "05 16:01")))
