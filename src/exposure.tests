@@ -1,18 +1,11 @@
 import ./oven_log { Reading }
-import ./samples { add_log, add_strip, hour, move, new_study }
+import ./samples { add_log, add_strip, hour, loaded_study, move, new_study }
 import ./strips { RefusedMove }
 
 fn exposure_at(study: Study, at: Int) -> Exposure { exposure(study, study.strips["P1"], hour(at)) }
 
-fn loaded_study() -> Study {
-  var study = new_study()
-  add_strip(edit study, "P1", 120)
-  move(edit study, "P1", 10, "A")
-  study
-}
-
 test "time before loading and on the shelf earns nothing" {
-  var study = loaded_study()
+  var study = loaded_study(["P1"], at: 10)
   add_log(edit study, "A", 0, 100, 120.0)
   move(edit study, "P1", 30, none)
   move(edit study, "P1", 90, "A")
@@ -27,7 +20,7 @@ test "time before loading and on the shelf earns nothing" {
 }
 
 test "an outage earns next to nothing if it's logged, and nothing if it isn't" {
-  var study = loaded_study()
+  var study = loaded_study(["P1"], at: 10)
   add_log(edit study, "A", 0, 20, 120.0)
   add_log(edit study, "A", 50, 60, 120.0)
   expect exposure_at(study, 65).hours == 20.0
@@ -40,7 +33,7 @@ test "an outage earns next to nothing if it's logged, and nothing if it isn't" {
 }
 
 test "after a transfer, a strip ages at its new oven's speed" {
-  var study = loaded_study()
+  var study = loaded_study(["P1"], at: 10)
   add_log(edit study, "A", 0, 100, 120.0)
   add_log(edit study, "B", 0, 100, 130.0)
   move(edit study, "P1", 20, "B")

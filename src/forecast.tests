@@ -1,9 +1,4 @@
-import ./samples { series_with }
-
-// A series that's measured as failing at these hours, give or take a tenth.
-fn failing_at(aging_c: SetCelsius, hours: Int) -> Series {
-  series_with(aging_c, [(hours - hours / 10, 60), (hours + hours / 10, 40)])
-}
+import ./samples { failing_at, series_with }
 
 fn at_60(sources: [Series]) -> Forecast { forecast(sources, 60) else panic("there's evidence") }
 
@@ -13,9 +8,9 @@ expect forecast([series_with(120, [])], 60) is none
 test "measured series are fitted, whatever energy was assumed" {
   // The expected numbers come from Python's statistics.linear_regression.
   life = at_60([
-    failing_at(140, 300),
-    failing_at(125, 800),
-    failing_at(110, 2100),
+    failing_at(140, 300, give_or_take: 30),
+    failing_at(125, 800, give_or_take: 80),
+    failing_at(110, 2100, give_or_take: 210),
     series_with(95, [(100, 99)]),
   ])
   expect life.hours.round() == 118615.0
@@ -27,7 +22,7 @@ test "measured series are fitted, whatever energy was assumed" {
 
 test "with less evidence, the assumed energy is used" {
   factor = speed(100, 120.0, 60.0)
-  expect at_60([failing_at(120, 1000), series_with(110, [(100, 60)])])
+  expect at_60([failing_at(120, 1000, give_or_take: 100), series_with(110, [(100, 60)])])
     == Forecast { hours: 1000.0 * factor, basis: :measured(120) }
   expect at_60([series_with(120, [(500, 75)])])
     == Forecast { hours: 1000.0 * factor, basis: :trend(120) }
@@ -36,10 +31,13 @@ test "with less evidence, the assumed energy is used" {
 }
 
 test "if the cooler oven's strips failed no later, the shorter forecast is taken" {
-  expect at_60([failing_at(130, 1000), failing_at(120, each(500, 1000))]).basis == :measured(120)
+  hours = each(500, 1000)
+  cooler = failing_at(120, hours, give_or_take: hours / 10)
+  expect at_60([failing_at(130, 1000, give_or_take: 100), cooler]).basis == :measured(120)
 }
 
 test "a cooler series that has failed too soon contradicts the forecast" {
-  expect contradictions([failing_at(130, 1000), series_with(120, [(1500, 30)])]) == [120]
-  expect contradictions([failing_at(130, 1000), series_with(120, [(2500, 30)])]).is_empty()
+  hotter = failing_at(130, 1000, give_or_take: 100)
+  expect contradictions([hotter, series_with(120, [(1500, 30)])]) == [120]
+  expect contradictions([hotter, series_with(120, [(2500, 30)])]).is_empty()
 }

@@ -1,17 +1,14 @@
 import ./materials { FourPlaces, Material, SetSize, Strength }
-import ./samples { add_log, add_reserved_strip, add_strip, hour, move, new_study, plastic, record }
+import ./samples {
+  add_log, add_reserved_strip, add_strip, hour, loaded_study, move, new_study, plastic, record,
+}
 import ./series { series_of }
 import ./strips { Move, Test }
 
 // Oven A has been at 120 °C for this many hours, with these strips in it from the start.
 fn aging(strips: [Str], hours: Int) -> Study {
-  var study = new_study()
+  var study = loaded_study(strips)
   add_log(edit study, "A", 0, hours, 120.0)
-  for strip in strips {
-    add_strip(edit study, strip, 120)
-    move(edit study, strip, 0, "A")
-  }
-
   study
 }
 
@@ -33,10 +30,7 @@ test "a pull is timed as if the oven has stayed hot since its log ended" {
 }
 
 test "an oven with no log yet is taken to be at the aging temperature" {
-  var study = new_study()
-  add_strip(edit study, "P1", 120)
-  move(edit study, "P1", 0, "A")
-  expect next(study, 50) == "pull P1 at 96"
+  expect next(loaded_study(["P1"]), 50) == "pull P1 at 96"
 }
 
 test "an outage puts a pull back" {

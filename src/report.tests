@@ -1,15 +1,10 @@
 import random
 import ./materials { FourPlaces, SetCelsius, SetSize }
 import ./samples {
-  add_log, add_strip, hour, in_sets, move, new_study, plastic, record, series_with,
+  add_log, add_strip, failing_at, hour, in_sets, move, new_study, plastic, record, series_with,
 }
 import ./sets { Finding }
 import ./strips { Outcome }
-
-// A series that's measured as failing at just these hours.
-fn failing_at(aging_c: SetCelsius, hours: Int) -> Series {
-  series_with(aging_c, [(hours - 1, 60), (hours + 1, 40)])
-}
 
 // The report's lines about the lifetime, from the one that gives it.
 fn lifetime_lines(all_series: [Series]) -> List<Text> {

@@ -19,11 +19,27 @@ pub const plastic = Material {
 // This many hours into 2026.
 pub fn hour(hours: Int) -> Time { Time { seconds: 1_767_225_600 + hours * 3600 } }
 
+// A time such as "08 16:00" in January 2026, whose 4th is a Sunday.
+pub fn january(day_and_time: Str) -> Time {
+  Time.read("2026-01-{day_and_time}") else panic("it's a time")
+}
+
 pub fn reading(at: Int, celsius: Celsius) -> Reading { Reading { time: hour(at), celsius } }
 
 pub fn new_study() -> Study {
   var study = Study.new()
   _ = study.set_material("PP", plastic)
+  study
+}
+
+// These strips are to be aged at 120 °C, and went into oven A at this hour. It has no log yet.
+pub fn loaded_study(strips: [Str], at: Int = 0) -> Study {
+  var study = new_study()
+  for strip in strips {
+    add_strip(edit study, strip, 120)
+    move(edit study, strip, at, "A")
+  }
+
   study
 }
 
@@ -61,4 +77,9 @@ pub fn series_with(aging_c: SetCelsius, results: [(Int, Int)]) -> Series {
   })
 
   Series { name: "PP", material: plastic, aging_c, findings, findings_if_hot: findings }
+}
+
+// A series that's measured as failing at just these hours, in the middle of its bracket.
+pub fn failing_at(aging_c: SetCelsius, hours: Int, give_or_take: Int = 1) -> Series {
+  series_with(aging_c, [(hours - give_or_take, 60), (hours + give_or_take, 40)])
 }

@@ -2,12 +2,8 @@ import random
 import ./materials { Material }
 import ./oven_log { Reading }
 import ./report { report }
-import ./samples { add_reserved_strip, add_strip, new_study, plastic }
+import ./samples { add_reserved_strip, add_strip, january, new_study, plastic }
 import ./strips { Move, Purpose }
-
-fn january(day_and_time: Str) -> Time {
-  Time.read("2026-01-{day_and_time}") else panic("it's a time")
-}
 
 const office = WorkingHours.read("Sun-Thu 08:00-16:00") else panic("it's well formed")
 

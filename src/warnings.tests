@@ -1,21 +1,11 @@
-import ./samples { add_log, add_reserved_strip, add_strip, hour, move, new_study, record }
+import ./samples { add_log, add_reserved_strip, hour, loaded_study, move, new_study, record }
 
 fn listed(study: Study, at: Int) -> List<Text> {
   warnings(study, hour(at)).map((message, strips) => "{message}: {strips.join(" ")}")
 }
 
-fn loaded_study() -> Study {
-  var study = new_study()
-  for strip in ["P1", "P2"] {
-    add_strip(edit study, strip, 120)
-    move(edit study, strip, 0, "A")
-  }
-
-  study
-}
-
 test "a log that's missing or behind is reported" {
-  var study = loaded_study()
+  var study = loaded_study(["P1", "P2"])
   expect listed(study, 10) == ["Oven A has no log yet: P1 P2"]
   add_log(edit study, "A", 0, 10, 124.0)
   expect listed(study, 34).is_empty()
@@ -28,7 +18,7 @@ test "a log that's missing or behind is reported" {
 }
 
 test "outages and overheating are reported" {
-  var study = loaded_study()
+  var study = loaded_study(["P1", "P2"])
   add_log(edit study, "A", 0, 10, 131.0)
   add_log(edit study, "A", 20, 30, 40.0)
   record(edit study, "P1", 5, :strength(90))
@@ -52,7 +42,7 @@ test "a reserved strip should stay in its oven until its day" {
 }
 
 test "a strip that was rescued from a dead oven is reported before it's tested" {
-  var study = loaded_study()
+  var study = loaded_study(["P1", "P2"])
   add_log(edit study, "A", 0, 10, 120.0)
   add_log(edit study, "B", 0, 60, 120.0)
   move(edit study, "P1", 12, "B")
@@ -65,7 +55,7 @@ test "a strip that was rescued from a dead oven is reported before it's tested" 
 }
 
 test "a result with no exposure is reported, since it doesn't count" {
-  var study = loaded_study()
+  var study = loaded_study(["P1", "P2"])
   add_log(edit study, "A", 0, 0, 120.0)
   record(edit study, "P1", 2, :strength(90))
   record(edit study, "P2", 2, :spoiled)

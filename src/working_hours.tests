@@ -1,11 +1,7 @@
 import ./lab_time { Time }
+import ./samples { january }
 
 fn hours_of(text: Str) -> WorkingHours { WorkingHours.read(text) else panic("it's well formed") }
-
-// This time in January 2026, whose 4th is a Sunday.
-fn january(day_and_time: Str) -> Int {
-  (Time.read("2026-01-{day_and_time}") else panic("it's a time")).minute()
-}
 
 test "working hours read back as they were written" (hours: WorkingHours) {
   expect WorkingHours.read(hours.text()) == hours
@@ -49,19 +45,19 @@ test "the days may wrap round the week, or be just one" {
 
   week = ["04", "05", "06", "07", "08", "09", "10"]
   hours = hours_of("{days} 00:00-23:59")
-  expect week.filter(day => hours.has(january("{day} 12:00"))).join(" ") == expected
+  expect week.filter(day => hours.has(january("{day} 12:00").minute())).join(" ") == expected
 }
 
 test "the opening and the closing are working minutes, to their last second" {
   hours = hours_of("Sun-Thu 08:00-16:00")
-  expect hours.has(january(each("05 08:00", "05 16:00", "05 16:00:59")))
-  expect not hours.has(january(each("05 07:59:59", "05 16:01")))
+  expect hours.has(january(each("05 08:00", "05 16:00", "05 16:00:59")).minute())
+  expect not hours.has(january(each("05 07:59:59", "05 16:01")).minute())
 }
 
 test "a weekend is one closure" {
   expect hours_of("Sun-Thu 08:00-16:00")
-      .closure_at(january(each("08 16:01", "09 12:00", "11 07:59")))
-    == Closure { closing: january("08 16:00"), opening: january("11 08:00") }
+      .closure_at(january(each("08 16:01", "09 12:00", "11 07:59")).minute())
+    == Closure { closing: january("08 16:00").minute(), opening: january("11 08:00").minute() }
 }
 
 test "a closure's ends are the nearest working minutes" (hours: WorkingHours, time: Time) {
