@@ -16,49 +16,54 @@ fn describe(step: Step) -> Text {
   "{step.action.name} {step.strip} at {(step.time.seconds - hour(0).seconds) / 3600}"
 }
 
-fn next(study: Study, at: Int) -> Text {
-  match advise(study, series_of(study, "PP", hour(at))[0], [], hour(at)) {
-    :steps(steps) => steps.map(describe).join(", ")
-    :idle(why) => "{why}"
-  }
+// The plan for a study's one series at this hour: its aim and each step, or else why it has none.
+// Final tests are left out.
+fn plan_text(study: Study, at: Int) -> Text {
+  Plan { steps, outlooks } = plan(study, hour(at))
+  if outlooks[0].idle is some(why) { return "{why}" }
+  set = steps.filter(step => step.goal is not :final_test)
+  :exposure(hours, reason) = set[0].goal else panic("final tests were left out")
+  expect set.all(step => step.goal == set[0].goal)
+  "{hours.round()} {reason.name}: {set.map(describe).join(", ")}"
 }
 
 test "a pull is timed as if the oven has stayed hot since its log ended" {
   study = aging(["P1", "P2"], 10)
-  expect next(study, each(10, 50)) == "pull P1 at 96"
-  expect next(study, 150) == "pull P1 at 150"
+  expect plan_text(study, each(10, 50)) == "96 first_look: pull P1 at 96"
+  expect plan_text(study, 150) == "96 first_look: pull P1 at 150"
 }
 
 test "an oven with no log yet is taken to be at the aging temperature" {
-  expect next(loaded_study(["P1"]), 50) == "pull P1 at 96"
+  expect plan_text(loaded_study(["P1"]), 50) == "96 first_look: pull P1 at 96"
 }
 
 test "an outage puts a pull back" {
   var study = aging(["P1", "P2"], 10)
   add_log(edit study, "A", 11, 20, 25.0)
-  expect next(study, 40) == "pull P1 at 125"
+  expect plan_text(study, 40) == "96 first_look: pull P1 at 125"
 
   add_log(edit study, "A", 31, 40, 120.0)
-  expect next(study, 40) == "pull P1 at 116"
+  expect plan_text(study, 40) == "96 first_look: pull P1 at 116"
 }
 
 test "a strip that's rescued from a dead oven isn't taken to have aged there" {
   var study = aging(["P1"], 9)
   add_log(edit study, "A", 10, 10, 25.0)
   add_log(edit study, "B", 0, 100, 120.0)
-  (place, expected): (Name?, Str) = each((some("B"), "pull P1 at 186"), (none, "load P1 at 100"))
+  (place, expected): (Name?, Str) =
+    each((some("B"), "96 first_look: pull P1 at 186"), (none, "96 first_look: load P1 at 100"))
   move(edit study, "P1", 100, place)
-  expect next(study, 100) == expected
+  expect plan_text(study, 100) == expected
 }
 
 test "a strip that's moved to a hotter oven is pulled sooner" {
   var study = aging(["P1"], 10)
   add_log(edit study, "B", 0, 10, 140.0)
   move(edit study, "P1", 10, "B")
-  expect next(study, 10) == "pull P1 at 29"  // 10 + 86 / 4.397
+  expect plan_text(study, 10) == "96 first_look: pull P1 at 29"  // 10 + 86 / 4.397
 
   _ = study.set_material("PP", Material { ..plastic, activation_kj: 50 })
-  expect next(study, 10) == "pull P1 at 51"  // 10 + 86 / 2.097
+  expect plan_text(study, 10) == "96 first_look: pull P1 at 51"  // 10 + 86 / 2.097
 }
 
 test "a thermostat's swings don't move a pull" {
@@ -74,27 +79,27 @@ test "a thermostat's swings don't move a pull" {
 test "a strip that's been pulled is tested before another is, unless it came out too soon" {
   var study = aging(["P1", "P2", "P3"], 100)
   move(edit study, "P1", 40, none)
-  expect next(study, 100) == "pull P2 at 100"
+  expect plan_text(study, 100) == "96 first_look: pull P2 at 100"
   move(edit study, "P2", 95, none)
-  expect next(study, 100) == "test P2 at 100"
+  expect plan_text(study, 100) == "96 first_look: test P2 at 100"
 }
 
 test "a wide bracket is narrowed with a younger strip" {
   var study = aging(["P1", "P2", "P3"], 300)
   record(edit study, "P1", 100, :strength(90))
   record(edit study, "P2", 300, :strength(20))
-  expect next(study, 300) == "too_old"
+  expect plan_text(study, 300) == "too_old"
 
   add_strip(edit study, "spare", 120)
-  expect next(study, 300) == "load spare at 300"
+  expect plan_text(study, 300) == "200 narrowing: load spare at 300"
   move(edit study, "spare", 300, "A")
-  expect next(study, 300) == "pull spare at 500"
+  expect plan_text(study, 300) == "200 narrowing: pull spare at 500"
 }
 
 test "the plan waits for a result's log" {
   var study = aging(["P1", "P2"], 10)
   record(edit study, "P1", 100, :strength(90))
-  expect next(study, 100) == "awaiting_log"
+  expect plan_text(study, 100) == "awaiting_log"
 }
 
 test "a reserved strip isn't spent even when there's no other" {
@@ -102,7 +107,7 @@ test "a reserved strip isn't spent even when there's no other" {
   add_reserved_strip(edit study, "R1", 120, 240)
   move(edit study, "R1", 0, "A")
   record(edit study, "P1", 100, :spoiled)
-  expect next(study, each(100, 300)) == "no_strips"
+  expect plan_text(study, each(100, 300)) == "no_strips"
   expect final_test_steps(study, hour(100)).map(describe) == ["pull R1 at 240"]
   expect final_test_steps(study, hour(300)).map(describe) == ["pull R1 at 300"]
 
@@ -199,44 +204,34 @@ fn in_sets_of(set_size: SetSize, places: [Place]) -> Study {
   study
 }
 
-// The aim, and then each step, with the hours until a pull.
-fn next_set(set_size: SetSize, places: [Place]) -> Text { plan_text(in_sets_of(set_size, places)) }
-
-fn plan_text(study: Study) -> Text {
-  Plan { steps, outlooks } = plan(study, hour(present))
-  if outlooks[0].idle is some(why) { return "{why}" }
-  :exposure(hours, reason) = steps[0].goal else panic("nothing is reserved until now")
-  lines = steps.filter(step => step.goal == steps[0].goal).map(step => {
-    wait = (step.time.seconds - hour(present).seconds) / 3600
-    "{step.action.name} {step.strip}" + if step.action is :pull { " in {wait}" } else { "" }
-  })
-
-  "{hours.round()} {reason.name}: {lines.join(", ")}"
+fn next_set(set_size: SetSize, places: [Place]) -> Text {
+  plan_text(in_sets_of(set_size, places), present)
 }
 
 test "a set takes strips that are ready, then those that are aging, then those to be loaded" {
   expect next_set(3, [:out(0), :aging(10), :aging(50), :out(95), :aging(50), :aging(50)])
-    == "96 first_look: test d, pull c in 46, pull e in 46"
+    == "96 first_look: test d at 1000, pull c at 1046, pull e at 1046"
   expect next_set(3, [:out(0), :out(0), :aging(96), :out(20)])
-    == "96 first_look: load a, pull c in 0, load d"
+    == "96 first_look: load a at 1000, pull c at 1000, load d at 1000"
 }
 
 test "a set is planned short if it will still count, and otherwise not at all" {
-  expect next_set(3, [:aging(0), :aging(0)]) == "96 first_look: pull a in 96, pull b in 96"
+  expect next_set(3, [:aging(0), :aging(0)]) == "96 first_look: pull a at 1096, pull b at 1096"
   expect next_set(4, [:aging(0), :aging(0)]) == "too_few(2)"
   expect next_set(2, [:tested(50, 90), :tested(50, 90)]) == "too_few(2)"
   expect next_set(2, [:tested(90, 10), :tested(90, 10), :aging(90), :out(0)]) == "too_few(1)"
 }
 
 test "the aim rises to the oldest strip, and falls to it only if all are ready" {
-  expect next_set(2, [:aging(90), :aging(120)]) == "120 first_look: pull b in 0, pull a in 30"
-  expect next_set(2, [:out(87), :out(90)]) == "90 first_look: test a, test b"
-  expect next_set(2, [:out(87), :aging(90)]) == "96 first_look: load a, pull b in 6"
-  expect next_set(2, [:out(86), :out(90)]) == "96 first_look: load a, load b"
+  expect next_set(2, [:aging(90), :aging(120)]) == "120 first_look: pull b at 1000, pull a at 1030"
+  expect next_set(2, [:out(87), :out(90)]) == "90 first_look: test a at 1000, test b at 1000"
+  expect next_set(2, [:out(87), :aging(90)]) == "96 first_look: load a at 1000, pull b at 1006"
+  expect next_set(2, [:out(86), :out(90)]) == "96 first_look: load a at 1000, load b at 1000"
 }
 
 test "a strip that's out is tested if the aim is at most 5% above it" {
-  expect next_set(3, [:out(99), :out(100), :out(105)]) == "105 first_look: load a, test b, test c"
+  expect next_set(3, [:out(99), :out(100), :out(105)])
+    == "105 first_look: load a at 1000, test b at 1000, test c at 1000"
 }
 
 test "the supply is counted in sets that would count" {
@@ -247,17 +242,17 @@ test "the supply is counted in sets that would count" {
 
 test "a short set is completed first, from the strips that are out, up to what it lacks" {
   expect next_set(3, [:aging(100), :out(104), :tested(100, 90), :out(98), :out(100)])
-    == "100 completing: test b, test e"
+    == "100 completing: test b at 1000, test e at 1000"
   expect next_set(3, [:out(98), :out(100), :tested(100, 90), :tested(102, 90)])
-    == "101 completing: test a"
-  expect next_set(5, [:tested(100, 90), :out(105), :out(106)]) == "100 completing: test b"
+    == "101 completing: test a at 1000"
+  expect next_set(5, [:tested(100, 90), :out(105), :out(106)]) == "100 completing: test b at 1000"
 }
 
 test "the earliest set that can be added to is completed, even in a finished series" {
   finished: List<Place> = [:tested(120, 40), :tested(120, 40), :tested(100, 60), :tested(100, 60)]
   expect next_set(3, finished + [:out(110), :aging(100)]) == "finished"
-  expect next_set(3, finished + [:out(120), :out(100)]) == "100 completing: test f"
-  expect next_set(3, finished + [:out(120), :tested(50, 90)]) == "120 completing: test e"
+  expect next_set(3, finished + [:out(120), :out(100)]) == "100 completing: test f at 1000"
+  expect next_set(3, finished + [:out(120), :tested(50, 90)]) == "120 completing: test e at 1000"
 }
 
 test "a strip wouldn't join a set that it would split, or if an earlier set would take it" {
@@ -267,10 +262,10 @@ test "a strip wouldn't join a set that it would split, or if an earlier set woul
 }
 
 test "strips that would each join a set aren't tested together unless they all would" {
-  expect next_set(3, [:tested(100, 90), :out(96), :out(104)]) == "100 completing: test b"
-  expect next_set(3, [:tested(100, 90), :out(104), :out(96)]) == "100 completing: test b"
+  expect next_set(3, [:tested(100, 90), :out(96), :out(104)]) == "100 completing: test b at 1000"
+  expect next_set(3, [:tested(100, 90), :out(104), :out(96)]) == "100 completing: test b at 1000"
   expect next_set(3, [:tested(100, 90), :out(96), :out(104), :out(104)])
-    == "100 completing: test c, test d"
+    == "100 completing: test c at 1000, test d at 1000"
 }
 
 test "a reserved strip doesn't complete a set, but its result can start one" {
@@ -279,10 +274,10 @@ test "a reserved strip doesn't complete a set, but its result can start one" {
   move(edit study, "R", 0, "A")
   var shelved = copy study
   move(edit shelved, "R", 100, none)
-  expect next(shelved, present) == "too_few(1)"
+  expect plan_text(shelved, present) == "too_few(1)"
 
   record(edit study, "R", 200, :strength(60))
-  expect next(study, present) == "test b at 1000"
+  expect plan_text(study, present) == "200 completing: test b at 1000"
 }
 
 test "a log that's behind neither keeps a strip out of its set nor lets an older one in" {
@@ -291,10 +286,10 @@ test "a log that's behind neither keeps a strip out of its set nor lets an older
   record(edit study, "P1", 20, :strength(90))
   move(edit study, "P2", 20, none)
   move(edit study, "P3", 30, none)
-  expect next(study, 30) == "test P2 at 30"
+  expect plan_text(study, 30) == "18 completing: test P2 at 30"
 
   _ = study.add_test("P3", Test { time: hour(30), outcome: :strength(90) })
-  expect next(study, 30) == "awaiting_log"
+  expect plan_text(study, 30) == "awaiting_log"
 }
 
 // With so few ages, strips are often within 5% of each other.
