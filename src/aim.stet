@@ -5,7 +5,7 @@
 // out.
 import ./arrhenius { speed }
 import ./forecast { forecast }
-import ./series { Series, is_pinned_down, is_within_a_quarter, pinned_by_nearest_sets }
+import ./series { Series, Stretch, is_pinned_down, pinned_by_its_stretches }
 
 // When the hottest oven's first strip is pulled, since nothing is known yet.
 const first_look_hours = 96.0
@@ -39,28 +39,9 @@ pub fn aim(series: Series, hotter: [Series], sets_left: Int) -> Aim? {
 
   match series.failure() {
     :measured(passed, failed) => {
-      // Unless the results disagree, each of these stretches is the whole bracket.
-      first_failure = series.first_failure() else panic("one has failed")
-      last_pass = series.last_pass() else panic("one has passed")
-      prove is_pinned_down(series)
-          == (is_within_a_quarter(passed.hours, first_failure.hours)
-            and is_within_a_quarter(last_pass.hours, failed.hours)) by {
-        pinned_by_nearest_sets(series, passed, failed, first_failure, last_pass)
-      }
-
-      Stretch { start, end } = try stretch_to_narrow(
-        Stretch { start: passed.hours, end: first_failure.hours },
-        Stretch { start: last_pass.hours, end: failed.hours },
-      )
-
-      // A strip that would finish the stretch by failing serves, however near it is to the end.
-      quarter = (end - start) / 4.0
-      Aim {
-        hours: start + 2.0 * quarter,
-        earliest: start + quarter,
-        latest: max(end - quarter, start * narrow_ratio),
-        reason: :narrowing,
-      }
+      (earlier, later) = series.stretches(passed, failed)
+      proof pinned_by_its_stretches(series, earlier, later)
+      aim_within(try stretch_to_narrow(earlier, later))
     }
     :before(_) => {
       earliest = series.earliest() else panic("a strip has failed")
@@ -80,20 +61,33 @@ pub fn aim(series: Series, hotter: [Series], sets_left: Int) -> Aim? {
   }
 }
 
-// The hours from a pass to a later failure.
-data Stretch { start: F64, end: F64 }
+fn is_narrow(stretch: Stretch) -> Bool {
+  stretch.failed.hours <= stretch.passed.hours * narrow_ratio
+}
 
-fn Stretch.is_narrow(self) -> Bool { @end <= @start * narrow_ratio }
-fn Stretch.ratio(self) -> F64 { @end / @start }
+fn ratio(stretch: Stretch) -> F64 { stretch.failed.hours / stretch.passed.hours }
 
 // The one whose ends are in the greater ratio, the earlier on a tie, or none if both are narrow.
-fn stretch_to_narrow(earlier: Stretch, later: Stretch) -> Stretch? {
-  if earlier.is_narrow() {
-    return if later.is_narrow() { none } else { later }
+fn stretch_to_narrow(take earlier: Stretch, take later: Stretch) -> Stretch? {
+  if is_narrow(earlier) {
+    return if is_narrow(later) { none } else { later }
   }
 
   // Exposures are rounded, which mustn't break a tie.
-  if later.ratio() > earlier.ratio() * (1.0 + 1e-9) { later } else { earlier }
+  if ratio(later) > ratio(earlier) * (1.0 + 1e-9) { later } else { earlier }
+}
+
+fn aim_within(stretch: Stretch) -> Aim {
+  (start, end) = (stretch.passed.hours, stretch.failed.hours)
+
+  // A strip that would finish the stretch by failing serves, however near it is to the end.
+  quarter = (end - start) / 4.0
+  Aim {
+    hours: start + 2.0 * quarter,
+    earliest: start + quarter,
+    latest: max(end - quarter, start * narrow_ratio),
+    reason: :narrowing,
+  }
 }
 
 // Until there's some sign of failure, no strip is spent sooner than this.

@@ -41,7 +41,7 @@ pub fn contradictions(all_series: [Series]) -> List<SetCelsius> {
 
   all_series.filter_map(series => {
     if series.failure() is :measured(_, _) { return none }
-    failed = try series.first_failure()
+    failed = try series.earliest_failure()
     expected = try forecast(all_series, series.aging_c)
     if expected.basis is :fit(_, _, _, _) | :measured(_) and failed.hours < expected.hours {
       series.aging_c

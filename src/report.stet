@@ -135,12 +135,12 @@ fn basis_text(material: Material, basis: Basis) -> Text {
 fn failure_text(series: Series) -> Text {
   failure = series.failure()
 
-  // The ends of a narrow bracket mustn't be rounded to the same number.
-  is_narrow = failure is :measured(passed, failed) and failed.hours - passed.hours <= 1.0
-  guess = if series.estimate() is some(amount) { "; about {hours(amount, is_narrow)}" } else { "" }
+  // Ends that are within an hour of each other mustn't be rounded to the same number.
+  is_precise = failure is :measured(passed, failed) and failed.hours - passed.hours <= 1.0
+  guess = if series.estimate() is some(amount) { "; about {hours(amount, is_precise)}" } else { "" }
   match failure {
-    :measured(passed, failed) => "measured, between {finding_text(series, passed, is_narrow)} "
-      + "and {finding_text(series, failed, is_narrow)}{guess}"
+    :measured(passed, failed) => "measured, between {finding_text(series, passed, is_precise)} "
+      + "and {finding_text(series, failed, is_precise)}{guess}"
     :after(passed) => "unmeasured, intact at {finding_text(series, passed)}{guess}"
     :before(failed) => "unmeasured, already failed at {finding_text(series, failed)}{guess}"
     :unknown if series.findings.is_empty() => "unmeasured, no results yet"

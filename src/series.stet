@@ -246,12 +246,10 @@ pub fn Series.failure(self) -> Failure {
   (passes, failures) = (@passes(), @failures())
   early_passes = passes.filter(pass => failures.all(failure => pass.is_before(failure)))
   late_failures = failures.filter(failure => passes.all(pass => pass.is_before(failure)))
-  last_pass = early_passes.max_by(pass => pass.hours)
-  first_failure = late_failures.min_by(failure => failure.hours)
-  prove every pass in early_passes { last_pass is some(last) and pass.hours <= last.hours }
-  prove every failure in late_failures {
-    first_failure is some(first) and first.hours <= failure.hours
-  }
+  start = early_passes.max_by(pass => pass.hours)
+  end = late_failures.min_by(failure => failure.hours)
+  prove every pass in early_passes { start is some(passed) and pass.hours <= passed.hours }
+  prove every failure in late_failures { end is some(failed) and failed.hours <= failure.hours }
 
   prove every pass in @counted_sets() {
     every failure in @counted_sets() {
@@ -261,12 +259,29 @@ pub fn Series.failure(self) -> Failure {
     }
   }
 
-  match (last_pass, first_failure) {
+  match (start, end) {
     (some(passed), some(failed)) => :measured(passed, failed)
     (some(passed), none) => :after(passed)
     (none, some(failed)) => :before(failed)
     (none, none) => :unknown
   }
+}
+
+// From a pass to a later failure.
+pub data Stretch { passed: ResultSet, failed: ResultSet }
+
+// Given the ends of the measured bracket, returns its stretch from the start to the earliest
+// failure, and the one from the latest pass to the end. Unless the results disagree, each of them
+// is the whole bracket.
+pub fn Series.stretches(
+  self,
+  take passed: ResultSet,
+  take failed: ResultSet,
+) -> (Stretch, Stretch) {
+  (
+    Stretch { passed, failed: @earliest_failure() else panic("one has failed") },
+    Stretch { passed: @latest_pass() else panic("one has passed"), failed },
+  )
 }
 
 // The harm to rule out, in terms of the study itself: the lab is told that a failure is measured,
@@ -374,7 +389,7 @@ pub fn Series.is_scattered(self) -> Bool {
   @passes().any(pass => failures.any(failure => not pass.is_before(failure)))
 }
 
-pub fn Series.first_failure(self) -> ResultSet? {
+pub fn Series.earliest_failure(self) -> ResultSet? {
   claim if result is some(first) {
     is_among(first, @counted_sets())
       and not is_intact(@material, first)
@@ -386,7 +401,7 @@ pub fn Series.first_failure(self) -> ResultSet? {
   @failures().min_by(failure => failure.hours)
 }
 
-pub fn Series.last_pass(self) -> ResultSet? {
+pub fn Series.latest_pass(self) -> ResultSet? {
   claim if result is some(last) {
     is_among(last, @counted_sets())
       and is_intact(@material, last)
@@ -420,11 +435,8 @@ pub fn Series.estimate(self) -> F64? {
   match @failure() {
     // With scatter, strength crosses the limit more than once. Without it, these two are the same.
     :measured(passed, failed) => {
-      first_failure = @first_failure() else panic("one has failed")
-      last_pass = @last_pass() else panic("one has passed")
-      earlier = @crossing(@with_ties(passed), @with_ties(first_failure))
-      later = @crossing(@with_ties(last_pass), @with_ties(failed))
-      (earlier + later) / 2.0
+      (earlier, later) = @stretches(passed, failed)
+      (@crossing_in(earlier) + @crossing_in(later)) / 2.0
     }
     :before(failed) => @crossing(@unaged(), @with_ties(failed))
     :after(_) | :unknown => {
@@ -437,11 +449,18 @@ pub fn Series.estimate(self) -> F64? {
   }
 }
 
+fn Series.crossing_in(self, stretch: Stretch) -> F64 {
+  @crossing(@with_ties(stretch.passed), @with_ties(stretch.failed))
+}
+
 // Where single passes and failures tie as the latest result, the loss of strength follows the
 // passes.
 fn Series.latest_to_follow(self) -> ResultSet? {
   latest = try @latest()
-  if not @material.is_in_sets() and @last_pass() is some(pass) and pass.ties(latest) { return pass }
+  if not @material.is_in_sets() and @latest_pass() is some(pass) and pass.ties(latest) {
+    return pass
+  }
+
   latest
 }
 

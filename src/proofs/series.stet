@@ -51,30 +51,24 @@ proof fn no_finding_contradicts(series: Series, passed: ResultSet, failed: Resul
   }
 }
 
-// Whether a measured failure is pinned down depends only on the first failure and the last pass.
-pub proof fn pinned_by_nearest_sets(
-  series: Series,
-  passed: ResultSet,
-  failed: ResultSet,
-  first: ResultSet,
-  last: ResultSet,
-) {
+// Whether a measured failure is pinned down depends only on its two stretches.
+pub proof fn pinned_by_its_stretches(series: Series, earlier: Stretch, later: Stretch) {
   require series.failure() is :measured(start, end)
-    and identical(start, passed)
-    and identical(end, failed)
-  require series.first_failure() is some(set) and identical(set, first)
-  require series.last_pass() is some(set) and identical(set, last)
+    and identical(start, earlier.passed)
+    and identical(end, later.failed)
+  require series.earliest_failure() is some(set) and identical(set, earlier.failed)
+  require series.latest_pass() is some(set) and identical(set, later.passed)
   claim is_pinned_down(series)
-    == (is_within_a_quarter(passed.hours, first.hours)
-      and is_within_a_quarter(last.hours, failed.hours))
+    == (is_within_a_quarter(earlier.passed.hours, earlier.failed.hours)
+      and is_within_a_quarter(later.passed.hours, later.failed.hours))
 
-  prove series.is_scattered() or failed.hours <= first.hours
+  prove series.is_scattered() or later.failed.hours <= earlier.failed.hours
   prove every pass in series.counted_sets() {
     if is_intact(series.material, pass) {
-      pass.hours * (1.25 * (1.0 + 1e-9)) <= last.hours * (1.25 * (1.0 + 1e-9))
+      pass.hours * (1.25 * (1.0 + 1e-9)) <= later.passed.hours * (1.25 * (1.0 + 1e-9))
     }
   } by {
-    widening_keeps_order(pass.hours, last.hours)
+    widening_keeps_order(pass.hours, later.passed.hours)
   }
 }
 
