@@ -4,6 +4,7 @@
 // them. The plan therefore comes at the failure from below, and takes longer steps as strips run
 // out.
 import ./arrhenius { speed }
+import ./estimate { estimate }
 import ./forecast { forecast }
 import ./series { Series, Stretch, is_pinned_down, pinned_by_its_stretches }
 
@@ -109,7 +110,7 @@ fn first_pull(series: Series, hotter: [Series]) -> (F64, Reason) {
 fn later_pull(series: Series, hotter: [Series], reached: F64, sets_left: Int) -> (F64, Reason) {
   last: Reason = if series.material.is_in_sets() { :last_set } else { :last_strip }
   var guesses = List<F64>(), survives = 0.0
-  if series.estimate() is some(hours) { guesses.push(hours) }
+  if estimate(series) is some(hours) { guesses.push(hours) }
   if forecast(hotter, series.aging_c) is some(expected) {
     if expected.basis is :survival(_) {
       survives = expected.hours

@@ -1,6 +1,7 @@
 // Carries failure times from one temperature to another. A cooler oven's failure time and the
 // lifetime in service are both forecast in this way.
 import ./arrhenius { inverse_kelvin, slope_of, speed }
+import ./estimate { estimate }
 import ./materials { SetCelsius }
 import ./series { Series, has_failed_before }
 
@@ -56,7 +57,7 @@ pub fn fits_no_line(all_series: [Series]) -> Bool {
   measured = only_measured(all_series)
   measured.size >= 2 and measured.any(series => {
     line = fit(measured, series.aging_c) else return true
-    hours = series.estimate() else panic("a measured series has an estimate")
+    hours = estimate(series) else panic("a measured series has an estimate")
     max(line.hours, hours) > misfit_ratio * min(line.hours, hours)
   })
 }
@@ -72,7 +73,7 @@ fn converted(series: Series, hours: F64, celsius: SetCelsius) -> F64 {
 fn shortest(sources: [Series], celsius: SetCelsius, basis: fn(SetCelsius) -> Basis) -> Forecast? {
   forecasts = sources.filter_map(series => {
     Forecast {
-      hours: converted(series, try series.estimate(), celsius),
+      hours: converted(series, try estimate(series), celsius),
       basis: basis(series.aging_c),
     }
   })
@@ -94,7 +95,7 @@ data Point { x: F64, y: F64, low_y: F64, high_y: F64 }
 
 fn point_of(series: Series) -> Point {
   :measured(passed, failed) = series.failure() else panic("only measured series are fitted")
-  hours = series.estimate() else panic("a measured series has an estimate")
+  hours = estimate(series) else panic("a measured series has an estimate")
   Point {
     x: inverse_kelvin(F64(series.aging_c)),
     y: hours.ln(),

@@ -1,5 +1,6 @@
 // Puts the state of the study into words.
 import unicode
+import ./estimate { CurvePoint, estimate }
 import ./exposure { exposure }
 import ./forecast { Basis, Forecast, contradictions, fits_no_line, forecast, only_measured }
 import ./lab_time { Time, with_weekday }
@@ -8,7 +9,8 @@ import ./names { Name }
 import ./plan { Outlook, Plan, plan }
 import ./schedule { Booking, schedule }
 import ./series { Series }
-import ./sets { ResultSet }
+import ./sets { ResultSet, mean_strength }
+import ./strength { MeanStrength }
 import ./strips { Strip }
 import ./study { Study }
 import ./warnings { Warnings, warnings }
@@ -137,7 +139,7 @@ fn failure_text(series: Series) -> Text {
 
   // Ends that are within an hour of each other mustn't be rounded to the same number.
   is_precise = failure is :measured(passed, failed) and failed.hours - passed.hours <= 1.0
-  guess = if series.estimate() is some(amount) { "; about {hours(amount, is_precise)}" } else { "" }
+  guess = if estimate(series) is some(amount) { "; about {hours(amount, is_precise)}" } else { "" }
   match failure {
     :measured(passed, failed) => "measured, between {finding_text(series, passed, is_precise)} "
       + "and {finding_text(series, failed, is_precise)}{guess}"
@@ -150,14 +152,25 @@ fn failure_text(series: Series) -> Text {
 }
 
 fn finding_text(series: Series, set: ResultSet, is_precise: Bool = false) -> Text {
-  shown = series.with_ties(set)
-  source: Text = if shown.members is [only] { only.strip } else { "mean of {shown.members.size}" }
-  "{set_hours(shown, is_precise)} ({source}, {percent_text(series, shown)})"
+  strength = CurvePoint.of(series, set).strength
+  source: Text = if strength.strips == 1 {
+    set.members[0].strip
+  } else {
+    "mean of {strength.strips}"
+  }
+
+  "{set_hours(set, is_precise)} ({source}, {percent_text(series, strength)})"
 }
 
 fn set_line(series: Series, set: ResultSet) -> Text {
-  mean: Text = if series.is_counted(set) { percent_text(series, set) } else { "too few to count" }
-  members = set.members.map(member => "{member.strip} {percent_text(series, ResultSet([member]))}")
+  mean: Text = if series.is_counted(set) {
+    percent_text(series, set.strength())
+  } else {
+    "too few to count"
+  }
+
+  members =
+    set.members.map(member => "{member.strip} {percent_text(series, mean_strength([member]))}")
   "Set at {set_hours(set)}: {mean} ({members.join(", ")})"
 }
 
@@ -165,7 +178,9 @@ fn set_hours(set: ResultSet, is_precise: Bool = false) -> Text {
   hours(set.hours, is_precise or set.hours < 0.1)
 }
 
-fn percent_text(series: Series, set: ResultSet) -> Text { "{series.percent(set).to_fixed(1)}%" }
+fn percent_text(series: Series, strength: MeanStrength) -> Text {
+  "{strength.percent(series.material).to_fixed(1)}%"
+}
 
 fn heading(name: Str, material: Material) -> Text {
   unaged = material.unaged_strength.text().without_trailing_zeros()

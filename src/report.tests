@@ -330,8 +330,8 @@ test "singly, a result is shown and estimated from by the mean of those like it 
   series = series_from(120, results)
   (shown, about) = plain_reading(results)
   for one in shown { expect failure_text(series).contains(one.shown) }
-  expect (series.estimate() is none) == (about is none)
-  if series.estimate() is some(amount) and about is some(expected) {
+  expect (estimate(series) is none) == (about is none)
+  if estimate(series) is some(amount) and about is some(expected) {
     expect (amount - expected).abs() < 1e-6
   }
 }

@@ -178,20 +178,14 @@ spec fn is_intact(material: Material, set: ResultSet) -> Bool {
     > material.unaged_strength.units * material.fails_at_percent * set.members.size
 }
 
-// How far the set's strengths are above the limit in all, in hundredths of their smallest unit.
-fn Series.margin(self, set: ResultSet) -> i128 {
-  limit = i128(@material.unaged_strength.units * @material.fails_at_percent)
-  set.total_units() * 100 - limit * set.members.size
-}
-
-fn Series.has_failed(self, set: ResultSet) -> Bool {
+pub fn Series.has_failed(self, set: ResultSet) -> Bool {
   claim never panics
   claim result == not is_intact(@material, set)
 
-  @margin(set) <= 0
+  set.strength().margin(@material) <= 0
 }
 
-fn Series.passes(self) -> List<ResultSet> {
+pub fn Series.passes(self) -> List<ResultSet> {
   claim every set in result { is_among(set, @counted_sets()) and is_intact(@material, set) }
   claim every set in @counted_sets() {
     if is_intact(@material, set) { is_among(set, result) }
@@ -200,7 +194,7 @@ fn Series.passes(self) -> List<ResultSet> {
   @counted_sets().filter(set => not @has_failed(set))
 }
 
-fn Series.failures(self) -> List<ResultSet> {
+pub fn Series.failures(self) -> List<ResultSet> {
   claim every set in result {
     is_among(set, @counted_sets()) and not is_intact(@material, set)
   }
@@ -415,66 +409,3 @@ pub fn Series.latest_pass(self) -> ResultSet? {
 
 pub fn Series.earliest(self) -> ResultSet? { @counted_sets().min_by(set => set.hours) }
 pub fn Series.latest(self) -> ResultSet? { @counted_sets().max_by(set => set.hours) }
-
-// What's shown of a set that counts, and estimated from. With a set size of 1, a pass has the mean
-// strength of all the passes that tie with it, and so does a failure of the failures.
-pub fn Series.with_ties(self, set: ResultSet) -> ResultSet {
-  if @material.is_in_sets() { return set }
-  alike = if @has_failed(set) { @failures() } else { @passes() }
-  set.pooled(alike.filter(other => other.ties(set)).flat_map(other => other.members))
-}
-
-// The share of the unaged strength that's left.
-pub fn Series.percent(self, set: ResultSet) -> F64 {
-  100.0 * set.mean_units() / F64(@material.unaged_strength.units)
-}
-
-// The best guess at the failure time from this series' own results. It's within the bracket if
-// there is one, and otherwise follows the loss of strength so far.
-pub fn Series.estimate(self) -> F64? {
-  match @failure() {
-    // With scatter, strength crosses the limit more than once. Without it, these two are the same.
-    :measured(passed, failed) => {
-      (earlier, later) = @stretches(passed, failed)
-      (@crossing_in(earlier) + @crossing_in(later)) / 2.0
-    }
-    :before(failed) => @crossing(@unaged(), @with_ties(failed))
-    :after(_) | :unknown => {
-      latest = @with_ties(try @latest_to_follow())
-
-      // A loss of less than a third of the way to failure may be just noise.
-      is_telling = (100.0 - @percent(latest)) * 3.0 >= F64(100 - @material.fails_at_percent)
-      if is_telling { @crossing(@unaged(), latest) } else { none }
-    }
-  }
-}
-
-fn Series.crossing_in(self, stretch: Stretch) -> F64 {
-  @crossing(@with_ties(stretch.passed), @with_ties(stretch.failed))
-}
-
-// Where single passes and failures tie as the latest result, the loss of strength follows the
-// passes.
-fn Series.latest_to_follow(self) -> ResultSet? {
-  latest = try @latest()
-  if not @material.is_in_sets() and @latest_pass() is some(pass) and pass.ties(latest) {
-    return pass
-  }
-
-  latest
-}
-
-fn Series.unaged(self) -> ResultSet {
-  ResultSet([Finding { strip: "unaged", hours: 0.0, strength: @material.unaged_strength }])
-}
-
-// Where the line through a stronger set and a weaker one meets the limit.
-fn Series.crossing(self, stronger: ResultSet, weaker: ResultSet) -> F64 {
-  require @margin(stronger) * weaker.members.size > @margin(weaker) * stronger.members.size
-
-  // The two mean margins are put over one denominator, so that they stay exact.
-  high = @margin(stronger) * weaker.members.size
-  low = @margin(weaker) * stronger.members.size
-  share = F64(high) / F64(high - low)
-  stronger.hours + share * (weaker.hours - stronger.hours)
-}

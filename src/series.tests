@@ -1,4 +1,5 @@
 import random
+import ./estimate { estimate }
 import ./materials { SetSize }
 import ./samples {
   add_log, add_strip, hour, in_sets, move, new_study, plastic, reading, record, series_with,
@@ -14,7 +15,7 @@ fn summary(results: [(Int, Int)], set_size: SetSize = 1) -> Text {
     :unknown => "unknown"
   }
 
-  if series.estimate() is some(hours) { "{bounds}, about {hours.round()}" } else { bounds }
+  if estimate(series) is some(hours) { "{bounds}, about {hours.round()}" } else { bounds }
 }
 
 expect summary([]) == "unknown"
@@ -50,7 +51,7 @@ test "the failure is measured if the earliest results pass and the latest fail" 
 
   expect (series.failure() is :measured(_, _)) == is_bracketed
   if series.failure() is :measured(passed, failed) {
-    expect series.estimate() is some(hours) and passed.hours < hours <= failed.hours
+    expect estimate(series) is some(hours) and passed.hours < hours <= failed.hours
   }
 }
 
@@ -147,13 +148,13 @@ test "a mean that's above the limit by less than a strength can show is a pass" 
   expect series.failure() is :before(_)
 
   series.findings[0].strength = 50.0001
-  expect series.failure() is :measured(_, _) and series.estimate() == 200.0
+  expect series.failure() is :measured(_, _) and estimate(series) == 200.0
 }
 
 test "thousands of the greatest strengths can be in one set" {
   var series = in_sets(series_with(120, List.filled(10_000, (100, 1_000_000_000))), 10)
   series.material.unaged_strength = 1_000_000_000
-  expect series.failure() is :after(set) and series.percent(set) == 100.0
+  expect series.failure() is :after(set) and set.strength().percent(series.material) == 100.0
 }
 
 test "in sets, the failure is measured if the earliest set that counts passes and the latest fails" (

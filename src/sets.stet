@@ -3,6 +3,7 @@
 import ./exposure { Hours, tie_hours }
 import ./materials { SetSize, Strength }
 import ./names { Name }
+import ./strength { MeanStrength }
 
 // A set reaches 5% past its first result. Exposures are rounded, which mustn't keep one out.
 pub const set_ratio = 1.05 * (1.0 + 1e-9)
@@ -10,8 +11,7 @@ pub const set_ratio = 1.05 * (1.0 + 1e-9)
 // A strip's measured strength, the exposure that it had, and what the next log may add to that.
 pub data Finding { strip: Name, hours: Hours, strength: Strength, pending_hours: Hours = 0.0 }
 
-// The members are in the order that the study lists them. The hours are their means, unless others
-// have been pooled with them.
+// The members are in the order that the study lists them. The hours are their means.
 pub type ResultSet {
   pub readonly members: List<Finding>,
   pub readonly hours: Hours,
@@ -33,13 +33,6 @@ pub fn ResultSet.new(take members: List<Finding>) -> ResultSet {
   ResultSet { members, hours, pending_hours }
 }
 
-// This set's exposure, with the strengths of all these results.
-pub fn ResultSet.pooled(self, take members: List<Finding>) -> ResultSet {
-  require @members.all(member => members.has(member))
-
-  ResultSet { ..self, members }
-}
-
 // Rounding mustn't make this depend on the order of the values, or put it outside of them.
 fn mean(values: [Hours]) -> Hours {
   require not values.is_empty()
@@ -53,10 +46,14 @@ fn mean(values: [Hours]) -> Hours {
   (total / F64(rising.size)).clamp(rising[0], rising[rising.size - 1])
 }
 
-// The sum of the strengths, in their smallest units. Unlike their mean, it's exact.
-pub fn ResultSet.total_units(self) -> i128 { @members.sum(member => i128(member.strength.units)) }
+pub fn mean_strength(findings: [Finding]) -> MeanStrength {
+  MeanStrength {
+    total_units: findings.sum(finding => i128(finding.strength.units)),
+    strips: findings.size,
+  }
+}
 
-pub fn ResultSet.mean_units(self) -> F64 { F64(@total_units()) / F64(@members.size) }
+pub fn ResultSet.strength(self) -> MeanStrength { mean_strength(@members) }
 
 // Exposures tie unless they're over a hundredth of an hour and a millionth apart. Rounding depends
 // on how a strip's time is split up, but stays under a millionth for billions of readings.

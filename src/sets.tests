@@ -38,7 +38,7 @@ test "a set's means aren't rounded" {
     Finding { strip: "b", hours: 101.0, strength: 0 },
     Finding { strip: "c", hours: 105.0, strength: 0 },
   ])
-  expect set.hours == 102.0 and set.pending_hours == 0.5 and set.mean_units() == 1.0 / 3.0
+  expect set.hours == 102.0 and set.pending_hours == 0.5 and set.strength().units() == 1.0 / 3.0
   expect ResultSet(findings_at([0.1, 0.1, 0.1])).hours == 0.1
 }
 
@@ -76,4 +76,6 @@ test "the order of the results changes no mean, even in its last digit" (
   expect sets_of(findings, 3).map(means) == listed.map(means)
 }
 
-fn means(set: ResultSet) -> (F64, F64, F64) { (set.hours, set.pending_hours, set.mean_units()) }
+fn means(set: ResultSet) -> (F64, F64, F64) {
+  (set.hours, set.pending_hours, set.strength().units())
+}

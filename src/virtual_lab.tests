@@ -1,6 +1,7 @@
 // A lab that does just what the plan says, with a material whose real behavior only this file
 // knows.
 import random
+import ./estimate { estimate }
 import ./forecast { forecast }
 import ./materials { FourPlaces, Material, SetCelsius, SetSize }
 import ./plan { Plan, Step, plan }
@@ -175,7 +176,7 @@ test "with scatter, the plan still measures every failure, and comes near the re
         :measured(passed, failed) =
           series.failure() else panic("{series.aging_c} °C wasn't measured")
         real = truth.failure_hours(series.aging_c)
-        expect series.estimate() is some(hours) and factor(hours, real) <= scatter.failure_error
+        expect estimate(series) is some(hours) and factor(hours, real) <= scatter.failure_error
         if passed.hours < real <= failed.hours { holding += 1 }
       }
 
