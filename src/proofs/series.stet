@@ -1,5 +1,83 @@
-// Lemmas that lead from a series' sets back to its strips.
+// What a measured failure says about the strips themselves. The first three proofs are the rules
+// that the lab relies on, and the rest are lemmas.
 part of series
+
+// The harm to rule out, in terms of the study itself: the lab is told that a failure is measured,
+// though one of its strips was still intact by the end of the bracket, or had failed by its start.
+// That includes an intact strip whose last hours are still to be logged. In sets, a strip may be
+// outvoted, so this is for a size of 1.
+pub proof fn no_strip_contradicts_a_measured_failure(study: Study, series: Series, now: Time) {
+  require is_real(study, series, now), is_complete(study, series, now)
+  require series.material.set_size == 1
+
+  claim if series.failure() is :measured(passed, failed) {
+    passed.members[0].strip != failed.members[0].strip and every _, strip in study.strips {
+      if is_for(series, strip)
+          and strip.test?.outcome is some(:strength(strength))
+          and counts(exposure(study, strip, now)) {
+        earned = exposure(study, strip, now)
+        if is_strong(study.materials[strip.purpose.material], strength) {
+          earned.hours < failed.hours and earned.hours + earned.pending_hours < failed.hours
+        } else {
+          earned.hours > passed.hours
+        }
+      }
+    }
+  }
+
+  if series.failure() is :measured(passed, failed) {
+    no_finding_contradicts(series, passed, failed)
+    a_counted_set_is_real(series, passed)
+    a_counted_set_is_real(series, failed)
+    some_strip_agrees_with_its_set(series.material, passed)
+    some_strip_agrees_with_its_set(series.material, failed)
+    prove series.findings.has(passed.members[0]) and series.findings.has(failed.members[0])
+  }
+}
+
+// The set has real results from over half of `set_size` different strips.
+spec fn is_a_real_set(series: Series, set: ResultSet) -> Bool {
+  names_each_once(set.members)
+    and set.members.size * 2 > series.material.set_size
+    and every member in set.members { series.findings.has(member) }
+}
+
+// Whatever the size, the lab isn't told so on the word of too few strips, or of means alone: a
+// strip of the first set was intact, and one of the second had failed, after more aging than any of
+// the first.
+pub proof fn a_measured_failure_lies_between_real_sets(study: Study, series: Series, now: Time) {
+  require is_real(study, series, now)
+
+  claim if series.failure() is :measured(passed, failed) {
+    is_a_real_set(series, passed)
+      and is_a_real_set(series, failed)
+      and is_all_before(passed, failed)
+      and passed.members.any(member => is_strong(series.material, member.strength))
+      and failed.members.any(member => not is_strong(series.material, member.strength))
+  }
+
+  // There's a lemma for each line of the claim.
+  if series.failure() is :measured(passed, failed) {
+    a_counted_set_is_real(series, passed)
+    a_counted_set_is_real(series, failed)
+    sets_keep_their_order(series, passed, failed)
+    some_strip_agrees_with_its_set(series.material, passed)
+    some_strip_agrees_with_its_set(series.material, failed)
+  }
+}
+
+// Nor is the lab told so on the word of a strip that can't be told from an unaged one.
+pub proof fn a_measured_failure_follows_real_aging(study: Study, series: Series, now: Time) {
+  require is_real(study, series, now)
+
+  claim if series.failure() is :measured(passed, _) {
+    every member in passed.members {
+      is_clearly_less(0.0, exposure(study, study.strips[member.strip], now).hours)
+    }
+  }
+
+  if series.failure() is :measured(passed, _) { a_counted_set_is_real(series, passed) }
+}
 
 proof fn a_counted_set_is_real(series: Series, set: ResultSet) {
   require names_each_once(series.findings), is_among(set, series.counted_sets())
