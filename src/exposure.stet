@@ -8,7 +8,11 @@ import ./study { Study }
 
 // A reading holds until the next one, if that comes this soon. After a longer silence the logger
 // has probably lost power along with the oven, so none of that time is credited.
-pub const max_gap_seconds = 2 * 3600
+const max_gap_seconds = 2 * 3600
+
+// A result waits for the logs if more than this of its strip's time lies past their ends. Up to
+// then, it may only be that a logger's next reading wasn't due yet.
+const max_pending_seconds = 2 * 3600
 
 // Exposures that are this close can't be told apart.
 pub const tie_hours = 0.01
@@ -26,8 +30,12 @@ pub data Exposure {
   pending_seconds: Int,
   // What that part will earn if each oven has stayed as it last read. It isn't in `hours`.
   pending_hours: Hours,
+  // The ovens that the strip has left, and whose logs have to catch up before a result can count.
+  awaited_logs: List<Name> = [],
   peak_c: Celsius?,
 }
+
+pub fn Exposure.is_awaiting_log(self) -> Bool { not @awaited_logs.is_empty() }
 
 // Even a cold oven earns a little, but not enough to tell a strip from an unaged one.
 pub fn Exposure.is_aged(self) -> Bool { @hours > tie_hours }
@@ -194,12 +202,18 @@ pub fn exposure(study: Study, strip: Strip, now: Time) -> Exposure {
   claim result.pending_seconds
     == range_list(0, strip.moves.size).sum(at => past_the_log(strip.moves, at, study.logs, now))
 
+  // Once the strip is out, its result waits just when over two hours are still to be logged.
+  claim if strip.oven() is none {
+    result.is_awaiting_log() == (result.pending_seconds > 2 * 3600)
+  }
+
   // A strip that has never been in an oven has earned nothing.
   claim if strip.moves.all(move => move.oven is none) { result.hours == 0.0 }
 
   kj = study.materials[strip.purpose.material].activation_kj
   aging_c = F64(strip.purpose.aging_c)
   var oven_seconds = 0, pending_seconds = 0, pending_hours = 0.0
+  var short_logs = List<Name>(), is_awaiting_log = false
   for at, move in strip.moves {
     invariant pending_seconds
       == range_list(0, at).sum(done => past_the_log(strip.moves, done, study.logs, now))
@@ -212,6 +226,13 @@ pub fn exposure(study: Study, strip: Strip, now: Time) -> Exposure {
     pending_seconds += pending
     pending_hours += F64(pending) / 3600.0
       * arrhenius.speed(kj, last?.celsius else aging_c, aging_c)
+
+    // No log can be expected to reach the end of a stay that's still going on.
+    has_left = at + 1 < strip.moves.size
+    if has_left and pending > 0 {
+      short_logs.push_unique(oven)
+      is_awaiting_log = pending_seconds > max_pending_seconds
+    }
   }
 
   spells = credited_spells(strip, study.logs, now)
@@ -223,6 +244,7 @@ pub fn exposure(study: Study, strip: Strip, now: Time) -> Exposure {
     gap_seconds: oven_seconds - pending_seconds - spells.sum(spell => spell.end - spell.start),
     pending_seconds,
     pending_hours,
+    awaited_logs: if is_awaiting_log { short_logs } else { [] },
     peak_c: spells.max_by(spell => spell.celsius)?.celsius,
   }
 }

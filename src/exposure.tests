@@ -40,6 +40,16 @@ test "after a transfer, a strip ages at its new oven's speed" {
   expect exposure_at(study, 100).hours.to_fixed(0) == "181"  // 10 + 80 * 2.136
 }
 
+test "the logs of the ovens that a strip has left are awaited if they lack over two hours in all" {
+  var study = loaded_study(["P1"])
+  add_log(edit study, "A", 0, 9, 120.0)
+  add_log(edit study, "B", 0, 19, 120.0)
+  move(edit study, "P1", 10, "B")
+  (left_b, awaited): (Int, List<Name>) = each((20, []), (21, ["A", "B"]))
+  move(edit study, "P1", left_b, each(none, some("C")))
+  expect exposure_at(study, 100).awaited_logs == awaited
+}
+
 type Oven = a | b
 type Tick = Int where 0 <= it < 40
 type Heat = Int where 0 <= it <= 200

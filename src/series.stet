@@ -2,7 +2,7 @@
 // results, and sorts them into passes and failures. bracket.stet finds the failure between those.
 part bracket, proofs/series
 
-import ./exposure { Exposure, exposure, max_gap_seconds }
+import ./exposure { Exposure, exposure }
 import ./lab_time { Time }
 import ./materials { Material, SetCelsius, Strength }
 import ./names { Name }
@@ -113,7 +113,7 @@ fn gather(study: Study, name: Name, aging_c: SetCelsius, now: Time) -> Series {
 
     if series.has(strip) and strip.test is some(test) and test.outcome is :strength(strength) {
       earned = exposure(study, strip, now)
-      if earned.pending_seconds > max_gap_seconds {
+      if earned.is_awaiting_log() {
         series.awaiting_log.push(strip_name)
         continue
       }

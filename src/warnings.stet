@@ -1,5 +1,5 @@
 // Finds what the lab should look into before it trusts the report.
-import ./exposure { exposure, max_gap_seconds }
+import ./exposure { exposure }
 import ./lab_time { Time }
 import ./names { Name }
 import ./plan { tolerance_c }
@@ -52,11 +52,13 @@ fn about_place(study: Study, strip: Strip, now: Time) -> List<Text> {
 
 fn about_history(study: Study, strip: Strip, now: Time) -> List<Text> {
   earned = exposure(study, strip, now)
-  var messages = unfinished_logs(study, strip).map(oven => {
+
+  // An oven that has broken down may never log again, so the lab has to be told.
+  var messages = earned.awaited_logs.map(oven => {
     "Oven {oven}'s log must reach the time that these left it, or their results won't count"
   })
 
-  if strip.test is not none and not earned.is_aged() and earned.pending_seconds <= max_gap_seconds {
+  if strip.test is not none and not earned.is_aged() and not earned.is_awaiting_log() {
     messages.push("These earned no exposure, so their results don't count")
   }
 
@@ -76,21 +78,4 @@ fn about_history(study: Study, strip: Strip, now: Time) -> List<Text> {
   }
 
   messages
-}
-
-// The ovens whose logs stop short of the strip's leaving them, if that holds up its result. An
-// oven that has broken down may never log again, so the lab has to be told.
-fn unfinished_logs(study: Study, strip: Strip) -> List<Name> {
-  var ovens = List<Name>(), missing_seconds = 0
-  for next in 1..strip.moves.size {
-    oven = strip.moves[next - 1].oven else continue
-    logged_until = study.last_reading(oven)?.time.seconds else 0
-    missing = strip.moves[next].time.seconds - max(logged_until, strip.moves[next - 1].time.seconds)
-    if missing > 0 {
-      ovens.push_unique(oven)
-      missing_seconds += missing
-    }
-  }
-
-  if missing_seconds > max_gap_seconds { ovens } else { [] }
 }
