@@ -3,75 +3,113 @@ import ./lab_time { Time }
 import ./names { Name }
 import ./oven_log { ReadingDiffers }
 import ./refusal { Refusal }
-import ./sheets { Batch, MoveRow, Placed }
-import ./strips { Move, RefusedMove }
+import ./sheets { BadInput, Batch, MoveRow, Placed }
+import ./strips { RefusedMove }
 import ./study { Study }
 
-pub data Tally { changed: Int = 0, unchanged: Int = 0 }
-
-// Counts the rows that `enter` says changed the study, and stops at the first that it refuses.
-fn Tally.count<T>(edit self, batch: Batch, rows: [Placed<T>], enter: fn(T) -> Bool fails Refusal) {
-  for placed in rows {
-    has_changed = enter(placed.row) catch e { fail batch.bad_row(placed.place, e.message) }
-    if has_changed { @changed += 1 } else { @unchanged += 1 }
-  }
-}
-
-// The files and their rows may be in any order. If this fails, the study is only partly changed,
-// and mustn't be saved.
-pub fn add(edit study: Study, batch: Batch, now: Time) -> Tally {
-  var tally = Tally {}
-
+// Returns how many rows changed the study. The files and their rows may be in any order. If this
+// fails, the study is only partly changed, and mustn't be saved.
+pub fn add(edit study: Study, batch: Batch, now: Time) -> Int {
   // A row replaces the saved values, but within a run no row comes later than another.
   given = Map.of(batch.materials.reversed(), placed => (placed.row.material, placed.row.values()))
-  tally.count(batch, batch.materials, row => {
+  materials = add_each(batch, batch.materials, row => {
     if given[row.material] != row.values() { fail Refusal.material_differs }
     study.set_material(row.material, row.values())
   })
 
-  tally.count(batch, batch.strips, row => study.add_strip(row.strip, row.purpose()))
-  var added = add_moves(edit study, batch, now)
-  tally.count(batch, batch.results, row => {
+  strips = add_each(batch, batch.strips, row => study.add_strip(row.strip, row.purpose()))
+  moves = add_moves(edit study, batch, now)
+  results = add_each(batch, batch.results, row => {
     refuse_future(row.time, now)
     study.add_test(row.strip, row.test())
   })
 
-  added += add_readings(edit study, batch, now)
-  repeated = batch.moves.size + batch.readings.size - added
-  Tally { changed: tally.changed + added, unchanged: tally.unchanged + repeated }
+  materials + strips + moves + results + add_readings(edit study, batch, now)
+}
+
+fn refuse_future(time: Time, now: Time) {
+  if time > now { fail Refusal.in_the_future }
+}
+
+// Returns how many of the rows `add_row` says were new.
+fn add_each<T>(batch: Batch, rows: [Placed<T>], add_row: fn(T) -> Bool fails Refusal) -> Int {
+  var added = 0
+  each_row(batch, rows, row => if add_row(row) { added += 1 })
+  added
 }
 
 fn add_moves(edit study: Study, batch: Batch, now: Time) -> Int {
-  rows = loadings_first(batch.moves)
-  if rows.first_where(placed => placed.row.time > now) is some(placed) {
-    fail batch.bad_row(placed.place, Refusal.in_the_future.message)
-  }
-
-  by_strip(batch, rows, (strip, moves) => study.add_moves(strip, moves))
+  in_order = loadings_first(batch.moves)
+  each_row(batch, in_order, row => refuse_future(row.time, now))
+  by_strip(batch, in_order, (strip, rows) => {
+    study.add_moves(strip, rows.map(placed => placed.row.move()))
+  })
 }
 
-// A strip's moves are judged together, so `enter` gets them all at once, in the order of the rows.
-// Returns the sum of its counts.
-fn by_strip(
-  batch: Batch,
-  all_rows: [Placed<MoveRow>],
-  enter: fn(Name, [Move]) -> Int fails Refusal | RefusedMove,
-) -> Int {
-  var changed = 0
-  for strip, rows in all_rows.group_by(placed => placed.row.strip) {
-    changed += enter(strip, rows.map(placed => placed.row.move())) catch e {
-      match e {
-        Refusal(refusal) => fail batch.bad_row(rows[0].place, refusal.message)
-        RefusedMove(refused) => {
-          culprit = rows.first_where(placed => placed.row.move() == refused.move)
-            else panic("only a move of this run is refused")
-          fail batch.bad_row(culprit.place, refused.refusal.message)
-        }
-      }
+// Logs are long, so each oven's readings are merged into its log in one go.
+fn add_readings(edit study: Study, batch: Batch, now: Time) -> Int {
+  each_row(batch, batch.readings, row => refuse_future(row.time, now))
+
+  var added = 0
+  for oven, rows in batch.readings.group_by(placed => placed.row.oven) {
+    readings = rows.map(placed => placed.row.reading())
+    added += study.add_readings(oven, readings) catch ReadingDiffers(e) {
+      fail blame(batch, rows, :reading_differs, row => row.reading() == e.reading)
     }
   }
 
-  changed
+  added
+}
+
+// Takes back rows that were added by mistake, and returns how many. It fails as `add` does.
+pub fn withdraw(edit study: Study, batch: Batch) -> Int {
+  results = withdraw_each(batch, batch.results, row => study.withdraw_test(row.strip, row.test()))
+  moves = withdraw_moves(edit study, batch)
+  strips = withdraw_each(batch, batch.strips, row => study.withdraw_strip(row.strip, row.purpose()))
+  materials = withdraw_each(batch, batch.materials, row => {
+    study.withdraw_material(row.material, row.values())
+  })
+
+  results + moves + strips + materials + withdraw_readings(edit study, batch)
+}
+
+// A repeated row was added once, so it's withdrawn once. Returns the rows' keys, in their order.
+fn without_repeats<T, K: Key + Copy>(rows: [Placed<T>], key: fn(T) -> K) -> Set<K> {
+  Set.of(rows.map(placed => key(placed.row)))
+}
+
+fn withdraw_each<T: Key + Copy>(
+  batch: Batch,
+  rows: [Placed<T>],
+  withdraw_row: fn(T) fails Refusal,
+) -> Int {
+  distinct = without_repeats(rows, row => row)
+  for row in distinct {
+    withdraw_row(row) catch refusal { fail blame(batch, rows, refusal, other => other == row) }
+  }
+
+  distinct.size
+}
+
+fn withdraw_moves(edit study: Study, batch: Batch) -> Int {
+  by_strip(batch, loadings_first(batch.moves).reversed(), (strip, rows) => {
+    moves = without_repeats(rows, row => row.move())
+    study.withdraw_moves(strip, moves.keys())
+    moves.size
+  })
+}
+
+fn withdraw_readings(edit study: Study, batch: Batch) -> Int {
+  each_row(batch, batch.readings, row => {
+    if not study.has_reading(row.oven, row.reading()) { fail Refusal.not_in_study }
+  })
+
+  var withdrawn = 0
+  for oven, rows in batch.readings.group_by(placed => placed.row.oven) {
+    withdrawn += study.withdraw_readings(oven, without_repeats(rows, row => row.time))
+  }
+
+  withdrawn
 }
 
 // A removal needs a loading before it, and another before the next removal, while a loading needs
@@ -81,75 +119,37 @@ fn loadings_first(moves: [Placed<MoveRow>]) -> List<Placed<MoveRow>> {
   moves.sorted_by(placed => (placed.row.move().oven is none, placed.row.time))
 }
 
-// Logs are long, so each oven's readings are merged into its log in one go.
-fn add_readings(edit study: Study, batch: Batch, now: Time) -> Int {
-  if batch.readings.first_where(placed => placed.row.time > now) is some(placed) {
-    fail batch.bad_row(placed.place, Refusal.in_the_future.message)
-  }
-
-  var added = 0
-  for oven, rows in batch.readings.group_by(placed => placed.row.oven) {
-    added += study.add_readings(
-      oven,
-      rows.map(placed => placed.row.reading()),
-    ) catch ReadingDiffers(e) {
-      culprit = rows.first_where(placed => placed.row.reading() == e.reading)
-        else panic("the later of two readings is a new one")
-      fail batch.bad_row(culprit.place, Refusal.reading_differs.message)
+// A strip's moves are judged together, so `enter` gets all of its rows at once, in their order.
+// Returns the sum of its counts.
+fn by_strip(
+  batch: Batch,
+  all_rows: [Placed<MoveRow>],
+  enter: fn(Name, [Placed<MoveRow>]) -> Int fails Refusal | RefusedMove,
+) -> Int {
+  var changed = 0
+  for strip, rows in all_rows.group_by(placed => placed.row.strip) {
+    changed += enter(strip, rows) catch e {
+      fail match e {
+        Refusal(refusal) => batch.bad_row(rows[0].place, refusal.message)
+        RefusedMove(refused) =>
+          blame(batch, rows, refused.refusal, row => row.move() == refused.move)
+      }
     }
   }
 
-  added
+  changed
 }
 
-fn refuse_future(time: Time, now: Time) {
-  if time > now { fail Refusal.in_the_future }
-}
-
-// Takes back rows that were added by mistake, and returns how many. It fails as `add` does.
-pub fn withdraw(edit study: Study, batch: Batch) -> Int {
-  results = withdraw_each(batch, batch.results, row => study.withdraw_test(row.strip, row.test()))
-  moves = by_strip(batch, loadings_first(batch.moves).reversed(), (strip, given) => {
-    distinct = Set.of(given).keys()
-    study.withdraw_moves(strip, distinct)
-    distinct.size
-  })
-
-  strips = withdraw_each(batch, batch.strips, row => study.withdraw_strip(row.strip, row.purpose()))
-  materials = withdraw_each(batch, batch.materials, row => {
-    study.withdraw_material(row.material, row.values())
-  })
-
-  results + moves + strips + materials + withdraw_readings(edit study, batch)
-}
-
-// A repeated row was added once, so it's withdrawn once. Returns how many were.
-fn withdraw_each<T: Key + Copy>(
-  batch: Batch,
-  rows: [Placed<T>],
-  withdraw_row: fn(T) fails Refusal,
-) -> Int {
-  var done = Set<T>()
+// Stops at the first row that `visit` refuses, and names its line.
+fn each_row<T>(batch: Batch, rows: [Placed<T>], visit: fn(T) fails Refusal) {
   for placed in rows {
-    if done.has(placed.row) { continue }
-    withdraw_row(placed.row) catch e { fail batch.bad_row(placed.place, e.message) }
-    done.add(placed.row)
+    visit(placed.row) catch refusal { fail batch.bad_row(placed.place, refusal.message) }
   }
-
-  done.size
 }
 
-fn withdraw_readings(edit study: Study, batch: Batch) -> Int {
-  if batch.readings.first_where(
-    placed => not study.has_reading(placed.row.oven, placed.row.reading())
-  ) is some(placed) {
-    fail batch.bad_row(placed.place, Refusal.not_in_study.message)
-  }
-
-  var withdrawn = 0
-  for oven, rows in batch.readings.group_by(placed => placed.row.oven) {
-    withdrawn += study.withdraw_readings(oven, Set.of(rows.map(placed => placed.row.time)))
-  }
-
-  withdrawn
+// Names the line of the first row that gave a value which was refused.
+fn blame<T>(batch: Batch, rows: [Placed<T>], refusal: Refusal, gave_it: fn(T) -> Bool) -> BadInput {
+  culprit = rows.first_where(placed => gave_it(placed.row))
+    else panic("only a value from this run is refused")
+  batch.bad_row(culprit.place, refusal.message)
 }

@@ -88,7 +88,7 @@ test "no rows can break the rules, the saved study or the report" (
     var next = copy study
     if is_added {
       _ = add(edit next, batch, now) catch _ { continue }
-      expect add(edit next, batch, now).changed == 0
+      expect add(edit next, batch, now) == 0
       expect study.strips.all((name, was) => was.test is none or next.strips[name].test == was.test)
     } else {
       _ = withdraw(edit next, batch) catch _ { continue }
@@ -129,7 +129,7 @@ test "the order of a run's files changes nothing, and nor does a repeat" (rows: 
     expect with_sheets(unused_study(), sheets.reversed()) == added
 
     var again = added else continue
-    expect add(edit again, batch_of(sheets), hour(30)).changed == 0
+    expect add(edit again, batch_of(sheets), hour(30)) == 0
   }
 }
 
@@ -140,8 +140,8 @@ test "whatever a run adds, the same files withdraw" (rows: List<(Row, Bool)>) {
     })
 
     var study = unused_study()
-    tally = add(edit study, batch_of(sheets), hour(30)) catch _ { continue }
-    expect withdraw(edit study, batch_of(sheets)) == tally.changed
+    added = add(edit study, batch_of(sheets), hour(30)) catch _ { continue }
+    expect withdraw(edit study, batch_of(sheets)) == added
     expect study.materials == unused_study().materials and study.strips == unused_study().strips
     expect study.latest_time() is none
   }

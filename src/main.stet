@@ -59,8 +59,8 @@ type Change = add(Batch) | withdraw(Batch)
 fn apply(edit study: Study, change: Change, now: Time) -> Text {
   match change {
     :add(batch) => {
-      tally = entry.add(edit study, batch, now)
-      "Added {tally.changed.with_noun("row", "rows")}, and already had {tally.unchanged}."
+      added = entry.add(edit study, batch, now)
+      "Added {added.with_noun("row", "rows")}, and already had {batch.row_count() - added}."
     }
     :withdraw(batch) => "Withdrew {entry.withdraw(edit study, batch).with_noun("row", "rows")}."
   }

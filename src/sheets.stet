@@ -71,6 +71,10 @@ pub data Batch {
   readings: List<Placed<ReadingRow>> = [],
 }
 
+pub fn Batch.row_count(self) -> Int {
+  @materials.size + @strips.size + @moves.size + @results.size + @readings.size
+}
+
 pub data BadInput { message: Text }
 
 pub fn Batch.bad_row(self, place: Place, reason: Str) -> BadInput {
