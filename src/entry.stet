@@ -39,7 +39,7 @@ fn add_each<T>(batch: Batch, rows: [Placed<T>], add_row: fn(T) -> Bool fails Ref
 }
 
 fn add_moves(edit study: Study, batch: Batch, now: Time) -> Int {
-  in_order = loadings_first(batch.moves)
+  in_order = in_adding_order(batch.moves)
   each_row(batch, in_order, row => refuse_future(row.time, now))
   by_strip(batch, in_order, (strip, rows) => {
     study.add_moves(strip, rows.map(placed => placed.row.move()))
@@ -92,7 +92,7 @@ fn withdraw_each<T: Key + Copy>(
 }
 
 fn withdraw_moves(edit study: Study, batch: Batch) -> Int {
-  by_strip(batch, loadings_first(batch.moves).reversed(), (strip, rows) => {
+  by_strip(batch, in_adding_order(batch.moves).reversed(), (strip, rows) => {
     moves = without_repeats(rows, row => row.move())
     study.withdraw_moves(strip, moves.keys())
     moves.size
@@ -112,11 +112,9 @@ fn withdraw_readings(edit study: Study, batch: Batch) -> Int {
   withdrawn
 }
 
-// A removal needs a loading before it, and another before the next removal, while a loading needs
-// nothing. So if the moves are sound together, each is sound when it's added in this order, or
-// withdrawn in the opposite one.
-fn loadings_first(moves: [Placed<MoveRow>]) -> List<Placed<MoveRow>> {
-  moves.sorted_by(placed => (placed.row.move().oven is none, placed.row.time))
+// The order in which a strip needs its moves to be added. They're withdrawn in the reverse.
+fn in_adding_order(moves: [Placed<MoveRow>]) -> List<Placed<MoveRow>> {
+  moves.sorted_by(placed => placed.row.move().loadings_first())
 }
 
 // A strip's moves are judged together, so `enter` gets all of its rows at once, in their order.

@@ -108,8 +108,39 @@ fn Strip.is_out_by(self, time: Time) -> Bool {
   @moves.last() is some(last) and last.oven is none and last.time <= time
 }
 
-// Adds a run's moves in turn, and returns how many were new. A test is checked only against the
-// history that they leave, since a late loading needs its removal.
+// A run's moves are made one at a time, so their order matters. A removal needs a loading before
+// it, and another before the next removal, while a loading needs nothing. So if the moves are sound
+// together, each is sound when they're added in the order of this key, or withdrawn in the reverse.
+pub fn Move.loadings_first(self) -> (Bool, Time) { (@oven is none, @time) }
+
+type Change = add | withdraw
+
+// The moves are made on a draft with no test, since a late loading contradicts the test until its
+// removal is in too. So the test is checked only against the history that they all leave.
+inline fn Strip.change_moves(edit self, change: Change, moves: [Move]) {
+  var draft = Strip { ..self, test: none }
+  for move in moves {
+    {
+      match change {
+        :add => draft.add_move(move)
+        :withdraw => draft.withdraw_move(move)
+      }
+    } catch refusal {
+      fail RefusedMove { move, refusal }
+    }
+  }
+
+  if @test is some(test) and not draft.is_out_by(test.time) {
+    fail match change {
+      :add => RefusedMove { move: draft.moves[draft.moves.size - 1], refusal: :not_removed }
+      :withdraw => RefusedMove { move: @moves[@moves.size - 1], refusal: :has_result }
+    }
+  }
+
+  @moves = draft.moves
+}
+
+// Returns how many were new. Sound moves may be refused unless they're sorted by `loadings_first`.
 pub fn Strip.add_moves(edit self, moves: [Move]) -> Int {
   claim if succeeds {
     every move in old @moves + moves { @moves.has(move) }
@@ -120,18 +151,9 @@ pub fn Strip.add_moves(edit self, moves: [Move]) -> Int {
     succeeds and result == 0 and @moves == old @moves
   }
 
-  var draft = Strip { ..self, test: none }
-  for move in moves {
-    draft.add_move(move) catch refusal { fail RefusedMove { move, refusal } }
-  }
-
-  if @test is some(test) and not draft.is_out_by(test.time) {
-    fail RefusedMove { move: draft.moves[draft.moves.size - 1], refusal: :not_removed }
-  }
-
-  added = draft.moves.size - @moves.size
-  @moves = draft.moves
-  added
+  size_before = @moves.size
+  @change_moves(:add, moves)
+  @moves.size - size_before
 }
 
 // A move may be entered late, and takes its place among the others by its time.
@@ -187,22 +209,13 @@ pub fn Strip.withdraw_test(edit self, test: Test) {
   @test = none
 }
 
-// As with adding them, a test is checked only against the history that's left.
+// Sound withdrawals may be refused unless they're in the reverse of the order of `loadings_first`.
 pub fn Strip.withdraw_moves(edit self, moves: [Move]) {
   // The strip loses no other move, and gains none.
   claim every move in old @moves { moves.has(move) or @moves.has(move) }
   claim every move in @moves { (old @moves).has(move) }
 
-  var draft = Strip { ..self, test: none }
-  for move in moves {
-    draft.withdraw_move(move) catch refusal { fail RefusedMove { move, refusal } }
-  }
-
-  if @test is some(test) and not draft.is_out_by(test.time) {
-    fail RefusedMove { move: @moves[@moves.size - 1], refusal: :has_result }
-  }
-
-  @moves = draft.moves
+  @change_moves(:withdraw, moves)
 }
 
 fn Strip.withdraw_move(edit self, move: Move) {

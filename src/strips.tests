@@ -13,6 +13,18 @@ test "moves that are entered late fall into place" {
   expect strip.add_moves([into("B", 50)]) == 0
 }
 
+test "a run's moves are added loadings first, and withdrawn in the reverse order" {
+  var strip = aged(ordinary)
+  by_time = [out(5), into("A", 10)]
+  expect strip.add_moves(by_time) fails RefusedMove { refusal: :removed_later, .. }
+
+  in_order = by_time.sorted_by(move => move.loadings_first())
+  expect strip.add_moves(in_order) == 2
+  expect strip.withdraw_moves(in_order) fails RefusedMove { refusal: :has_removal, .. }
+  strip.withdraw_moves(in_order.reversed())
+  expect strip == aged(ordinary)
+}
+
 test "a strip can't be in two places, or leave an oven that it isn't in" {
   var strip = Strip.new(ordinary)
   for move in [into("A", 10), out(20)] { strip.add_move(move) }

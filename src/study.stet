@@ -68,7 +68,8 @@ pub fn Study.add_strip(edit self, name: Name, purpose: Purpose) -> Bool {
   true
 }
 
-// Returns how many were new.
+// Returns how many were new. Here and in `withdraw_moves`, the order is the one that Strip asks
+// for.
 pub fn Study.add_moves(edit self, name: Name, moves: [Move]) -> Int {
   edit strip = @strips.get(name) else fail Refusal.unknown_strip
   strip.add_moves(moves)
