@@ -18,6 +18,27 @@ const narrow_ratio = 1.25 * (1.0 + 1e-9)
 // Nor is a smaller step than this worth a strip.
 const least_step_ratio = 1.25
 
+// The factors below are rules of thumb, and virtual_lab.tests measures how well they do together.
+
+// With no failure time to go by, each pull multiplies the exposure. The fewer sets are left, the
+// further each has to reach, since a wide bracket is better than running out before any fails.
+table search_step(sets_left: Int) -> F64 {
+  ..=1 => 4.0
+  2    => 3.0
+  else => 2.0
+}
+
+// The others are multiples of the expected failure time. The first pull has to pass, even if the
+// forecast is much too long.
+const well_short = 0.6
+
+// A pass at the first of these and a failure at the second are within 25%, which ends the series.
+const just_short = 0.9
+const just_past = 1.1
+
+// The last set has to fail for anything to be measured, even if the forecast is much too short.
+const well_past = 1.75
+
 pub table Reason | text: Str {
   first_look     | "first look"
   searching      | "no failure in sight yet"
@@ -101,9 +122,7 @@ fn first_pull(series: Series, hotter: [Series]) -> (F64, Reason) {
   soonest = first_look(series, hotter)
   expected = forecast(hotter, series.aging_c) else return (soonest, :first_look)
   if expected.basis is :survival(_) { return (max(expected.hours, soonest), :first_look) }
-
-  // This one has to pass, even if the forecast is much too long.
-  (expected.hours * 0.6, :before_failure)
+  (expected.hours * well_short, :before_failure)
 }
 
 // `reached` is the most exposure that a set that counts has had.
@@ -122,16 +141,17 @@ fn later_pull(series: Series, hotter: [Series], reached: F64, sets_left: Int) ->
   // A guess that the strips have already outlasted is no use.
   expected = guesses.filter(hours => hours >= reached).min_by(hours => hours) else {
     soonest = if guesses.is_empty() { first_look(series, hotter) } else { 0.0 }
-    if sets_left <= 1 { return (max(4.0 * max(reached, survives), soonest), last) }
-
-    further = reached * if sets_left == 2 { 3.0 } else { 2.0 }
-    return (max(further, max(survives, soonest)), :searching)
+    step = search_step(sets_left)
+    if sets_left <= 1 { return (max(step * max(reached, survives), soonest), last) }
+    return (max(step * reached, max(survives, soonest)), :searching)
   }
 
-  if sets_left <= 1 { return (expected * 1.75, last) }
-  if sets_left > 2 and expected * 0.9 >= reached * least_step_ratio {
-    return (expected * 0.9, :before_failure)
+  if sets_left <= 1 { return (expected * well_past, last) }
+
+  // Aiming short has to leave two sets: one to aim past the failure, and one in case that passes.
+  if sets_left > 2 and expected * just_short >= reached * least_step_ratio {
+    return (expected * just_short, :before_failure)
   }
 
-  (max(expected * 1.1, reached * least_step_ratio), :after_failure)
+  (max(expected * just_past, reached * least_step_ratio), :after_failure)
 }
