@@ -1,10 +1,28 @@
 # Specimens in the Aging Ovens
 
-`ovens` tracks plastic strips through months of heat aging. You add oven logs, removals and measured
-strengths to a study file. It credits each strip with its real exposure, says which strips to pull
-next so that a small supply brackets each failure, and gives a provisional lifetime for each material.
+`ovens` is a command for a lab that ages plastic strips in hot ovens to learn how long a material will last.
+Testing a strip destroys it, and the aging takes months, so each strip has to come out at the right time. You add
+your oven logs, removals and measured strengths to a study file. The command works out how much each strip has
+really aged, says which strips to pull next, and gives a provisional lifetime for each material.
+
+## The words that it uses
+- A strip's **exposure** is how much it has aged, in hours at its own aging temperature. An hour in a hotter oven
+  earns more than an hour, and one in a cold oven earns almost nothing. Time on the shelf earns nothing.
+- To **pull** a strip is to take it out of its oven to be tested.
+- A tested strip is a **pass** if its strength is above the material's limit, and otherwise it's a **failure**. The
+  limit is half of the unaged strength, unless you choose another percentage.
+- A **series** is all the strips of one material that are aged at one temperature.
+- A **bracket** is a pass and a later failure in one series, so the failure time lies between their exposures. That
+  time is called **measured** only once there's a bracket. The series is **finished** when the bracket's ends are
+  within 25% of each other.
+- The **plan** is the list of strips to load, pull or test next. A line's **aim** is the exposure that its strip
+  should have when it's tested.
+- A **reserved** strip is kept for a **final test** on a day that you choose, and the plan never spends it sooner.
+  Its result then counts like any other.
+- The **lifetime** is the failure time that's expected at the temperature where the material will be used.
 
 ## Try it
+Run these two commands in this folder. They build the program, and start a study from the five files in example/.
 
     stet build -o tmp/ovens
     tmp/ovens tmp/study.json --now "2026-12-31 09:00" add example/*.csv
@@ -27,6 +45,14 @@ Check
   Gaps in the logs earned nothing for 18.0 h: C1, C2, C3, R1
 ```
 
+At 140 °C, H2 passed after 192 hours and H3 failed after 241, so the failure is measured. That bracket is just over
+25% wide, so the plan asks for the spare strip H5 to be aged for 217 hours. It also uses that failure to choose the
+first pull at 125 °C. The last line says that the cooler oven's log has a gap.
+
+From then on, do what the lines under "Next" say. Write the new moves, readings and results in CSV files, and add
+those to the same study to get the next plan. Keep a strip or two on the shelf for each temperature, since once one
+strip has failed, those that went in with it are too old to narrow the bracket.
+
 | Command | What it does |
 |-|-|
 | `ovens STUDY add FILE...` | Adds the files' rows, creating the study if need be, and prints the report |
@@ -34,23 +60,23 @@ Check
 | `ovens STUDY report` | Prints the report |
 | `ovens STUDY strips` | Lists each strip's time in ovens, exposure and result |
 
-`--now` stands in for the clock, and `--working-hours` is explained below. The exit code is 1 if a row or a
-header is refused, and then nothing is saved. It's 2 for a wrong command or a file that can't be used, and 3
-if the output was lost (141 for a closed pipe).
+The option `--now` stands in for the clock, so leave it out in real use. `--working-hours` is explained below.
+The exit code is 1 if a row or a header is refused, and then nothing is saved. It's 2 for a wrong command or a
+file that can't be used, and 3 if the output was lost (141 for a closed pipe).
 
 ## The files
-They're CSV in UTF-8, in any order, and their columns say what they are. Any may have a `note`
-column, which is ignored, and a column with no name has to be empty. Rows that the study already has are
-skipped, so a growing sheet can be added again. Times are Saudi time, as in `2027-01-08 09:30`,
+The files are CSV in UTF-8. You can give them in any order, since a file's columns say what kind of rows it has.
+Any file may have a `note` column, which is ignored, and a column with no name has to be empty. Rows that the study
+already has are skipped, so a growing sheet can be added again. Times are Saudi time, as in `2027-01-08 09:30`,
 unless they're RFC 3339 with an offset.
 
-| Rows | Columns | |
+| Rows | Columns | Notes |
 |-|-|-|
-| Materials | `material`, `unaged_strength`, `service_c` | Optional: `fails_at_percent` (50), the assumed `activation_kj` per mole (100) and `set_size` (1) |
-| Strips | `strip`, `material`, `aging_c` | Optional: `final_test`, a date that reserves the strip until then |
-| Moves | `strip`, `time`, `oven` | A loading or a transfer. For a removal, the oven is `out` |
-| Oven logs | `oven`, `time`, `celsius` | At least one reading every two hours |
-| Results | `strip`, `time`, `strength` | Write `spoiled` for a strip that was lost or gave no value |
+| Materials | `material`, `unaged_strength`, `service_c` | `service_c` is the temperature in use. You may add `fails_at_percent` (50 by default), `set_size` (1) and `activation_kj` (100), the assumed activation energy in kJ/mol. |
+| Strips | `strip`, `material`, `aging_c` | You may add `final_test`, a date that reserves the strip until then. |
+| Moves | `strip`, `time`, `oven` | A row is a loading or a transfer. For a removal, the oven is `out`. |
+| Oven logs | `oven`, `time`, `celsius` | An oven needs at least one reading every two hours. A longer silence is a **gap**. |
+| Results | `strip`, `time`, `strength` | Write `spoiled` for a strip that was lost or gave no value. |
 
 An add is refused if it gives a reserved strip its first loading on a later day than its final test, as a
 mistyped year can. No other wrong date is caught, so long as the rows could have happened.
@@ -59,22 +85,45 @@ Moves may be entered late, even after the strip's result, so long as the run lea
 with a removal, no later than the test. So add a further stay's loading and removal in one run. The same goes
 for withdrawing them.
 
-Keep a strip or two on the shelf for each temperature. Once one strip has failed, those beside it are
-too old to narrow the bracket, and the plan will ask for a fresh one. But a strip with at most 25% more exposure
-than the start of the stretch that's being narrowed is never too old.
+## How it works
+**Exposure.** Each logged minute in an oven is weighted by the Arrhenius law, with the material's assumed activation
+energy. Time in a gap earns nothing. A result **counts** if its strip has over 0.01 h of exposure. But it waits for
+the log if over two hours of its strip's time lie past a log's last reading.
+
+**The plan.** It spends one strip at a time in each series. It aims short of the failure that the hotter ovens or the
+strips' own loss of strength suggest, and then past it, and it takes longer steps as strips run out. Once there's a
+bracket, it narrows that until the series is finished. Its dates suppose that each oven goes on as it has been
+running, and that a cold one is mended at once.
+
+**Results that disagree.** One strip may pass after as much aging as another failed with. The bracket then widens, to
+run from the last pass before any failure to the first failure after every pass. It has two **stretches** to narrow:
+one from its start to the earliest failure, and one from the latest pass to its end. The series is finished when each
+is within 25%. If the results agree, each stretch is the whole bracket. A strip with at most 25% more exposure than
+the start of a stretch is never too old to narrow it.
+
+**The lifetime.** It comes from an Arrhenius line through the measured failure times. Until there are two, it uses
+the assumed activation energy, and says so. The range beside it covers only the width of the brackets, and isn't a
+confidence interval. The report says that the lifetime is in doubt if the line and a measured failure time differ by
+a factor of over 1.25, or if two or more are measured and no line is fitted. It's also doubted if the earliest
+failure at an unmeasured temperature came sooner than the measured ones imply, whatever passed there.
+
+**Gaps in a log.** A gap may mean that the oven stopped, or only its logger, and in a hot oven it can multiply the
+lifetime. So where it matters, the report gives a **second reading** of the lifetime, with each hour that a strip lost
+to gaps counted as an hour at its aging temperature. That changes no exposure, bracket, pull or provisional lifetime.
+The truth may be neither reading, so if you know what the oven did, fill the gap with readings by hand.
 
 ## Strips that tie
-With a `set_size` of 1, each strip passes or fails alone, even if several were pulled together. But wherever a
-pass is shown or estimated from, it has the mean strength of all the passes whose logged exposures tie with it,
-as in `100 h (mean of 3, 65.0%)`. So does a failure, of the failures. Where passes and failures tie as the latest
-result, the loss of strength follows the passes.
+Two exposures **tie** if they're within 36 seconds or a millionth of each other, as when strips go in and come out
+together. Strips that were pulled minutes apart don't tie, so to have those judged together, use sets.
 
-Exposures tie if they're within 36 seconds or a millionth, so **strips that were pulled minutes apart don't tie.**
-To have those judged together, use sets.
+By default, each strip passes or fails alone, even if it ties with others. But wherever a pass is shown or estimated
+from, it has the mean strength of all the passes whose logged exposures tie with it, as in
+`100 h (mean of 3, 65.0%)`. In the same way, a failure has the mean of the failures that tie with it. Where passes
+and failures tie as the latest result, the loss of strength follows the passes.
 
 ## Sets
 One strip can mislead, so a material may have a `set_size` from 1 to 10. With 3, its strips are pulled in
-threes and judged by their mean:
+threes, and each **set** passes or fails by its mean strength:
 
     M (fails at 50% of 40, in sets of 3)
       140 °C: unmeasured, intact at 100 h (mean of 3, 52.5%); about 105 h
@@ -93,9 +142,9 @@ threes and judged by their mean:
 - **Add a set's results once all of its strips are out,** and keep the early ones on the shelf until then.
   New results change the plan, and it doesn't hold a place for a strip that's still in an oven.
 
-**How many strips to prepare:** six sets for each material and temperature, and any for the final test. In
-threes that's 18. Load five sets together, and keep the sixth on the shelf for narrowing the bracket. A final
-test counts only as part of a set, so reserve `set_size` strips for the same day, and load them together.
+**Prepare six sets for each series,** and any strips for the final test. In threes, six sets are 18 strips.
+Load five sets together, and keep the sixth on the shelf for narrowing the bracket. A final test counts
+only as part of a set, so reserve `set_size` strips for the same day, and load them together.
 
 ## Working hours
 With `--working-hours "Sun-Thu 08:00-16:00"`, each line under "Next" that falls outside those hours moves to
@@ -105,7 +154,8 @@ the nearest working minute, or the earlier on a tie. It ends with the time that 
 
 The days may wrap round the week, and `Tue-Tue` is one day. The times are Saudi time, from 00:00 to 23:59 with
 the earlier first, and both are working minutes. The option isn't saved, so give it on each run. It changes no
-choice of strips and no aim, `strips` ignores it, and rows dated outside working hours are still accepted.
+choice of strips, no aim and nothing below the "Next" lines. The command `strips` ignores it, and rows that are
+dated outside working hours are still accepted.
 
 A line goes to the next opening instead if:
 - the earlier minute is already past;
@@ -116,27 +166,6 @@ A line goes to the next opening instead if:
 **Beyond that, lines move separately, so strips that were loaded at different times may miss one set.** One
 that's due just before Thursday's closing is pulled then, while another may wait until Sunday and age over 5%
 more. Load a set's strips together to avoid that. A pull that waits may also overshoot its bracket.
-
-## How it works
-- **Exposure** is in hours at the strip's own aging temperature. Logged time in an oven is weighted by
-  the Arrhenius law, so a cold oven earns almost nothing and a hotter one earns more. Time on the
-  shelf, or in a gap of over two hours in a log, earns nothing.
-- **The plan** spends one strip, or one set, at a time at each temperature. It aims short of the failure that the
-  hotter ovens or the strips' own loss of strength suggest, then past it, and takes longer steps as
-  strips run out. It stops when the ends of the bracket are within 25% of each other. If results in
-  the bracket disagree, it does the same for two stretches: from the bracket's start to the earliest
-  failure, and from the latest pass to its end. Its dates suppose that each oven goes on as it has been
-  running, and that a cold one is mended at once.
-- **The lifetime** is an Arrhenius line through the measured failure times. Until there are two, it
-  uses the assumed activation energy, and says so. The range beside it covers only the width of the
-  brackets, and isn't a confidence interval. The report says that the lifetime is in doubt if the line
-  and a measured failure time differ by a factor of over 1.25, or if two or more are measured and no
-  line is fitted. It's also doubted if the earliest failure at an unmeasured temperature came sooner than the
-  measured ones imply, whatever passed there.
-- **A gap in a log** may mean that the oven stopped, or only its logger, and in a hot oven it can multiply
-  the lifetime. So where it matters, the report also gives the lifetime with each hour that a strip lost to
-  gaps counted as an hour at its aging temperature. These are two readings, and the truth may be neither.
-  If you know what the oven did, fill the gap with readings by hand.
 
 ## Limits
 **The plan**
@@ -159,7 +188,9 @@ more. Load a set's strips together to avoid that. A pull that waits may also ove
 - In a file with semicolons, write `139.75`, since `139.750` is refused.
 
 ## What's proved, and what's tested
-Each rule below is proved, apart from what it calls only tested. Read "Where the proofs stop" with them.
+A rule that's proved has been shown by Stet's prover to hold for every input, while one that's only tested has been
+tried on examples and on generated inputs. Each rule below is proved, apart from what it calls only tested. Read
+"Where the proofs stop" with them.
 
 **The records**
 - A strip has at most one result, which stays unless you withdraw that very row. No strip is on record as
@@ -218,7 +249,7 @@ Each rule below is proved, apart from what it calls only tested. Read "Where the
   order of ties, and that the rest of the report and the saved study stay the same.
 
 ### Where the proofs stop
-Each 5% and 25% above is give or take a billionth, for rounding. These are only tested:
+Each 5% and 25% above is give or take a billionth, for rounding. The following are only tested:
 - **Input and output:** reading the files and the options, handing each row to its strip or log, and putting
   the plan and the brackets into words.
 - **Saving:** that a run saves all or nothing, through refusals, crashes and runs at the same time, and that
@@ -257,3 +288,12 @@ In sets, they ask the same, but of a bracket only that its ends are sets that re
 ## Speed
 With 1,000 strips and a year of five ovens' logs, a run takes about 3 seconds if the readings are five
 minutes apart, and 17 seconds and 500 MB if they're one minute apart.
+
+## Changing the program
+`stet prove --thorough` checks the proofs, and `stet test --thorough --scripts` runs the tests, including the example
+above. NOTES.md has the rules that must always hold, and the finer ones that this page leaves out.
+
+The command is src/main.stet. Rows are read by sheets.stet, and entry.stet puts them into the study. The report is
+then worked out afresh, by exposure.stet, series.stet, bracket.stet, estimate.stet, forecast.stet, aim.stet, plan.stet
+and schedule.stet, in roughly that order, and report.stet puts it into words. A module's tests are beside it, and those
+that run the whole command are in src/scenes/, with a file for each subject.
