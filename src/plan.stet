@@ -112,6 +112,8 @@ pub fn plan(study: Study, now: Time) -> Plan {
 
   spec unsorted = steps
   steps.sort_by(step => step.time.seconds)
+
+  // Sorting only reorders the steps, so still no strip is named twice.
   proof permutation_distinct(steps, unsorted, step => step.strip)
   Plan { steps, outlooks }
 }

@@ -90,6 +90,7 @@ proof fn sets_keep_their_order(series: Series, first: ResultSet, second: ResultS
   require first.hours < second.hours
   claim is_all_before(first, second)
 
+  // Of two sets, one is wholly before the other, and their means rule out the second.
   prove not is_all_before(second, first)
 }
 
